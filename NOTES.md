@@ -1,0 +1,22 @@
+# Notes
+
+## Open questions
+- **Three of a conic's five points line up.** Just one conic passes through them, but it's a pair of
+  lines, and SPEC.md speaks of a "conic curve". It only asks to refuse what has no unique answer, so
+  the pair of lines is returned.
+- **Two of a cross-ratio's four points coincide.** The ratio is still unique (0, 1 or infinity), so
+  it's returned. Three that coincide are refused.
+- **"Its tangents"** may include those from a point off the conic, which often aren't triples of
+  integers. They're returned when they are, and refused when they aren't. They're never rounded.
+
+## Rules that must always hold
+1. Proportional triples are equal values, and no others are.
+2. The line that joins two points passes through both, and the point where two lines meet is on
+   both, even if the lines are parallel or vertical.
+3. A point on a line or a conic is exactly on it after both are mapped, and a point off it stays off.
+4. A map built from four pairs sends each point to its partner. Its inverse undoes it, and a
+   composed map does what its parts do in turn.
+5. The conic through five points passes through all five, and a tangent touches it without cutting it.
+6. No perspective changes a cross-ratio.
+7. Input is refused only if it has no unique, exact answer, and the points that a refusal names
+   really do coincide or line up.
