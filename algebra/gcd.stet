@@ -1,0 +1,164 @@
+// Greatest common divisors.
+//
+// `big` has a gcd too, but claims nothing about its result. Whether two points are equal rests on
+// this number, so the package has one that's proved. It takes about twice as long on large numbers.
+
+import big { Integer, Nat }
+
+// The textbook definition.
+pub spec fn euclid(a: Int, b: Int) -> Int {
+  decreases absolute(b)
+  claim result >= 0
+  claim (result == 0) == (a == 0 and b == 0)
+
+  if b == 0 { absolute(a) } else { euclid(absolute(b), absolute(a) % absolute(b)) }
+}
+
+pub spec fn absolute(n: Int) -> Int {
+  if n < 0 { -n } else { n }
+}
+
+// Lehmer's method: Euclid's steps are worked out on the leading bits alone, and then applied to
+// the whole numbers many at a time.
+pub fn gcd(a: Nat, b: Nat) -> Nat {
+  claim result.value() == euclid(a.value(), b.value())
+
+  if a.to_u64() is some(u) and b.to_u64() is some(v) { return Nat.from_u64(word_gcd(u, v)) }
+
+  var x = a, y = b
+  loop {
+    invariant euclid(x.value(), y.value()) == euclid(a.value(), b.value())
+    decreases y.value()
+
+    if x.to_u64() is some(u) and y.to_u64() is some(v) { return Nat.from_u64(word_gcd(u, v)) }
+    if leap(x, y) is some((next_x, next_y)) and next_y.compare(y) < 0 {
+      x = next_x
+      y = next_y
+    } else {
+      division = x.div_rem(y) else return x
+      x = y
+      y = division.remainder
+    }
+  }
+}
+
+fn word_gcd(a: u64, b: u64) -> u64 {
+  claim result == euclid(a, b)
+
+  var x = a, y = b
+  while y != 0 {
+    invariant euclid(x, y) == euclid(a, b)
+    decreases y
+
+    (x, y) = (y, x % y)
+  }
+
+  x
+}
+
+// An Int has room for this many bits of a number, plus a cofactor that's no larger.
+const leading_bits = 61
+
+// Takes as many of Euclid's steps as the leading bits settle, or returns none if they settle none.
+// This is Algorithm L in section 4.5.2 of Knuth's The Art of Computer Programming.
+fn leap(x: Nat, y: Nat) -> (Nat, Nat)? {
+  claim if result is some((next_x, next_y)) {
+    euclid(next_x.value(), next_y.value()) == euclid(x.value(), y.value())
+  }
+
+  shift = max(max(x.bit_length(), y.bit_length()) - leading_bits, 0)
+  var u = leading(x, shift), v = leading(y, shift)
+  var a = 1, b = 0, c = 0, d = 1
+  while v + c > 0 and v + d > 0 {
+    invariant euclid(a * x.value() + b * y.value(), c * x.value() + d * y.value())
+      == euclid(x.value(), y.value())
+    decreases v
+
+    // The true quotient is between these two.
+    quotient = (u + a) / (v + c)
+    if quotient != (u + b) / (v + d) { break }
+
+    rest = u - quotient * v
+    if not (0 <= rest < v) { break }
+
+    proof step_keeps_gcd(a * x.value() + b * y.value(), c * x.value() + d * y.value(), quotient)
+    (a, b, c, d) = (c, d, a - quotient * c, b - quotient * d)
+    (u, v) = (v, rest)
+  }
+
+  if b == 0 { return none }
+
+  proof signs_are_ignored(a * x.value() + b * y.value(), c * x.value() + d * y.value())
+  (whole_x, whole_y) = (x.to_integer(), y.to_integer())
+  (combine(whole_x, a, whole_y, b), combine(whole_x, c, whole_y, d))
+}
+
+fn leading(n: Nat, shift: Size) -> Int {
+  Int(n.shr(shift).to_u64() else panic("the shift leaves only the leading bits"))
+}
+
+fn combine(x: Integer, a: Int, y: Integer, b: Int) -> Nat {
+  claim result.value() == absolute(a * x.value() + b * y.value())
+
+  x.mul_int(a).add(y.mul_int(b)).magnitude
+}
+
+pub proof fn signs_are_ignored(a: Int, b: Int) {
+  claim euclid(absolute(a), absolute(b)) == euclid(a, b)
+}
+
+proof fn order_is_ignored(a: Int, b: Int) {
+  claim euclid(a, b) == euclid(b, a)
+
+  signs_are_ignored(a, b)
+  signs_are_ignored(b, a)
+  if absolute(a) < absolute(b) {
+    remainder_is_unique(absolute(a), absolute(b), 0, absolute(a))
+  }
+
+  if absolute(b) < absolute(a) {
+    remainder_is_unique(absolute(b), absolute(a), 0, absolute(b))
+  }
+}
+
+proof fn remainder_is_unique(a: Int, b: Int, quotient: Int, rest: Int) {
+  require a >= 0, 0 <= rest < b, a == quotient * b + rest
+  claim a % b == rest and a / b == quotient
+}
+
+proof fn adding_naturals_keeps_gcd(a: Int, b: Int) {
+  require a >= 0, b >= 0
+  claim euclid(a + b, b) == euclid(a, b) and euclid(a + b, a) == euclid(a, b)
+
+  order_is_ignored(a, b)
+  if b > 0 { remainder_is_unique(a + b, b, a / b + 1, a % b) }
+  if a > 0 { remainder_is_unique(a + b, a, b / a + 1, b % a) }
+}
+
+proof fn adding_keeps_gcd(a: Int, b: Int) {
+  claim euclid(a + b, b) == euclid(a, b)
+
+  signs_are_ignored(a, b)
+  signs_are_ignored(a + b, b)
+  adding_naturals_keeps_gcd(absolute(a), absolute(b))
+  adding_naturals_keeps_gcd(absolute(a + b), absolute(b))
+  adding_naturals_keeps_gcd(absolute(a), absolute(a + b))
+  order_is_ignored(absolute(a), absolute(b))
+  order_is_ignored(absolute(a + b), absolute(b))
+}
+
+proof fn step_keeps_gcd(a: Int, b: Int, quotient: Int) {
+  decreases absolute(quotient)
+  claim euclid(b, a - quotient * b) == euclid(a, b)
+
+  order_is_ignored(a, b)
+  if quotient > 0 {
+    adding_keeps_gcd(a - b, b)
+    step_keeps_gcd(a - b, b, quotient - 1)
+  }
+
+  if quotient < 0 {
+    adding_keeps_gcd(a, b)
+    step_keeps_gcd(a + b, b, quotient + 1)
+  }
+}
