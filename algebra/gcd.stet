@@ -3,6 +3,8 @@
 // `big` has a gcd too, but claims nothing about its result. Whether two points are equal rests on
 // this number, so the package has one that's proved. It takes about twice as long on large numbers.
 
+part lemmas/gcd
+
 import big { Integer, Nat }
 
 // The textbook definition.
@@ -16,6 +18,10 @@ pub spec fn euclid(a: Int, b: Int) -> Int {
 
 pub spec fn absolute(n: Int) -> Int {
   if n < 0 { -n } else { n }
+}
+
+pub spec fn divides(divisor: Int, n: Int) -> Bool {
+  if divisor == 0 { n == 0 } else { n == n / divisor * divisor }
 }
 
 // Lehmer's method: Euclid's steps are worked out on the leading bits alone, and then applied to
@@ -101,64 +107,4 @@ fn combine(x: Integer, a: Int, y: Integer, b: Int) -> Nat {
   claim result.value() == absolute(a * x.value() + b * y.value())
 
   x.mul_int(a).add(y.mul_int(b)).magnitude
-}
-
-pub proof fn signs_are_ignored(a: Int, b: Int) {
-  claim euclid(absolute(a), absolute(b)) == euclid(a, b)
-}
-
-proof fn order_is_ignored(a: Int, b: Int) {
-  claim euclid(a, b) == euclid(b, a)
-
-  signs_are_ignored(a, b)
-  signs_are_ignored(b, a)
-  if absolute(a) < absolute(b) {
-    remainder_is_unique(absolute(a), absolute(b), 0, absolute(a))
-  }
-
-  if absolute(b) < absolute(a) {
-    remainder_is_unique(absolute(b), absolute(a), 0, absolute(b))
-  }
-}
-
-proof fn remainder_is_unique(a: Int, b: Int, quotient: Int, rest: Int) {
-  require a >= 0, 0 <= rest < b, a == quotient * b + rest
-  claim a % b == rest and a / b == quotient
-}
-
-proof fn adding_naturals_keeps_gcd(a: Int, b: Int) {
-  require a >= 0, b >= 0
-  claim euclid(a + b, b) == euclid(a, b) and euclid(a + b, a) == euclid(a, b)
-
-  order_is_ignored(a, b)
-  if b > 0 { remainder_is_unique(a + b, b, a / b + 1, a % b) }
-  if a > 0 { remainder_is_unique(a + b, a, b / a + 1, b % a) }
-}
-
-proof fn adding_keeps_gcd(a: Int, b: Int) {
-  claim euclid(a + b, b) == euclid(a, b)
-
-  signs_are_ignored(a, b)
-  signs_are_ignored(a + b, b)
-  adding_naturals_keeps_gcd(absolute(a), absolute(b))
-  adding_naturals_keeps_gcd(absolute(a + b), absolute(b))
-  adding_naturals_keeps_gcd(absolute(a), absolute(a + b))
-  order_is_ignored(absolute(a), absolute(b))
-  order_is_ignored(absolute(a + b), absolute(b))
-}
-
-proof fn step_keeps_gcd(a: Int, b: Int, quotient: Int) {
-  decreases absolute(quotient)
-  claim euclid(b, a - quotient * b) == euclid(a, b)
-
-  order_is_ignored(a, b)
-  if quotient > 0 {
-    adding_keeps_gcd(a - b, b)
-    step_keeps_gcd(a - b, b, quotient - 1)
-  }
-
-  if quotient < 0 {
-    adding_keeps_gcd(a, b)
-    step_keeps_gcd(a + b, b, quotient + 1)
-  }
 }

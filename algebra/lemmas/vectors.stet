@@ -1,0 +1,63 @@
+// Facts about vectors.
+
+part of vectors
+
+pub proof fn content_divides(v: Vector) {
+  claim divides(v.content(), v.x) and divides(v.content(), v.y) and divides(v.content(), v.w)
+
+  gcd.gcd_divides_both(v.w, v.y)
+  gcd.gcd_divides_both(euclid(v.w, v.y), v.x)
+  gcd.division_is_transitive(v.content(), euclid(v.w, v.y), v.y)
+  gcd.division_is_transitive(v.content(), euclid(v.w, v.y), v.w)
+}
+
+pub proof fn scaling(v: Vector, k: Int) {
+  claim v.times(k).content() == absolute(k) * v.content()
+  claim v.times(k).last() == k * v.last()
+
+  gcd.gcd_scales(k, v.w, v.y)
+  gcd.gcd_scales(k, euclid(v.w, v.y), v.x)
+  gcd.signs_are_ignored(k * euclid(v.w, v.y), k * v.x)
+  gcd.signs_are_ignored(absolute(k) * euclid(v.w, v.y), k * v.x)
+}
+
+pub proof fn lowest_is_unique(u: Vector, j: Int, v: Vector, k: Int) {
+  require u.is_lowest(), v.is_lowest(), j != 0, u.times(j) == v.times(k)
+  claim u == v
+
+  scaling(u, j)
+  scaling(v, k)
+  prove j == k
+}
+
+pub proof fn proportional_is_equal(u: Vector, v: Vector) {
+  require u.is_lowest(), v.is_lowest()
+  claim are_proportional(u, v) == (u == v)
+
+  if are_proportional(u, v) {
+    k = if v.w != 0 { u.w } else if v.y != 0 { u.y } else { u.x }
+    lowest_is_unique(u, v.last(), v, k)
+  }
+}
+
+pub proof fn reduce_alike(u: Vector, lowest_u: Vector, v: Vector, lowest_v: Vector) {
+  require u.reduces_to(lowest_u), v.reduces_to(lowest_v)
+  claim (lowest_u == lowest_v) == are_proportional(u, v)
+
+  proportional_is_equal(lowest_u, lowest_v)
+  proportion_ignores_scale(lowest_u, u.scale(), lowest_v, v.scale())
+}
+
+proof fn proportion_ignores_scale(u: Vector, j: Int, v: Vector, k: Int) {
+  require j != 0, k != 0
+  claim are_proportional(u.times(j), v.times(k)) == are_proportional(u, v)
+
+  cancel(j * k, u.x * v.y, u.y * v.x)
+  cancel(j * k, u.y * v.w, u.w * v.y)
+  cancel(j * k, u.w * v.x, u.x * v.w)
+}
+
+pub proof fn cancel(k: Int, a: Int, b: Int) {
+  require k != 0
+  claim (k * a == k * b) == (a == b)
+}

@@ -1,0 +1,87 @@
+// Arithmetic on three integers of any size.
+
+import big { Integer, Nat }
+import ./gcd { divides }
+import ./vectors { Vector }
+
+pub data Triple { x: Integer, y: Integer, w: Integer }
+
+pub spec fn Triple.value(self) -> Vector { Vector { x: @x.value(), y: @y.value(), w: @w.value() } }
+
+pub fn Triple.new(x: Int, y: Int, w: Int) -> Triple {
+  claim result.value() == Vector { x, y, w }
+
+  Triple { x: Integer.from_int(x), y: Integer.from_int(y), w: Integer.from_int(w) }
+}
+
+pub spec fn vector_of(numbers: [Integer; 3]) -> Vector {
+  Vector { x: numbers[0].value(), y: numbers[1].value(), w: numbers[2].value() }
+}
+
+pub fn Triple.of(numbers: [Integer; 3]) -> Triple {
+  claim result.value() == vector_of(numbers)
+
+  Triple { x: numbers[0], y: numbers[1], w: numbers[2] }
+}
+
+pub fn Triple.numbers(self) -> [Integer; 3] { [@x, @y, @w] }
+
+pub fn Triple.is_zero(self) -> Bool {
+  claim result == @value().is_zero()
+
+  @x.is_zero() and @y.is_zero() and @w.is_zero()
+}
+
+// Returns the proportional triple whose numbers share no factor, and whose last one that isn't 0
+// is positive.
+pub fn Triple.reduced(self) -> Triple {
+  proved require not @value().is_zero()
+  claim @value().reduces_to(result.value())
+
+  proof vectors.content_divides(@value())
+  scale = Integer.from_sign_and_magnitude(@ends_negative(), @content())
+  lowest = @divided(scale)
+  proof vectors.scaling(lowest.value(), scale.value())
+  lowest
+}
+
+pub fn Triple.content(self) -> Nat {
+  claim result.value() == @value().content()
+
+  proof gcd.signs_are_ignored(@w.value(), @y.value())
+  proof gcd.signs_are_ignored(gcd.euclid(@w.value(), @y.value()), @x.value())
+  gcd.gcd(gcd.gcd(@w.magnitude, @y.magnitude), @x.magnitude)
+}
+
+pub fn Triple.ends_negative(self) -> Bool {
+  claim result == (@value().last() < 0)
+
+  last = if not @w.is_zero() { @w } else if not @y.is_zero() { @y } else { @x }
+  last.negative and not last.is_zero()
+}
+
+pub fn Triple.divided(self, divisor: Integer) -> Triple {
+  spec k = divisor.value()
+
+  proved require k != 0, divides(k, @x.value()), divides(k, @y.value()), divides(k, @w.value())
+  claim result.value().times(k) == @value()
+
+  Triple { x: quotient(@x, divisor), y: quotient(@y, divisor), w: quotient(@w, divisor) }
+}
+
+fn quotient(n: Integer, divisor: Integer) -> Integer {
+  proved require divisor.value() != 0, divides(divisor.value(), n.value())
+  claim result.value() * divisor.value() == n.value()
+
+  if divisor.to_int() == 1 { return n }
+  division = n.div_rem_truncated(divisor) else never
+  division.quotient
+}
+
+pub proof fn equal_by_value(a: Triple, b: Triple) {
+  claim (a == b) == (a.value() == b.value())
+
+  a.x.equals_by_value(b.x)
+  a.y.equals_by_value(b.y)
+  a.w.equals_by_value(b.w)
+}

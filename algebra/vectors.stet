@@ -1,0 +1,35 @@
+// Vectors of three unbounded integers, in which the package's claims are written. None of this is
+// ever built: triples.stet has the code that runs.
+
+part lemmas/vectors
+
+import ./gcd { absolute, divides, euclid }
+
+pub spec data Vector { x: Int, y: Int, w: Int }
+
+pub spec fn Vector.is_zero(self) -> Bool { @x == 0 and @y == 0 and @w == 0 }
+
+pub spec fn Vector.times(self, k: Int) -> Vector { Vector { x: k * @x, y: k * @y, w: k * @w } }
+
+// The last number that isn't 0, if there is one.
+pub spec fn Vector.last(self) -> Int {
+  if @w != 0 { @w } else if @y != 0 { @y } else { @x }
+}
+
+pub spec fn Vector.content(self) -> Int { euclid(euclid(@w, @y), @x) }
+
+// Of each family of proportional vectors, exactly one is in lowest terms.
+pub spec fn Vector.is_lowest(self) -> Bool { @content() == 1 and @last() > 0 }
+
+// What a vector is divided by to put it in lowest terms.
+pub spec fn Vector.scale(self) -> Int {
+  if @last() < 0 { -@content() } else { @content() }
+}
+
+pub spec fn Vector.reduces_to(self, lowest: Vector) -> Bool {
+  lowest.is_lowest() and @scale() != 0 and self == lowest.times(@scale())
+}
+
+pub spec fn are_proportional(u: Vector, v: Vector) -> Bool {
+  u.x * v.y == u.y * v.x and u.y * v.w == u.w * v.y and u.w * v.x == u.x * v.w
+}
