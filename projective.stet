@@ -5,8 +5,8 @@
 
 pub module
 
-part geometry/points, geometry/refusals
+part geometry/points, geometry/incidence, geometry/refusals
 
 import big { Integer }
 import ./algebra/triples { Triple, vector_of }
-import ./algebra/vectors { Vector }
+import ./algebra/vectors { Vector, cross, dot, volume }

@@ -32,6 +32,22 @@ pub fn Triple.is_zero(self) -> Bool {
   @x.is_zero() and @y.is_zero() and @w.is_zero()
 }
 
+pub fn Triple.dot(self, other: Triple) -> Integer {
+  claim result.value() == vectors.dot(@value(), other.value())
+
+  @x.mul(other.x).add(@y.mul(other.y)).add(@w.mul(other.w))
+}
+
+pub fn Triple.cross(self, other: Triple) -> Triple {
+  claim result.value() == vectors.cross(@value(), other.value())
+
+  Triple {
+    x: @y.mul(other.w).sub(@w.mul(other.y)),
+    y: @w.mul(other.x).sub(@x.mul(other.w)),
+    w: @x.mul(other.y).sub(@y.mul(other.x)),
+  }
+}
+
 // Returns the proportional triple whose numbers share no factor, and whose last one that isn't 0
 // is positive.
 pub fn Triple.reduced(self) -> Triple {

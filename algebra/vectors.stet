@@ -33,3 +33,12 @@ pub spec fn Vector.reduces_to(self, lowest: Vector) -> Bool {
 pub spec fn are_proportional(u: Vector, v: Vector) -> Bool {
   u.x * v.y == u.y * v.x and u.y * v.w == u.w * v.y and u.w * v.x == u.x * v.w
 }
+
+pub spec fn dot(u: Vector, v: Vector) -> Int { u.x * v.x + u.y * v.y + u.w * v.w }
+
+pub spec fn cross(u: Vector, v: Vector) -> Vector {
+  Vector { x: u.y * v.w - u.w * v.y, y: u.w * v.x - u.x * v.w, w: u.x * v.y - u.y * v.x }
+}
+
+// The determinant. It's 0 exactly when three points line up, or three lines pass through a point.
+pub spec fn volume(a: Vector, b: Vector, c: Vector) -> Int { dot(cross(a, b), c) }

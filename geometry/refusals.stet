@@ -8,3 +8,30 @@ pub data AllZero {}
 AllZero is Shown {
   fn text(self) -> Text { "the numbers can't all be 0" }
 }
+
+// The inputs don't determine one answer. Each case lists the positions of the inputs at fault,
+// counted from 0, and then what they have in common.
+pub type Degenerate = points_coincide(List<Size>, Point) | lines_coincide(List<Size>, Line)
+
+Degenerate is Shown {
+  fn text(self) -> Text {
+    match self {
+      :points_coincide(positions, point) => "points {listed(positions)} coincide at {point}"
+      :lines_coincide(positions, line) => "lines {listed(positions)} coincide on {line}"
+    }
+  }
+}
+
+// Writes positions as "0, 1 and 3".
+fn listed(positions: [Size]) -> Text {
+  var text = ""
+  for at, position in positions {
+    if at > 0 {
+      text.add(if at == positions.size - 1 { " and " } else { ", " })
+    }
+
+    text.add_int(position)
+  }
+
+  text
+}

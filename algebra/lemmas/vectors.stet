@@ -61,3 +61,19 @@ pub proof fn cancel(k: Int, a: Int, b: Int) {
   require k != 0
   claim (k * a == k * b) == (a == b)
 }
+
+pub proof fn dot_ignores_scale(u: Vector, k: Int, v: Vector) {
+  require k != 0
+  claim (dot(u.times(k), v) == 0) == (dot(u, v) == 0)
+
+  cancel(k, dot(u, v), 0)
+}
+
+// What `join` and `meet` rely on.
+pub proof fn reduced_cross(u: Vector, v: Vector, lowest: Vector) {
+  require cross(u, v).reduces_to(lowest)
+  claim dot(lowest, u) == 0 and dot(lowest, v) == 0
+
+  dot_ignores_scale(lowest, cross(u, v).scale(), u)
+  dot_ignores_scale(lowest, cross(u, v).scale(), v)
+}
