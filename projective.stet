@@ -5,8 +5,11 @@
 
 pub module
 
-part geometry/points, geometry/incidence, geometry/refusals
+part geometry/points, geometry/incidence, geometry/perspectives, geometry/refusals
 
+import arrays
 import big { Integer }
+import ./algebra/matrices { Matrix }
+import ./algebra/rows { Rows }
 import ./algebra/triples { Triple, vector_of }
 import ./algebra/vectors { Vector, cross, dot, volume }

@@ -2,7 +2,8 @@
 // answers compare. This file is only here for its proofs, and the package's users can't import it.
 
 import big { Integer }
-import ./projective { Line, Point }
+import ./projective { Line, Perspective, Point }
+import ./algebra/rows
 import ./algebra/triples { vector_of }
 import ./algebra/vectors { are_proportional }
 
@@ -20,4 +21,46 @@ pub fn lines_are_equal(a: [Integer; 3], b: [Integer; 3]) -> Bool {
   (l, m) = (Line.from_big(a), Line.from_big(b))
   proof vectors.reduce_alike(vector_of(a), l.value(), vector_of(b), m.value())
   l == m
+}
+
+pub fn maps_keep_points_on_lines(map: Perspective, line: Line, point: Point) -> Bool {
+  claim result
+
+  (new_line, new_point) = (map.map_line(line), map.map_point(point))
+  proof rows.incidence_is_kept(
+    map.value(),
+    line.value(),
+    new_line.value(),
+    point.value(),
+    new_point.value(),
+  )
+  new_line.has(new_point) == line.has(point)
+}
+
+pub fn an_inverse_undoes_its_map(map: Perspective, point: Point) -> Bool {
+  claim result
+
+  (inverse, there) = (map.inverse(), map.map_point(point))
+  back = inverse.map_point(there)
+  proof rows.inverse_sends(map.value(), inverse.value(), point.value(), there.value())
+  proof vectors.reduces_one_way(inverse.value().apply(there.value()), back.value(), point.value())
+  back == point
+}
+
+pub fn composed_maps_apply_in_turn(first: Perspective, second: Perspective, point: Point) -> Bool {
+  claim result
+
+  both = first.then(second)
+  halfway = first.map_point(point)
+  (in_turn, at_once) = (second.map_point(halfway), both.map_point(point))
+  proof rows.product_sends(
+    first.value(),
+    second.value(),
+    both.value(),
+    point.value(),
+    halfway.value(),
+    in_turn.value(),
+  )
+  proof vectors.reduces_one_way(both.value().apply(point.value()), at_once.value(), in_turn.value())
+  at_once == in_turn
 }

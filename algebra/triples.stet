@@ -77,10 +77,8 @@ pub fn Triple.ends_negative(self) -> Bool {
 }
 
 pub fn Triple.divided(self, divisor: Integer) -> Triple {
-  spec k = divisor.value()
-
-  proved require k != 0, divides(k, @x.value()), divides(k, @y.value()), divides(k, @w.value())
-  claim result.value().times(k) == @value()
+  proved require divisor.value() != 0, @value().is_divisible_by(divisor.value())
+  claim result.value().times(divisor.value()) == @value()
 
   Triple { x: quotient(@x, divisor), y: quotient(@y, divisor), w: quotient(@w, divisor) }
 }

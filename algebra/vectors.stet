@@ -18,6 +18,10 @@ pub spec fn Vector.last(self) -> Int {
 
 pub spec fn Vector.content(self) -> Int { euclid(euclid(@w, @y), @x) }
 
+pub spec fn Vector.is_divisible_by(self, k: Int) -> Bool {
+  divides(k, @x) and divides(k, @y) and divides(k, @w)
+}
+
 // Of each family of proportional vectors, exactly one is in lowest terms.
 pub spec fn Vector.is_lowest(self) -> Bool { @content() == 1 and @last() > 0 }
 

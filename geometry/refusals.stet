@@ -9,6 +9,13 @@ AllZero is Shown {
   fn text(self) -> Text { "the numbers can't all be 0" }
 }
 
+// A matrix whose determinant is 0 flattens the plane, so it isn't a perspective.
+pub data SingularMatrix {}
+
+SingularMatrix is Shown {
+  fn text(self) -> Text { "the matrix has no inverse" }
+}
+
 // The inputs don't determine one answer. Each case lists the positions of the inputs at fault,
 // counted from 0, and then what they have in common.
 pub type Degenerate = points_coincide(List<Size>, Point) | lines_coincide(List<Size>, Line)

@@ -1,4 +1,4 @@
-import projective { Line, Point }
+import projective { Line, Perspective, Point }
 
 // Coordinates this small often coincide, line up or lie at infinity.
 pub type Small = Int where -2 <= it <= 2
@@ -12,6 +12,18 @@ pub fn point(triple: Far) -> Point {
 
 pub fn line(triple: Far) -> Line {
   Line.new(triple.0, triple.1, triple.2) catch _ { Line.at_infinity() }
+}
+
+pub type Grid = [[Int; 3]; 3]
+
+// A singular matrix stands for one fixed map, so that every generated matrix is used.
+pub fn perspective(matrix: Grid) -> Perspective {
+  Perspective.new(matrix) catch _ { tilt() }
+}
+
+// A map with no symmetry, which sends the line 2x + y + 9 = 0 to infinity.
+pub fn tilt() -> Perspective {
+  Perspective.new([[3, -1, 4], [1, 5, -7], [2, 1, 9]]) catch _ { panic("it has an inverse") }
 }
 
 // Returns what a call's refusal says.

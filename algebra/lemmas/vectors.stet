@@ -77,3 +77,43 @@ pub proof fn reduced_cross(u: Vector, v: Vector, lowest: Vector) {
   dot_ignores_scale(lowest, cross(u, v).scale(), u)
   dot_ignores_scale(lowest, cross(u, v).scale(), v)
 }
+
+pub proof fn factor_of_content_divides(v: Vector, k: Int) {
+  require divides(absolute(k), v.content())
+  claim v.is_divisible_by(k)
+
+  content_divides(v)
+  prove divides(k, v.content())
+  gcd.division_is_transitive(k, v.content(), v.x)
+  gcd.division_is_transitive(k, v.content(), v.y)
+  gcd.division_is_transitive(k, v.content(), v.w)
+}
+
+pub proof fn scaling_keeps_zero(v: Vector, k: Int) {
+  require k != 0
+  claim v.times(k).is_zero() == v.is_zero()
+}
+
+pub proof fn scales_multiply(v: Vector, j: Int, k: Int) {
+  claim v.times(j).times(k) == v.times(j * k)
+  claim (j * k == 0) == (j == 0 or k == 0)
+}
+
+pub proof fn proportional_reduces(v: Vector, j: Int, lowest: Vector, k: Int) {
+  require lowest.is_lowest(), j != 0, k != 0, v.times(j) == lowest.times(k)
+  claim v.reduces_to(lowest)
+
+  scaling(v, j)
+  scaling(lowest, k)
+  prove k == j * v.scale()
+  cancel(j, v.x, v.scale() * lowest.x)
+  cancel(j, v.y, v.scale() * lowest.y)
+  cancel(j, v.w, v.scale() * lowest.w)
+}
+
+pub proof fn reduces_one_way(v: Vector, a: Vector, b: Vector) {
+  require v.reduces_to(a), v.reduces_to(b)
+  claim a == b
+
+  lowest_is_unique(a, v.scale(), b, v.scale())
+}

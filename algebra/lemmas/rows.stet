@@ -1,0 +1,120 @@
+// Facts about matrices.
+
+part of rows
+
+pub proof fn scale_divides(m: Rows) {
+  claim m.x.is_divisible_by(m.scale()),
+    m.y.is_divisible_by(m.scale()),
+    m.w.is_divisible_by(m.scale())
+
+  unfold m.scale()
+  pair = euclid(m.w.content(), m.y.content())
+  gcd.gcd_divides_both(m.w.content(), m.y.content())
+  gcd.gcd_divides_both(pair, m.x.content())
+  gcd.division_is_transitive(m.content(), pair, m.y.content())
+  gcd.division_is_transitive(m.content(), pair, m.w.content())
+  vectors.factor_of_content_divides(m.x, m.scale())
+  vectors.factor_of_content_divides(m.y, m.scale())
+  vectors.factor_of_content_divides(m.w, m.scale())
+}
+
+pub proof fn volume_is_scaled(m: Rows, a: Vector, b: Vector, c: Vector) {
+  claim volume(m.apply(a), m.apply(b), m.apply(c)) == m.determinant() * volume(a, b, c)
+}
+
+pub proof fn product_is_invertible(m: Rows, n: Rows) {
+  require m.determinant() != 0, n.determinant() != 0
+  claim m.mul(n).determinant() != 0
+
+  volume_is_scaled(n.transposed(), m.x, m.y, m.w)
+  transpose_keeps_determinant(n)
+  vectors.cancel(n.determinant(), m.determinant(), 0)
+}
+
+pub proof fn transpose_keeps_determinant(m: Rows) {
+  claim m.transposed().determinant() == m.determinant()
+}
+
+pub proof fn cofactors_are_invertible(m: Rows) {
+  require m.determinant() != 0
+  claim m.cofactors().determinant() != 0
+
+  prove m.cofactors().determinant() == m.determinant() * m.determinant()
+
+  vectors.cancel(m.determinant(), m.determinant(), 0)
+}
+
+pub proof fn reduced_is_invertible(m: Rows, lowest: Rows) {
+  require m.determinant() != 0, m.reduces_to(lowest)
+  claim lowest.determinant() != 0
+
+  k = m.scale()
+  prove lowest.times(k).determinant() == k * k * k * lowest.determinant()
+}
+
+proof fn adjugate_undoes(m: Rows, v: Vector) {
+  claim m.cofactors().transposed().apply(m.apply(v)) == v.times(m.determinant())
+}
+
+pub proof fn image_is_not_zero(m: Rows, v: Vector) {
+  require m.determinant() != 0, not v.is_zero()
+  claim not m.apply(v).is_zero()
+
+  adjugate_undoes(m, v)
+  vectors.scaling_keeps_zero(v, m.determinant())
+}
+
+proof fn apply_is_linear(m: Rows, v: Vector, k: Int) {
+  claim m.apply(v.times(k)) == m.apply(v).times(k)
+  claim m.times(k).apply(v) == m.apply(v).times(k)
+}
+
+proof fn product_applies_both(m: Rows, n: Rows, v: Vector) {
+  claim m.mul(n).apply(v) == m.apply(n.apply(v))
+}
+
+pub proof fn product_sends(first: Rows, second: Rows, both: Rows, p: Vector, q: Vector, r: Vector) {
+  require first.sends(p, q), second.sends(q, r), second.mul(first).reduces_to(both)
+  claim both.sends(p, r)
+
+  (j, k) = (first.apply(p).scale(), second.apply(q).scale())
+  product_applies_both(second, first, p)
+  apply_is_linear(second, q, j)
+  apply_is_linear(both, p, second.mul(first).scale())
+  vectors.scales_multiply(r, k, j)
+  vectors.proportional_reduces(both.apply(p), second.mul(first).scale(), r, k * j)
+}
+
+pub proof fn inverse_sends(m: Rows, inverse: Rows, p: Vector, q: Vector) {
+  require m.determinant() != 0, m.cofactors().transposed().reduces_to(inverse)
+  require p.is_lowest(), m.sends(p, q)
+  claim inverse.sends(q, p)
+
+  adjugate = m.cofactors().transposed()
+  (j, k) = (adjugate.scale(), m.apply(p).scale())
+  adjugate_undoes(m, p)
+  apply_is_linear(adjugate, q, k)
+  apply_is_linear(inverse, q, j)
+  vectors.scales_multiply(inverse.apply(q), j, k)
+  vectors.proportional_reduces(inverse.apply(q), j * k, p, m.determinant())
+}
+
+proof fn dot_is_scaled(m: Rows, line: Vector, point: Vector) {
+  claim dot(m.cofactors().apply(line), m.apply(point)) == m.determinant() * dot(line, point)
+}
+
+pub proof fn incidence_is_kept(
+  m: Rows,
+  line: Vector,
+  new_line: Vector,
+  point: Vector,
+  new_point: Vector,
+) {
+  require m.determinant() != 0, m.cofactors().sends(line, new_line), m.sends(point, new_point)
+  claim (dot(new_line, new_point) == 0) == (dot(line, point) == 0)
+
+  dot_is_scaled(m, line, point)
+  vectors.cancel(m.determinant(), dot(line, point), 0)
+  vectors.dot_ignores_scale(new_line, m.cofactors().apply(line).scale(), m.apply(point))
+  vectors.dot_ignores_scale(new_point, m.apply(point).scale(), new_line)
+}

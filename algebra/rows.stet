@@ -1,0 +1,54 @@
+// Three-by-three matrices of unbounded integers, in which the package's claims are written. None
+// of this is ever built: matrices.stet has the code that runs.
+
+part lemmas/rows
+
+import ./gcd { divides, euclid }
+import ./vectors { Vector, cross, dot, volume }
+
+pub spec data Rows { x: Vector, y: Vector, w: Vector }
+
+pub spec fn Rows.is_zero(self) -> Bool { @x.is_zero() and @y.is_zero() and @w.is_zero() }
+
+pub spec fn Rows.times(self, k: Int) -> Rows {
+  Rows { x: @x.times(k), y: @y.times(k), w: @w.times(k) }
+}
+
+pub spec fn Rows.apply(self, v: Vector) -> Vector {
+  Vector { x: dot(@x, v), y: dot(@y, v), w: dot(@w, v) }
+}
+
+pub spec fn Rows.transposed(self) -> Rows {
+  Rows {
+    x: Vector { x: @x.x, y: @y.x, w: @w.x },
+    y: Vector { x: @x.y, y: @y.y, w: @w.y },
+    w: Vector { x: @x.w, y: @y.w, w: @w.w },
+  }
+}
+
+pub spec fn Rows.mul(self, other: Rows) -> Rows {
+  columns = other.transposed()
+  Rows { x: columns.apply(@x), y: columns.apply(@y), w: columns.apply(@w) }
+}
+
+pub spec fn Rows.cofactors(self) -> Rows {
+  Rows { x: cross(@y, @w), y: cross(@w, @x), w: cross(@x, @y) }
+}
+
+pub spec fn Rows.determinant(self) -> Int { volume(@x, @y, @w) }
+
+pub spec fn Rows.content(self) -> Int { euclid(euclid(@w.content(), @y.content()), @x.content()) }
+
+// What a matrix is divided by to put it in lowest terms.
+pub spec fn Rows.scale(self) -> Int {
+  opaque
+  last = if not @w.is_zero() { @w } else if not @y.is_zero() { @y } else { @x }
+  if last.last() < 0 { -@content() } else { @content() }
+}
+
+pub spec fn Rows.reduces_to(self, lowest: Rows) -> Bool {
+  @scale() != 0 and self == lowest.times(@scale())
+}
+
+// This matrix maps the point `from` to the point `to`.
+pub spec fn Rows.sends(self, from: Vector, to: Vector) -> Bool { @apply(from).reduces_to(to) }
