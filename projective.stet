@@ -5,7 +5,8 @@
 
 pub module
 
-part geometry/points, geometry/incidence, geometry/perspectives, geometry/refusals
+part geometry/points, geometry/incidence, geometry/perspectives, geometry/refusals, geometry/spread
+part geometry/lemmas/spread
 
 import arrays
 import big { Integer }

@@ -64,3 +64,17 @@ pub fn composed_maps_apply_in_turn(first: Perspective, second: Perspective, poin
   proof vectors.reduces_one_way(both.value().apply(point.value()), at_once.value(), in_turn.value())
   at_once == in_turn
 }
+
+pub fn pairs_are_matched(sources: [Point; 4], targets: [Point; 4], pair: Int) -> Bool {
+  require 0 <= pair < 4
+  claim if succeeds { result }
+
+  map = Perspective.between(sources, targets)
+  image = map.map_point(sources[pair])
+  proof vectors.reduces_one_way(
+    map.value().apply(sources[pair].value()),
+    image.value(),
+    targets[pair].value(),
+  )
+  image == targets[pair]
+}

@@ -52,3 +52,15 @@ pub spec fn Rows.reduces_to(self, lowest: Rows) -> Bool {
 
 // This matrix maps the point `from` to the point `to`.
 pub spec fn Rows.sends(self, from: Vector, to: Vector) -> Bool { @apply(from).reduces_to(to) }
+
+// The four points through which a map between any four and any others is built.
+pub spec fn corner(i: Int) -> Vector {
+  claim result.is_lowest()
+
+  match i {
+    0 => Vector { x: 1, y: 0, w: 0 }
+    1 => Vector { x: 0, y: 1, w: 0 }
+    2 => Vector { x: 0, y: 0, w: 1 }
+    else => Vector { x: 1, y: 1, w: 1 }
+  }
+}

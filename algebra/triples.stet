@@ -32,6 +32,12 @@ pub fn Triple.is_zero(self) -> Bool {
   @x.is_zero() and @y.is_zero() and @w.is_zero()
 }
 
+pub fn Triple.times(self, k: Integer) -> Triple {
+  claim result.value() == @value().times(k.value())
+
+  Triple { x: k.mul(@x), y: k.mul(@y), w: k.mul(@w) }
+}
+
 pub fn Triple.dot(self, other: Triple) -> Integer {
   claim result.value() == vectors.dot(@value(), other.value())
 

@@ -22,6 +22,64 @@ pub fn Perspective.identity() -> Perspective {
   }
 }
 
+// Returns the one map that sends each of four points to its partner. No three of the sources may
+// line up, and nor may three of the targets.
+pub fn Perspective.between(sources: [Point; 4], targets: [Point; 4]) -> Perspective
+    fails DegeneratePairs {
+  claim if succeeds { are_spread(sources, 2) and are_spread(targets, 2) }
+  claim if succeeds {
+    every i in 0..4 { result.value().sends(sources[i].value(), targets[i].value()) }
+  }
+
+  claim if fails DegeneratePairs { side, cause } {
+    cause.is_true_of(if side == :source { sources } else { targets }, 2)
+  }
+
+  from = frame(sources) catch cause { fail DegeneratePairs { side: :source, cause } }
+  to = frame(targets) catch cause { fail DegeneratePairs { side: :target, cause } }
+  back = from.inverse()
+  map = back.then(to)
+  prove every i in 0..4 { map.value().sends(sources[i].value(), targets[i].value()) } by {
+    rows.inverse_sends(from.value(), back.value(), rows.corner(i), sources[i].value())
+    rows.product_sends(
+      back.value(),
+      to.value(),
+      map.value(),
+      sources[i].value(),
+      rows.corner(i),
+      targets[i].value(),
+    )
+  }
+
+  map
+}
+
+// Returns the map that sends (1 : 0 : 0), (0 : 1 : 0), (0 : 0 : 1) and (1 : 1 : 1) to four points.
+fn frame(points: [Point; 4]) -> Perspective fails Degenerate {
+  claim if succeeds { are_spread(points, 2) }
+  claim if succeeds {
+    every i in 0..4 { result.value().sends(rows.corner(i), points[i].value()) }
+  }
+
+  claim if fails cause { cause.is_true_of(points, 2) }
+
+  check_spread(points, 2)
+  proof no_three_line_up(points)
+
+  // The columns are the first three points, weighted by Cramer's rule so as to add up to the last.
+  (a, b, c, d) = (points[0].triple, points[1].triple, points[2].triple, points[3].triple)
+  columns = Matrix {
+    x: a.times(b.cross(c).dot(d)),
+    y: b.times(c.cross(a).dot(d)),
+    w: c.times(a.cross(b).dot(d)),
+  }
+
+  proof rows.frame_is_invertible(a.value(), b.value(), c.value(), d.value())
+  map = perspective_of(columns.transposed())
+  proof rows.frame_sends(a.value(), b.value(), c.value(), d.value(), map.value())
+  map
+}
+
 // Returns the map that multiplies the column (x, y, w) by a matrix, given row by row. So
 // [[1, 0, 5], [0, 1, 0], [0, 0, 1]] adds 5 to x.
 pub fn Perspective.new(matrix: [[Int; 3]; 3]) -> Perspective fails SingularMatrix {

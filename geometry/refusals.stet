@@ -18,15 +18,28 @@ SingularMatrix is Shown {
 
 // The inputs don't determine one answer. Each case lists the positions of the inputs at fault,
 // counted from 0, and then what they have in common.
-pub type Degenerate = points_coincide(List<Size>, Point) | lines_coincide(List<Size>, Line)
+pub type Degenerate =
+  | points_coincide(List<Size>, Point)
+  | points_line_up(List<Size>, Line)
+  | lines_coincide(List<Size>, Line)
 
 Degenerate is Shown {
   fn text(self) -> Text {
     match self {
       :points_coincide(positions, point) => "points {listed(positions)} coincide at {point}"
+      :points_line_up(positions, line) => "points {listed(positions)} line up on {line}"
       :lines_coincide(positions, line) => "lines {listed(positions)} coincide on {line}"
     }
   }
+}
+
+pub type Side = source | target
+
+// The points on one side of four pairs keep them from determining a perspective.
+pub data DegeneratePairs { side: Side, cause: Degenerate }
+
+DegeneratePairs is Shown {
+  fn text(self) -> Text { "{@side} {@cause}" }
 }
 
 // Writes positions as "0, 1 and 3".

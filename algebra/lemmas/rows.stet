@@ -118,3 +118,47 @@ pub proof fn incidence_is_kept(
   vectors.dot_ignores_scale(new_line, m.cofactors().apply(line).scale(), m.apply(point))
   vectors.dot_ignores_scale(new_point, m.apply(point).scale(), new_line)
 }
+
+pub spec fn frame(a: Vector, b: Vector, c: Vector, d: Vector) -> Rows {
+  Rows {
+    x: a.times(volume(b, c, d)),
+    y: b.times(volume(c, a, d)),
+    w: c.times(volume(a, b, d)),
+  }.transposed()
+}
+
+pub proof fn frame_is_invertible(a: Vector, b: Vector, c: Vector, d: Vector) {
+  require volume(a, b, c) != 0, volume(a, b, d) != 0, volume(c, a, d) != 0, volume(b, c, d) != 0
+  claim frame(a, b, c, d).determinant() != 0
+
+  (i, j, k) = (volume(b, c, d), volume(c, a, d), volume(a, b, d))
+  vectors.volume_ignores_scale(a, i, b, j, c, k)
+  transpose_keeps_determinant(Rows { x: a.times(i), y: b.times(j), w: c.times(k) })
+}
+
+pub proof fn frame_sends(a: Vector, b: Vector, c: Vector, d: Vector, lowest: Rows) {
+  require volume(a, b, c) != 0, volume(a, b, d) != 0, volume(c, a, d) != 0, volume(b, c, d) != 0
+  require a.is_lowest(), b.is_lowest(), c.is_lowest(), d.is_lowest()
+  require frame(a, b, c, d).reduces_to(lowest)
+  claim lowest.sends(corner(0), a), lowest.sends(corner(1), b), lowest.sends(corner(2), c)
+  claim lowest.sends(corner(3), d)
+
+  m = frame(a, b, c, d)
+  reduced_sends(m, lowest, corner(0), a, volume(b, c, d))
+  reduced_sends(m, lowest, corner(1), b, volume(c, a, d))
+  reduced_sends(m, lowest, corner(2), c, volume(a, b, d))
+  cramers_rule(a, b, c, d)
+  reduced_sends(m, lowest, corner(3), d, volume(a, b, c))
+}
+
+proof fn cramers_rule(a: Vector, b: Vector, c: Vector, d: Vector) {
+  claim frame(a, b, c, d).apply(corner(3)) == d.times(volume(a, b, c))
+}
+
+proof fn reduced_sends(m: Rows, lowest: Rows, from: Vector, to: Vector, k: Int) {
+  require m.reduces_to(lowest), to.is_lowest(), k != 0, m.apply(from) == to.times(k)
+  claim lowest.sends(from, to)
+
+  apply_is_linear(lowest, from, m.scale())
+  vectors.proportional_reduces(lowest.apply(from), m.scale(), to, k)
+}

@@ -117,3 +117,13 @@ pub proof fn reduces_one_way(v: Vector, a: Vector, b: Vector) {
 
   lowest_is_unique(a, v.scale(), b, v.scale())
 }
+
+pub proof fn volume_ignores_scale(a: Vector, i: Int, b: Vector, j: Int, c: Vector, k: Int) {
+  require i != 0, j != 0, k != 0
+  claim volume(a.times(i), b.times(j), c.times(k)) == i * j * k * volume(a, b, c)
+  claim (volume(a.times(i), b.times(j), c.times(k)) == 0) == (volume(a, b, c) == 0)
+
+  cancel(i, j, 0)
+  cancel(i * j, k, 0)
+  cancel(i * j * k, volume(a, b, c), 0)
+}

@@ -1,0 +1,48 @@
+// Facts about how many points line up.
+
+part of projective
+
+proof fn no_three_line_up(points: [Point; 4]) {
+  spec a = points[0].value()
+  spec b = points[1].value()
+  spec c = points[2].value()
+  spec d = points[3].value()
+
+  require are_spread(points, 2)
+
+  claim volume(a, b, c) != 0, volume(a, b, d) != 0, volume(c, a, d) != 0, volume(b, c, d) != 0
+
+  count_of_four(points[0], points[1], points)
+  count_of_four(points[0], points[2], points)
+  count_of_four(points[1], points[2], points)
+  prove count_in_line(points[0], points[1], points) <= 2
+  prove count_in_line(points[0], points[2], points) <= 2
+  prove count_in_line(points[1], points[2], points) <= 2
+  prove volume(c, a, d) == -volume(a, c, d)
+  prove volume(a, b, a) == 0 and volume(a, b, b) == 0
+  prove volume(a, c, a) == 0 and volume(a, c, c) == 0
+  prove volume(b, c, b) == 0 and volume(b, c, c) == 0
+}
+
+proof fn count_of_four(p: Point, q: Point, points: [Point; 4]) {
+  claim count_in_line(p, q, points)
+    == one_if_in_line(p, q, points[0])
+      + one_if_in_line(p, q, points[1])
+      + one_if_in_line(p, q, points[2])
+      + one_if_in_line(p, q, points[3])
+}
+
+spec fn one_if_in_line(p: Point, q: Point, r: Point) -> Int {
+  if volume(p.value(), q.value(), r.value()) == 0 { 1 } else { 0 }
+}
+
+proof fn join_has_those_in_line(p: Point, q: Point, line: Line, points: [Point]) {
+  require cross(p.value(), q.value()).reduces_to(line.value())
+  claim count_in_line(p, q, points) == points.count(point => dot(line.value(), point.value()) == 0)
+
+  prove every r in points {
+    (dot(line.value(), r.value()) == 0) == (volume(p.value(), q.value(), r.value()) == 0)
+  } by {
+    vectors.dot_ignores_scale(line.value(), cross(p.value(), q.value()).scale(), r.value())
+  }
+}
