@@ -5,7 +5,8 @@
 
 pub module
 
-part geometry/points, geometry/incidence, geometry/perspectives, geometry/refusals, geometry/spread
+part geometry/points, geometry/incidence, geometry/perspectives, geometry/conics
+part geometry/refusals, geometry/spread
 part geometry/lemmas/spread
 
 import arrays

@@ -2,7 +2,7 @@
 // answers compare. This file is only here for its proofs, and the package's users can't import it.
 
 import big { Integer }
-import ./projective { Line, Perspective, Point }
+import ./projective { Conic, Line, Perspective, Point }
 import ./algebra/rows
 import ./algebra/triples { vector_of }
 import ./algebra/vectors { are_proportional }
@@ -77,4 +77,18 @@ pub fn pairs_are_matched(sources: [Point; 4], targets: [Point; 4], pair: Int) ->
     targets[pair].value(),
   )
   image == targets[pair]
+}
+
+pub fn maps_keep_points_on_conics(map: Perspective, conic: Conic, point: Point) -> Bool {
+  claim result
+
+  (new_conic, new_point) = (map.map_conic(conic), map.map_point(point))
+  proof rows.conic_is_kept(
+    map.value(),
+    conic.value(),
+    new_conic.value(),
+    point.value(),
+    new_point.value(),
+  )
+  new_conic.has(new_point) == conic.has(point)
 }

@@ -1,7 +1,7 @@
 // Three-by-three matrices of unbounded integers, in which the package's claims are written. None
 // of this is ever built: matrices.stet has the code that runs.
 
-part lemmas/rows
+part lemmas/rows, lemmas/conics
 
 import ./gcd { divides, euclid }
 import ./vectors { Vector, cross, dot, volume }
@@ -64,3 +64,11 @@ pub spec fn corner(i: Int) -> Vector {
     else => Vector { x: 1, y: 1, w: 1 }
   }
 }
+
+pub spec fn Rows.is_symmetric(self) -> Bool { self == @transposed() }
+
+// This is 0 at the points of the conic that has this matrix.
+pub spec fn Rows.form(self, v: Vector) -> Int { dot(v, @apply(v)) }
+
+// The conic whose points `map` sends to this conic's.
+pub spec fn Rows.pulled_back(self, map: Rows) -> Rows { @mul(map).transposed().mul(map) }

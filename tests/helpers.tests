@@ -1,4 +1,4 @@
-import projective { Line, Perspective, Point }
+import projective { Conic, Line, Perspective, Point }
 
 // Coordinates this small often coincide, line up or lie at infinity.
 pub type Small = Int where -2 <= it <= 2
@@ -24,6 +24,16 @@ pub fn perspective(matrix: Grid) -> Perspective {
 // A map with no symmetry, which sends the line 2x + y + 9 = 0 to infinity.
 pub fn tilt() -> Perspective {
   Perspective.new([[3, -1, 4], [1, 5, -7], [2, 1, 9]]) catch _ { panic("it has an inverse") }
+}
+
+// Six zeros stand for the circle, so that all generated coefficients are used.
+pub fn conic(coefficients: [Int; 6]) -> Conic {
+  Conic.new(coefficients) catch _ { circle() }
+}
+
+// The circle of radius 5 around the origin.
+pub fn circle() -> Conic {
+  Conic.new([1, 0, 1, 0, 0, -25]) catch _ { panic("it isn't all 0") }
 }
 
 // Returns what a call's refusal says.

@@ -1,0 +1,114 @@
+// Conics, and their equations.
+
+part of projective
+
+// The points where ax² + bxy + cy² + dxw + eyw + fw² = 0. It's kept as the symmetric matrix M for
+// which p · Mp is a multiple of that sum.
+pub type Conic { matrix: Matrix }
+  claim @matrix.value().is_symmetric() and not @matrix.value().is_zero()
+
+Conic is Equal
+
+// The first three depend on where infinity is, so a perspective can turn one into another.
+pub type ConicKind =
+  | ellipse
+  | parabola
+  | hyperbola
+  | degenerate  // Two lines, one line or one point.
+  | empty       // No points at all, as with x² + y² + 1 = 0.
+
+// Prints the equation for ordinary points, as in "x^2 + 4y^2 - 25 = 0".
+Conic is Shown {
+  fn text(self) -> Text {
+    powers = ["x^2", "xy", "y^2", "x", "y", ""]
+    var text = ""
+    for at, coefficient in @coefficients() {
+      if coefficient.is_zero() { continue }
+      if not text.is_empty() {
+        text.add(if coefficient.negative { " - " } else { " + " })
+      }
+
+      if coefficient.magnitude.to_u64() != 1 or powers[at] == "" {
+        text.add("{coefficient.magnitude}")
+      }
+
+      text.add(powers[at])
+    }
+
+    text + " = 0"
+  }
+}
+
+// A conic's matrix, for use in claims.
+internal spec fn Conic.value(self) -> Rows { @matrix.value() }
+
+// Takes [a, b, c, d, e, f], and returns the conic ax² + bxy + cy² + dx + ey + f = 0.
+pub fn Conic.new(coefficients: [Int; 6]) -> Conic fails AllZero {
+  Conic.from_big(arrays.map(coefficients, n => Integer.from_int(n)))
+}
+
+// The same as `new`, for numbers of any size.
+pub fn Conic.from_big(coefficients: [Integer; 6]) -> Conic fails AllZero {
+  [a, b, c, d, e, f] = coefficients
+  doubled = Matrix {
+    x: Triple { x: a.mul_int(2), y: b, w: d },
+    y: Triple { x: b, y: c.mul_int(2), w: e },
+    w: Triple { x: d, y: e, w: f.mul_int(2) },
+  }
+
+  if doubled.is_zero() { fail AllZero {} }
+  conic_of(doubled)
+}
+
+// Returns [a, b, c, d, e, f] as `new` takes them. They share no factor, and the first that isn't 0
+// is positive.
+pub fn Conic.coefficients(self) -> [Integer; 6] {
+  Matrix { x, y, w } = @matrix
+  terms = [x.x, x.y.mul_int(2), y.y, x.w.mul_int(2), y.w.mul_int(2), w.w]
+
+  // The matrix is in lowest terms, so only the doubling can have made a common factor.
+  halvings: Size = if terms.any(term => term.magnitude.is_odd()) { 0 } else { 1 }
+  first = terms.first_where(term => not term.is_zero()) else panic("a conic is never all 0")
+  arrays.map(terms, term => term.mul_int(first.sign()).shr(halvings))
+}
+
+// Returns true if the point is exactly on this conic.
+pub fn Conic.has(self, point: Point) -> Bool {
+  claim result == (@value().form(point.value()) == 0)
+
+  point.triple.dot(@matrix.apply(point.triple)).is_zero()
+}
+
+pub fn Conic.kind(self) -> ConicKind {
+  claim (result == :degenerate) == (@value().determinant() == 0)
+
+  determinant = @matrix.determinant()
+  if determinant.is_zero() { return :degenerate }
+
+  // This sign says whether the conic crosses the line at infinity, touches it or misses it.
+  match @matrix.x.cross(@matrix.y).w.sign() {
+    -1 => :hyperbola
+    0 => :parabola
+    else => if determinant.negative == @matrix.x.x.negative { :empty } else { :ellipse }
+  }
+}
+
+// Returns the conic that has the images of this conic's points.
+pub fn Perspective.map_conic(self, conic: Conic) -> Conic {
+  claim conic.value().pulled_back(@value().cofactors().transposed()).reduces_to(result.value())
+
+  back = @matrix.cofactors().transposed()
+  proof rows.cofactors_are_invertible(@value())
+  proof rows.transpose_keeps_determinant(@value().cofactors())
+  proof rows.pullback_is_a_conic(conic.value(), back.value())
+  conic_of(conic.matrix.mul(back).transposed().mul(back))
+}
+
+fn conic_of(matrix: Matrix) -> Conic {
+  proved require matrix.value().is_symmetric(), not matrix.value().is_zero()
+  claim matrix.value().reduces_to(result.value())
+
+  lowest = matrix.reduced()
+  proof rows.reduced_is_a_conic(matrix.value(), lowest.value())
+  Conic { matrix: lowest }
+}
