@@ -11,6 +11,20 @@ pub data Matrix { x: Triple, y: Triple, w: Triple }
 
 pub spec fn Matrix.value(self) -> Rows { Rows { x: @x.value(), y: @y.value(), w: @w.value() } }
 
+// The matrix of the conic that's made of two lines.
+pub fn Matrix.line_pair(l: Triple, m: Triple) -> Matrix {
+  claim result.value() == rows.line_pair(l.value(), m.value())
+
+  outer = Matrix { x: m.times(l.x), y: m.times(l.y), w: m.times(l.w) }
+  outer.add(outer.transposed())
+}
+
+pub fn Matrix.add(self, other: Matrix) -> Matrix {
+  claim result.value() == @value().plus(other.value())
+
+  Matrix { x: @x.add(other.x), y: @y.add(other.y), w: @w.add(other.w) }
+}
+
 pub fn Matrix.is_zero(self) -> Bool {
   claim result == @value().is_zero()
 

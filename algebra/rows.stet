@@ -14,6 +14,10 @@ pub spec fn Rows.times(self, k: Int) -> Rows {
   Rows { x: @x.times(k), y: @y.times(k), w: @w.times(k) }
 }
 
+pub spec fn Rows.plus(self, other: Rows) -> Rows {
+  Rows { x: @x.plus(other.x), y: @y.plus(other.y), w: @w.plus(other.w) }
+}
+
 pub spec fn Rows.apply(self, v: Vector) -> Vector {
   Vector { x: dot(@x, v), y: dot(@y, v), w: dot(@w, v) }
 }
@@ -72,3 +76,8 @@ pub spec fn Rows.form(self, v: Vector) -> Int { dot(v, @apply(v)) }
 
 // The conic whose points `map` sends to this conic's.
 pub spec fn Rows.pulled_back(self, map: Rows) -> Rows { @mul(map).transposed().mul(map) }
+
+pub spec fn line_pair(l: Vector, m: Vector) -> Rows {
+  outer = Rows { x: m.times(l.x), y: m.times(l.y), w: m.times(l.w) }
+  outer.plus(outer.transposed())
+}

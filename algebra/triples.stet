@@ -38,6 +38,12 @@ pub fn Triple.times(self, k: Integer) -> Triple {
   Triple { x: k.mul(@x), y: k.mul(@y), w: k.mul(@w) }
 }
 
+pub fn Triple.add(self, other: Triple) -> Triple {
+  claim result.value() == @value().plus(other.value())
+
+  Triple { x: @x.add(other.x), y: @y.add(other.y), w: @w.add(other.w) }
+}
+
 pub fn Triple.dot(self, other: Triple) -> Integer {
   claim result.value() == vectors.dot(@value(), other.value())
 

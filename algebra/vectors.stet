@@ -11,6 +11,10 @@ pub spec fn Vector.is_zero(self) -> Bool { @x == 0 and @y == 0 and @w == 0 }
 
 pub spec fn Vector.times(self, k: Int) -> Vector { Vector { x: k * @x, y: k * @y, w: k * @w } }
 
+pub spec fn Vector.plus(self, other: Vector) -> Vector {
+  Vector { x: @x + other.x, y: @y + other.y, w: @w + other.w }
+}
+
 // The last number that isn't 0, if there is one.
 pub spec fn Vector.last(self) -> Int {
   if @w != 0 { @w } else if @y != 0 { @y } else { @x }

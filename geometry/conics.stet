@@ -42,6 +42,31 @@ Conic is Shown {
 // A conic's matrix, for use in claims.
 internal spec fn Conic.value(self) -> Rows { @matrix.value() }
 
+// Returns the one conic through five points. If three of them line up, it's a pair of lines. If
+// four do, or if two coincide, many conics pass through them, and the call is refused.
+pub fn Conic.through(points: [Point; 5]) -> Conic fails Degenerate {
+  claim if succeeds { are_spread(points, 3) }
+  claim if succeeds {
+    every point in points { result.value().form(point.value()) == 0 }
+  }
+
+  claim if fails cause { cause.is_true_of(points, 3) }
+
+  check_spread(points, 3)
+  proof five_fix_a_conic(points)
+
+  // Each of two pairs of lines has the first four points, and so does any mix of the pairs. These
+  // weights make them cancel at the fifth.
+  (a, b, c, d) = (points[0].triple, points[1].triple, points[2].triple, points[3].triple)
+  e = points[4].triple
+  (ab, cd, ac, bd) = (a.cross(b), c.cross(d), a.cross(c), b.cross(d))
+  first = Matrix.line_pair(ab.times(ac.dot(e)), cd.times(bd.dot(e)))
+  second = Matrix.line_pair(ac.times(ab.dot(e).neg()), bd.times(cd.dot(e)))
+  conic = conic_of(first.add(second))
+  proof rows.through_has_all(a.value(), b.value(), c.value(), d.value(), e.value(), conic.value())
+  conic
+}
+
 // Takes [a, b, c, d, e, f], and returns the conic ax² + bxy + cy² + dx + ey + f = 0.
 pub fn Conic.new(coefficients: [Int; 6]) -> Conic fails AllZero {
   Conic.from_big(arrays.map(coefficients, n => Integer.from_int(n)))

@@ -127,3 +127,11 @@ pub proof fn volume_ignores_scale(a: Vector, i: Int, b: Vector, j: Int, c: Vecto
   cancel(i * j, k, 0)
   cancel(i * j * k, volume(a, b, c), 0)
 }
+
+pub proof fn repeats_have_no_volume(a: Vector, b: Vector) {
+  claim volume(a, b, a) == 0 and volume(a, b, b) == 0
+}
+
+pub proof fn volume_in_any_order(a: Vector, b: Vector, c: Vector) {
+  claim volume(a, c, b) == -volume(a, b, c) and volume(b, c, a) == volume(a, b, c)
+}

@@ -46,3 +46,50 @@ proof fn join_has_those_in_line(p: Point, q: Point, line: Line, points: [Point])
     vectors.dot_ignores_scale(line.value(), cross(p.value(), q.value()).scale(), r.value())
   }
 }
+
+proof fn five_fix_a_conic(points: [Point; 5]) {
+  spec conic = rows.through(
+    points[0].value(),
+    points[1].value(),
+    points[2].value(),
+    points[3].value(),
+    points[4].value(),
+  )
+
+  require are_spread(points, 3)
+
+  claim conic.is_symmetric() and not conic.is_zero()
+
+  no_four_line_up(points, 0, 1, 2, 3)
+  no_four_line_up(points, 0, 2, 1, 3)
+  no_four_line_up(points, 0, 3, 1, 2)
+  no_four_line_up(points, 1, 2, 0, 3)
+  no_four_line_up(points, 1, 3, 0, 2)
+  no_four_line_up(points, 2, 3, 0, 1)
+  no_four_line_up(points, 0, 4, 1, 2)
+  no_four_line_up(points, 1, 4, 0, 3)
+  no_four_line_up(points, 2, 4, 0, 3)
+  no_four_line_up(points, 3, 4, 1, 2)
+  rows.through_is_a_conic(
+    points[0].value(),
+    points[1].value(),
+    points[2].value(),
+    points[3].value(),
+    points[4].value(),
+  )
+}
+
+proof fn no_four_line_up(points: [Point; 5], i: Int, j: Int, k: Int, l: Int) {
+  require are_spread(points, 3), 0 <= i < j < 5, 0 <= k < l < 5, k != i, k != j, l != i, l != j
+  claim not rows.in_line(points[i].value(), points[j].value(), points[k].value(), points[l].value())
+
+  (p, q) = (points[i], points[j])
+  prove count_in_line(p, q, points) <= 3
+  vectors.repeats_have_no_volume(p.value(), q.value())
+  prove count_in_line(p, q, points)
+    == one_if_in_line(p, q, points[0])
+      + one_if_in_line(p, q, points[1])
+      + one_if_in_line(p, q, points[2])
+      + one_if_in_line(p, q, points[3])
+      + one_if_in_line(p, q, points[4])
+}
