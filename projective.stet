@@ -6,7 +6,7 @@
 pub module
 
 part geometry/points, geometry/incidence, geometry/perspectives, geometry/conics
-part geometry/refusals, geometry/spread
+part geometry/tangents, geometry/refusals, geometry/spread
 part geometry/lemmas/spread
 
 import arrays

@@ -92,3 +92,16 @@ pub fn maps_keep_points_on_conics(map: Perspective, conic: Conic, point: Point) 
   )
   new_conic.has(new_point) == conic.has(point)
 }
+
+pub fn a_tangent_touches_once(conic: Conic, point: Point, other: Point) -> Bool {
+  claim if succeeds { result }
+
+  tangent = conic.tangent_at(point)
+  proof rows.tangent_has_its_point(conic.value(), point.value(), tangent.value())
+  if conic.kind() == :degenerate or not (conic.has(other) and tangent.has(other)) {
+    return tangent.has(point)
+  }
+
+  proof rows.tangent_has_no_other(conic.value(), point.value(), tangent.value(), other.value())
+  other == point
+}

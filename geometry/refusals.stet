@@ -42,6 +42,18 @@ DegeneratePairs is Shown {
   fn text(self) -> Text { "{@side} {@cause}" }
 }
 
+// Every line through a singular point touches the conic. Only a degenerate conic has one.
+pub type NoTangent = off_conic(Point) | singular(Point)
+
+NoTangent is Shown {
+  fn text(self) -> Text {
+    match self {
+      :off_conic(point) => "{point} isn't on the conic"
+      :singular(point) => "the conic has no single tangent at {point}, where its lines meet"
+    }
+  }
+}
+
 // Writes positions as "0, 1 and 3".
 fn listed(positions: [Size]) -> Text {
   var text = ""

@@ -36,6 +36,11 @@ pub fn circle() -> Conic {
   Conic.new([1, 0, 1, 0, 0, -25]) catch _ { panic("it isn't all 0") }
 }
 
+// Where the line through (-5, 0) with this slope crosses the circle again.
+pub fn on_circle(slope: Int) -> Point {
+  point((5 - 5 * slope * slope, 10 * slope, 1 + slope * slope))
+}
+
 // Returns what a call's refusal says.
 pub fn refusal<T, E: Shown>(call: fn() -> T fails E) -> Text {
   _ = call() catch e { return "{e}" }

@@ -135,3 +135,41 @@ pub proof fn repeats_have_no_volume(a: Vector, b: Vector) {
 pub proof fn volume_in_any_order(a: Vector, b: Vector, c: Vector) {
   claim volume(a, c, b) == -volume(a, b, c) and volume(b, c, a) == volume(a, b, c)
 }
+
+// Two lines that share two points are one line.
+pub proof fn join_is_unique(p: Vector, q: Vector, l: Vector, m: Vector) {
+  require not cross(p, q).is_zero(), dot(l, p) == 0, dot(l, q) == 0, dot(m, p) == 0, dot(m, q) == 0
+  claim cross(l, m).is_zero()
+
+  n = cross(p, q)
+  is_along_join(p, q, l)
+  is_along_join(p, q, m)
+  positive_square(n)
+  prove cross(l.times(dot(n, n)), m.times(dot(n, n))).is_zero() by {
+    multiples_are_proportional(n, dot(n, l), dot(n, m))
+  }
+
+  proportion_ignores_scale(l, dot(n, n), m, dot(n, n))
+}
+
+proof fn multiples_are_proportional(v: Vector, j: Int, k: Int) {
+  claim cross(v.times(j), v.times(k)).is_zero()
+}
+
+proof fn is_along_join(p: Vector, q: Vector, l: Vector) {
+  spec n = cross(p, q)
+
+  require dot(l, p) == 0, dot(l, q) == 0
+
+  claim l.times(dot(n, n)) == n.times(dot(n, l))
+
+  triple_product(l, p, q)
+  prove cross(l, n).is_zero()
+  triple_product(n, l, n)
+}
+
+proof fn triple_product(a: Vector, b: Vector, c: Vector) {
+  claim cross(a, cross(b, c)) == b.times(dot(a, c)).plus(c.times(-dot(a, b)))
+}
+
+pub proof fn positive_square(v: Vector) { claim (dot(v, v) > 0) == not v.is_zero() }

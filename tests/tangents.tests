@@ -1,0 +1,33 @@
+import projective { Conic, Line, Point }
+import ./helpers { Grid, circle, on_circle, perspective, refusal }
+
+test "a circle's tangent is at right angles to its radius" {
+  expect circle().tangent_at(Point.at(3, 4)) == Line.new(3, 4, -25)
+  expect circle().tangent_at(Point.at(-5, 0)) == Line.new(1, 0, 5)
+}
+
+test "the tangents at infinity are asymptotes, or a parabola's line at infinity" {
+  up = Point.new(0, 1, 0)
+  expect Conic.new([0, 1, 0, 0, -2, -1]).tangent_at(up) == Line.new(1, 0, -2)
+  expect Conic.new([1, 0, 0, 0, -1, 0]).tangent_at(up) == Line.at_infinity()
+}
+
+test "a point off the conic has a polar, but no tangent" {
+  expect refusal(() => circle().tangent_at(Point.at(7, 1))) == "(7 : 1 : 1) isn't on the conic"
+  expect circle().polar(Point.at(7, 1)) == Line.new(7, 1, -25)
+  expect circle().polar(Point.at(0, 0)) == Line.at_infinity()
+}
+
+test "a pair of lines has tangents, except where they cross" {
+  axes = Conic.new([0, 1, 0, 0, 0, 0])
+  expect axes.tangent_at(Point.at(3, 0)) == Line.new(0, 1, 0)
+  expect axes.polar(Point.at(0, 0)) is none
+  expect refusal(() => axes.tangent_at(Point.at(0, 0)))
+    == "the conic has no single tangent at (0 : 0 : 1), where its lines meet"
+}
+
+test "a tangent is still a tangent after a map" (matrix: Grid, slope: i16) {
+  (map, touching) = (perspective(matrix), on_circle(slope))
+  expect map.map_conic(circle()).tangent_at(map.map_point(touching))
+    == map.map_line(circle().tangent_at(touching))
+}
