@@ -54,6 +54,18 @@ NoTangent is Shown {
   }
 }
 
+// There are answers, but a list of integer triples can't hold them.
+pub type NoExactAnswer = irrational | infinitely_many
+
+NoExactAnswer is Shown {
+  fn text(self) -> Text {
+    match self {
+      :irrational => "the answers need a square root that isn't whole"
+      :infinitely_many => "the whole line is part of the conic"
+    }
+  }
+}
+
 // Writes positions as "0, 1 and 3".
 fn listed(positions: [Size]) -> Text {
   var text = ""

@@ -22,3 +22,46 @@ pub fn Conic.polar(self, point: Point) -> Line? {
   gradient = @matrix.apply(point.triple)
   if gradient.is_zero() { none } else { Line { triple: gradient.reduced() } }
 }
+
+// Returns the points that a line shares with this conic: two if it cuts it, one if it touches it,
+// and none if it misses. If one of two is a triple of integers, so is the other.
+pub fn Conic.crossings(self, line: Line) -> List<Point> fails NoExactAnswer {
+  // The line's points are sp + tq, and those on the conic have as² + 2bst + ct² = 0.
+  (p, q) = two_points_on(line)
+  (a, b, c) = (@pairing(p, p), @pairing(p, q), @pairing(q, q))
+  if a.is_zero() and b.is_zero() and c.is_zero() { fail :infinitely_many }
+
+  discriminant = b.mul(b).sub(a.mul(c))
+  if discriminant.negative { return [] }
+  root = discriminant.magnitude.sqrt().to_integer()
+  if root.mul(root) != discriminant { fail :irrational }
+
+  // The quadratic formula gives each s : t in two forms. Both are needed, since one may be 0 : 0.
+  (upper, lower) = (root.sub(b), root.add(b).neg())
+  var found = List<Point>()
+  for (s, t) in [(upper, a), (c, lower), (lower, a), (c, upper)] {
+    triple = p.times(s).add(q.times(t))
+    if not triple.is_zero() { found.push_unique(Point { triple: triple.reduced() }) }
+  }
+
+  found
+}
+
+// Returns the tangents that pass through a point: two from outside this conic, one from a point on
+// it, and none from inside. A degenerate conic's only tangents are its own lines.
+pub fn Conic.tangents_from(self, point: Point) -> List<Line> fails NoTangent | NoExactAnswer {
+  if @has(point) { return [@tangent_at(point)] }
+  if @kind() == :degenerate { return [] }
+
+  chord = @polar(point) else panic("a singular point would be on the conic")
+  @crossings(chord).map(touching => @tangent_at(touching))
+}
+
+fn Conic.pairing(self, p: Triple, q: Triple) -> Integer { p.dot(@matrix.apply(q)) }
+
+// The first is at infinity. The second differs from it, since the two triples are at right angles.
+fn two_points_on(line: Line) -> (Triple, Triple) {
+  axis = if line == Line.at_infinity() { Triple.new(1, 0, 0) } else { Triple.new(0, 0, 1) }
+  first = line.triple.cross(axis)
+  (first, line.triple.cross(first))
+}
