@@ -6,12 +6,13 @@
 pub module
 
 part geometry/points, geometry/incidence, geometry/perspectives, geometry/conics
-part geometry/tangents, geometry/refusals, geometry/spread
+part geometry/tangents, geometry/ratios, geometry/refusals, geometry/spread
 part geometry/lemmas/spread
 
 import arrays
 import big { Integer }
 import ./algebra/matrices { Matrix }
+import ./algebra/ratios { Four }
 import ./algebra/rows { Rows }
 import ./algebra/triples { Triple, vector_of }
 import ./algebra/vectors { Vector, cross, dot, volume }

@@ -2,7 +2,8 @@
 // answers compare. This file is only here for its proofs, and the package's users can't import it.
 
 import big { Integer }
-import ./projective { Conic, Line, Perspective, Point }
+import ./projective { Conic, Line, Perspective, Point, four_lines, four_points }
+import ./algebra/ratios
 import ./algebra/rows
 import ./algebra/triples { vector_of }
 import ./algebra/vectors { are_proportional }
@@ -104,4 +105,38 @@ pub fn a_tangent_touches_once(conic: Conic, point: Point, other: Point) -> Bool 
 
   proof rows.tangent_has_no_other(conic.value(), point.value(), tangent.value(), other.value())
   other == point
+}
+
+pub fn maps_keep_cross_ratios(map: Perspective, points: [Point; 4]) -> Bool {
+  claim if succeeds { result }
+
+  [a, b, c, d] = points
+  images = [map.map_point(a), map.map_point(b), map.map_point(c), map.map_point(d)]
+  (before, after) = (projective.cross_ratio(points), projective.cross_ratio(images))
+  proof ratios.ratio_is_kept(
+    map.value(),
+    four_points(points),
+    before.value(),
+    four_points(images),
+    after.value(),
+  )
+  before == after
+}
+
+pub fn maps_keep_cross_ratios_of_lines(map: Perspective, lines: [Line; 4]) -> Bool {
+  claim if succeeds { result }
+
+  [a, b, c, d] = lines
+  images = [map.map_line(a), map.map_line(b), map.map_line(c), map.map_line(d)]
+  (before, after) =
+    (projective.cross_ratio_of_lines(lines), projective.cross_ratio_of_lines(images))
+  proof rows.cofactors_are_invertible(map.value())
+  proof ratios.ratio_is_kept(
+    map.value().cofactors(),
+    four_lines(lines),
+    before.value(),
+    four_lines(images),
+    after.value(),
+  )
+  before == after
 }

@@ -42,6 +42,20 @@ DegeneratePairs is Shown {
   fn text(self) -> Text { "{@side} {@cause}" }
 }
 
+// Four points have no cross-ratio, since the three at these positions make a triangle.
+pub data NotCollinear { positions: [Size; 3] }
+
+NotCollinear is Shown {
+  fn text(self) -> Text { "points {listed(@positions)} aren't on one line" }
+}
+
+// Four lines have no cross-ratio, since the three at these positions make a triangle.
+pub data NotConcurrent { positions: [Size; 3] }
+
+NotConcurrent is Shown {
+  fn text(self) -> Text { "lines {listed(@positions)} don't pass through one point" }
+}
+
 // Every line through a singular point touches the conic. Only a degenerate conic has one.
 pub type NoTangent = off_conic(Point) | singular(Point)
 

@@ -69,14 +69,17 @@ spec fn count_in_line(p: Point, q: Point, points: [Point]) -> Int {
 // common.
 spec fn Degenerate.is_true_of(self, points: [Point], most_in_line: Int) -> Bool {
   match self {
-    :points_coincide(named, shared) => named.size > 1
-      and are_positions(named, points.size)
-      and every at, point in points { named.has(at) == (point == shared) }
+    :points_coincide(named, shared) => named.size > 1 and are_copies(named, shared, points)
     :points_line_up(named, line) => named.size > most_in_line
       and are_positions(named, points.size)
       and every at, point in points { named.has(at) == (dot(line.value(), point.value()) == 0) }
     else => false
   }
+}
+
+spec fn are_copies(named: [Size], shared: Point, points: [Point]) -> Bool {
+  are_positions(named, points.size)
+    and every at, point in points { named.has(at) == (point == shared) }
 }
 
 // Each is a position in a list of this size, and they rise.

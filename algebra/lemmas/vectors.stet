@@ -168,7 +168,7 @@ proof fn is_along_join(p: Vector, q: Vector, l: Vector) {
   triple_product(n, l, n)
 }
 
-proof fn triple_product(a: Vector, b: Vector, c: Vector) {
+pub proof fn triple_product(a: Vector, b: Vector, c: Vector) {
   claim cross(a, cross(b, c)) == b.times(dot(a, c)).plus(c.times(-dot(a, b)))
 }
 
