@@ -9,7 +9,6 @@ part geometry/points, geometry/incidence, geometry/perspectives, geometry/conics
 part geometry/tangents, geometry/ratios, geometry/refusals, geometry/spread
 part geometry/lemmas/spread
 
-import arrays
 import big { Integer }
 import ./algebra/matrices { Matrix }
 import ./algebra/ratios { Four }

@@ -1,7 +1,6 @@
 // Draws a tiled floor with a round pond in perspective, and prints it as an SVG file. Every
 // construction is exact, and numbers are only rounded as they're written out.
 
-import arrays
 import markup
 import projective { Conic, Line, Perspective, Point, cross_ratio, join, meet }
 
@@ -43,8 +42,9 @@ fn main() {
   shapes += [label(left, "start"), label(right, "end")]
 
   steps = [Point.at(0, 0), Point.at(2, 0), Point.at(4, 0), Point.at(6, 0)]
-  seen = arrays.map(steps, step => camera.map_point(step))
-  ratios = "{cross_ratio(steps)} on the floor, and {cross_ratio(seen)} in the picture"
+  seen = steps.map(step => camera.map_point(step))
+  seen_ratio = cross_ratio([seen[0], seen[1], seen[2], seen[3]])
+  ratios = "{cross_ratio(steps)} on the floor, and {seen_ratio} in the picture"
   caption = "Four evenly spaced corners have the cross-ratio {ratios}."
   svg: Html = """
     <svg xmlns="http://www.w3.org/2000/svg" viewBox="-120 0 1200 640" font-family="sans-serif">

@@ -69,7 +69,8 @@ pub fn Conic.through(points: [Point; 5]) -> Conic fails Degenerate {
 
 // Takes [a, b, c, d, e, f], and returns the conic ax² + bxy + cy² + dx + ey + f = 0.
 pub fn Conic.new(coefficients: [Int; 6]) -> Conic fails AllZero {
-  Conic.from_big(arrays.map(coefficients, n => Integer.from_int(n)))
+  k = coefficients.map(n => Integer.from_int(n))
+  Conic.from_big([k[0], k[1], k[2], k[3], k[4], k[5]])
 }
 
 // The same as `new`, for numbers of any size.
@@ -89,12 +90,14 @@ pub fn Conic.from_big(coefficients: [Integer; 6]) -> Conic fails AllZero {
 // is positive.
 pub fn Conic.coefficients(self) -> [Integer; 6] {
   Matrix { x, y, w } = @matrix
-  terms = [x.x, x.y.mul_int(2), y.y, x.w.mul_int(2), y.w.mul_int(2), w.w]
+  var terms = [x.x, x.y.mul_int(2), y.y, x.w.mul_int(2), y.w.mul_int(2), w.w]
 
   // The matrix is in lowest terms, so only the doubling can have made a common factor.
   halvings: Size = if terms.any(term => term.magnitude.is_odd()) { 0 } else { 1 }
   first = terms.first_where(term => not term.is_zero()) else panic("a conic is never all 0")
-  arrays.map(terms, term => term.mul_int(first.sign()).shr(halvings))
+  sign = first.sign()
+  for edit term in terms { term = term.mul_int(sign).shr(halvings) }
+  terms
 }
 
 // Returns true if the point is exactly on this conic.

@@ -83,7 +83,8 @@ fn frame(points: [Point; 4]) -> Perspective fails Degenerate {
 // Returns the map that multiplies the column (x, y, w) by a matrix, given row by row. So
 // [[1, 0, 5], [0, 1, 0], [0, 0, 1]] adds 5 to x.
 pub fn Perspective.new(matrix: [[Int; 3]; 3]) -> Perspective fails SingularMatrix {
-  Perspective.from_big(arrays.map(matrix, row => arrays.map(row, n => Integer.from_int(n))))
+  wide = matrix.map(row => Triple.new(row[0], row[1], row[2]))
+  Perspective.from_big([wide[0].numbers(), wide[1].numbers(), wide[2].numbers()])
 }
 
 // The same as `new`, for numbers of any size.

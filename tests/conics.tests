@@ -1,7 +1,6 @@
-import arrays
 import big { Integer }
 import projective { AllZero, Conic, ConicKind, Perspective, Point }
-import ./helpers { Grid, Near, Small, circle, conic, perspective, point, tilt }
+import ./helpers { Grid, Near, Small, circle, conic, map_array, perspective, point, tilt }
 
 fn kind_of(coefficients: [Int; 6]) -> ConicKind { conic(coefficients).kind() }
 
@@ -42,7 +41,7 @@ test "a conic has the points that solve its equation" (k: [Small; 6], near: Near
 test "proportional equations are equal conics" (coefficients: [Int; 6], factor: Integer) {
   if factor.is_zero() or coefficients.all(n => n == 0) { return }
   given = Conic.new(coefficients)
-  expect Conic.from_big(arrays.map(coefficients, n => factor.mul_int(n))) == given
+  expect Conic.from_big(map_array(coefficients, n => factor.mul_int(n))) == given
   expect Conic.from_big(given.coefficients()) == given
 
   var common = big.Nat.zero()

@@ -1,6 +1,7 @@
-import arrays
 import projective { Conic, Line, NoTangent, Point, join, meet }
-import ./helpers { Grid, Near, Small, circle, conic, line, on_circle, perspective, point, refusal }
+import ./helpers {
+  Grid, Near, Small, circle, conic, line, on_circle, map_array, perspective, point, refusal,
+}
 
 test "a line cuts a circle, touches it or misses it" {
   expect Set.of(circle().crossings(Line.new(1, 0, -3))) == Set.of([Point.at(3, 4), Point.at(3, -4)])
@@ -43,7 +44,7 @@ test "a pair of lines has no tangents but its own" {
 }
 
 test "crossings include all that a search finds" (coefficients: [Small; 6], near: Near) {
-  (given, cutting) = (conic(arrays.map(coefficients, n => Int(n))), line(near))
+  (given, cutting) = (conic(map_array(coefficients, n => Int(n))), line(near))
   var searched = Set<Point>()
   for x in -4..=4 {
     for y in -4..=4 {

@@ -1,6 +1,5 @@
-import arrays
 import projective { Conic, Degenerate, Point }
-import ./helpers { Far, Grid, circle, perspective, point, refusal }
+import ./helpers { Far, Grid, circle, map_array, perspective, point, refusal }
 
 test "five points of a circle give the circle" {
   points = [Point.at(5, 0), Point.at(3, 4), Point.at(-4, 3), Point.at(0, -5), Point.new(25, 60, 13)]
@@ -22,7 +21,7 @@ test "three points in line give a pair of lines" {
 }
 
 test "a refusal names all the points at fault" {
-  [a, b, c, d, e] = arrays.map([0, 1, 2, 3, 4], x => Point.at(x, 7))
+  [a, b, c, d, e] = map_array([0, 1, 2, 3, 4], x => Point.at(x, 7))
   off = Point.at(0, 0)
   expect refusal(() => Conic.through([a, off, b, c, d]))
     == "points 0, 2, 3 and 4 line up on [0 : -1 : 7]"
@@ -71,8 +70,8 @@ const places: [Far; 13] = [
 type Place = Int where 0 <= it < 13
 
 test "five points are refused exactly when more than one conic has them" (picks: [Place; 5]) {
-  triples = arrays.map(picks, pick => places[pick])
-  points = arrays.map(triples, triple => point(triple))
+  triples = map_array(picks, pick => places[pick])
+  points = map_array(triples, triple => point(triple))
   if are_independent(triples) {
     found = Conic.through(points)
     expect points.all(given => found.has(given))
@@ -85,8 +84,8 @@ test "the order of the points doesn't matter, and nor does perspective" (
   given: [Far; 5],
   matrix: Grid,
 ) {
-  (points, map) = (arrays.map(given, far => point(far)), perspective(matrix))
+  (points, map) = (map_array(given, far => point(far)), perspective(matrix))
   found = Conic.through(points) catch _ { return }
   expect Conic.through([points[4], points[2], points[0], points[1], points[3]]) == found
-  expect Conic.through(arrays.map(points, each => map.map_point(each))) == map.map_conic(found)
+  expect Conic.through(map_array(points, each => map.map_point(each))) == map.map_conic(found)
 }

@@ -41,6 +41,13 @@ pub fn on_circle(slope: Int) -> Point {
   point((5 - 5 * slope * slope, 10 * slope, 1 + slope * slope))
 }
 
+// Like `map`, but the result keeps its size in its type.
+pub fn map_array<T, U: Owned + Copy, n>(items: [T; n], change: fn(T) -> U) -> [U; n] {
+  var changed = [change(items[0]); n]
+  for at in 1..n { changed[at] = change(items[at]) }
+  changed
+}
+
 // Returns what a call's refusal says.
 pub fn refusal<T, E: Shown>(call: fn() -> T fails E) -> Text {
   _ = call() catch e { return "{e}" }

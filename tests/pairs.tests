@@ -1,6 +1,5 @@
-import arrays
 import projective { DegeneratePairs, Line, Perspective, Point, are_collinear }
-import ./helpers { Far, Grid, Near, perspective, point, refusal }
+import ./helpers { Far, Grid, Near, map_array, perspective, point, refusal }
 
 fn square() -> [Point; 4] {
   [Point.at(0, 0), Point.at(1, 0), Point.at(1, 1), Point.at(0, 1)]
@@ -41,19 +40,19 @@ fn has_three_in_line(points: [Point; 4]) -> Bool {
 }
 
 test "pairs are matched, unless three points line up" (from: [Near; 4], to: [Near; 4]) {
-  (sources, targets) = (arrays.map(from, near => point(near)), arrays.map(to, near => point(near)))
+  (sources, targets) = (map_array(from, near => point(near)), map_array(to, near => point(near)))
   if has_three_in_line(sources) {
     expect Perspective.between(sources, targets) fails DegeneratePairs { side: :source, .. }
   } else if has_three_in_line(targets) {
     expect Perspective.between(sources, targets) fails DegeneratePairs { side: :target, .. }
   } else {
     map = Perspective.between(sources, targets)
-    expect arrays.map(sources, source => map.map_point(source)) == targets
+    expect map_array(sources, source => map.map_point(source)) == targets
   }
 }
 
 test "any four pairs of a map give that map back" (matrix: Grid, from: [Far; 4]) {
-  (map, sources) = (perspective(matrix), arrays.map(from, far => point(far)))
+  (map, sources) = (perspective(matrix), map_array(from, far => point(far)))
   if has_three_in_line(sources) { return }
-  expect Perspective.between(sources, arrays.map(sources, source => map.map_point(source))) == map
+  expect Perspective.between(sources, map_array(sources, source => map.map_point(source))) == map
 }

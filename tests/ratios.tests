@@ -1,12 +1,11 @@
-import arrays
 import big { Integer }
 import projective {
   AllZero, Degenerate, Line, Point, Ratio, cross_ratio, cross_ratio_of_lines, join,
 }
-import ./helpers { Grid, Small, on_circle, perspective, point, refusal }
+import ./helpers { Grid, Small, on_circle, map_array, perspective, point, refusal }
 
 // Points on the line y = 2x + 1.
-fn along(xs: [Int; 4]) -> [Point; 4] { arrays.map(xs, x => point((x, 2 * x + 1, 1))) }
+fn along(xs: [Int; 4]) -> [Point; 4] { map_array(xs, x => point((x, 2 * x + 1, 1))) }
 
 fn ratio_along(xs: [Int; 4]) -> Text { "{cross_ratio(along(xs))}" }
 
@@ -49,9 +48,9 @@ test "a refusal names the points or lines at fault" {
 test "it's the ratio of distances, in any perspective" (xs: [Small; 4], matrix: Grid) {
   ([a, b, c, d], map) = (xs, perspective(matrix))
   (top, bottom) = ((c - a) * (d - b), (c - b) * (d - a))
-  points = arrays.map(along([a, b, c, d]), given => map.map_point(given))
+  points = map_array(along([a, b, c, d]), given => map.map_point(given))
   eye = map.map_point(Point.at(7, 0))
-  lines = arrays.map(points, given => join(eye, given))
+  lines = map_array(points, given => join(eye, given))
   if top == 0 and bottom == 0 {
     expect cross_ratio(points) fails Degenerate.points_coincide(_, _)
     expect cross_ratio_of_lines(lines) fails Degenerate.lines_coincide(_, _)
@@ -63,6 +62,6 @@ test "it's the ratio of distances, in any perspective" (xs: [Small; 4], matrix: 
 
 test "four points of a conic have one cross-ratio from all its others" (slope: i16) {
   if 0 <= slope < 4 { return }
-  lines = arrays.map([0, 1, 2, 3], seen => join(on_circle(slope), on_circle(seen)))
+  lines = map_array([0, 1, 2, 3], seen => join(on_circle(slope), on_circle(seen)))
   expect cross_ratio_of_lines(lines) == Ratio.new(4, 3)
 }
