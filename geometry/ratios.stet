@@ -51,8 +51,10 @@ pub fn Ratio.to_float(self) -> F64? { @triple.x.divide_to_float(@triple.w) }
 // signed distances. Any of them may be at infinity. If two coincide, the ratio is 0, 1 or infinite.
 pub fn cross_ratio(points: [Point; 4]) -> Ratio fails Degenerate | NotCollinear {
   claim if succeeds { four_points(points).has_ratio(result.value()) }
-  claim if fails Degenerate.points_coincide(named, shared) {
-    named.size > 2 and are_copies(named, shared, points)
+  claim if fails Degenerate(cause) {
+    cause is :points_coincide(named, shared)
+      and named.size > 2
+      and are_copies(named, shared, points)
   }
 
   claim if fails NotCollinear { positions } { four_points(points).has_triangle(positions) }
