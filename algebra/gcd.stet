@@ -53,7 +53,6 @@ fn word_gcd(a: u64, b: u64) -> u64 {
 
   var x = a, y = b
   while y != 0 {
-    invariant euclid(x, y) == euclid(a, b)
     decreases y
 
     (x, y) = (y, x % y)
@@ -94,7 +93,6 @@ fn leap(x: Nat, y: Nat) -> (Nat, Nat)? {
 
   if b == 0 { return none }
 
-  proof signs_are_ignored(a * x.value() + b * y.value(), c * x.value() + d * y.value())
   (whole_x, whole_y) = (x.to_integer(), y.to_integer())
   (combine(whole_x, a, whole_y, b), combine(whole_x, c, whole_y, d))
 }

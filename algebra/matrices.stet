@@ -81,7 +81,6 @@ pub fn Matrix.reduced(self) -> Matrix {
 fn Matrix.scale(self) -> Integer {
   claim result.value() == @value().scale()
 
-  proof unfold @value().scale()
   last = if not @w.is_zero() { @w } else if not @y.is_zero() { @y } else { @x }
   content = gcd.gcd(gcd.gcd(@w.content(), @y.content()), @x.content())
   Integer.from_sign_and_magnitude(last.ends_negative(), content)

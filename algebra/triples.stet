@@ -76,8 +76,6 @@ pub fn Triple.reduced(self) -> Triple {
 pub fn Triple.content(self) -> Nat {
   claim result.value() == @value().content()
 
-  proof gcd.signs_are_ignored(@w.value(), @y.value())
-  proof gcd.signs_are_ignored(gcd.euclid(@w.value(), @y.value()), @x.value())
   gcd.gcd(gcd.gcd(@w.magnitude, @y.magnitude), @x.magnitude)
 }
 

@@ -140,6 +140,5 @@ fn perspective_of(matrix: Matrix) -> Perspective {
   claim matrix.value().reduces_to(result.value())
 
   lowest = matrix.reduced()
-  proof rows.reduced_is_invertible(matrix.value(), lowest.value())
   Perspective { matrix: lowest }
 }

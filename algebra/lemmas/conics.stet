@@ -16,8 +16,6 @@ pub proof fn reduced_has_same_points(conic: Rows, lowest: Rows, v: Vector) {
   claim (lowest.form(v) == 0) == (conic.form(v) == 0)
 
   prove lowest.times(conic.scale()).form(v) == conic.scale() * lowest.form(v)
-
-  vectors.cancel(conic.scale(), lowest.form(v), 0)
 }
 
 proof fn form_ignores_scale(conic: Rows, v: Vector, k: Int) {
@@ -25,9 +23,6 @@ proof fn form_ignores_scale(conic: Rows, v: Vector, k: Int) {
   claim (conic.form(v.times(k)) == 0) == (conic.form(v) == 0)
 
   prove conic.form(v.times(k)) == k * k * conic.form(v)
-
-  vectors.cancel(k, k, 0)
-  vectors.cancel(k * k, conic.form(v), 0)
 }
 
 proof fn product_is_not_zero(m: Rows, n: Rows) {
@@ -35,6 +30,8 @@ proof fn product_is_not_zero(m: Rows, n: Rows) {
   claim not m.mul(n).is_zero()
 
   transpose_keeps_determinant(n)
+
+  // Whichever row isn't zero stays so.
   if not m.x.is_zero() { image_is_not_zero(n.transposed(), m.x) }
   if not m.y.is_zero() { image_is_not_zero(n.transposed(), m.y) }
   if not m.w.is_zero() { image_is_not_zero(n.transposed(), m.w) }
@@ -107,10 +104,6 @@ pub proof fn through_has_all(a: Vector, b: Vector, c: Vector, d: Vector, e: Vect
   claim lowest.form(a) == 0, lowest.form(b) == 0, lowest.form(c) == 0, lowest.form(d) == 0
   claim lowest.form(e) == 0
 
-  vectors.repeats_have_no_volume(a, b)
-  vectors.repeats_have_no_volume(c, d)
-  vectors.repeats_have_no_volume(a, c)
-  vectors.repeats_have_no_volume(b, d)
   through_has(a, b, c, d, e, lowest, a)
   through_has(a, b, c, d, e, lowest, b)
   through_has(a, b, c, d, e, lowest, c)
@@ -142,7 +135,7 @@ pub spec fn in_line(p: Vector, q: Vector, r: Vector, s: Vector) -> Bool {
 }
 
 // At a point on one line of the second pair, only the first pair counts, and the other way round.
-// So some such point is off the conic, unless four of the five line up.
+// Some such point is off the conic, unless four of the five line up, so its matrix isn't zero.
 pub proof fn through_is_a_conic(a: Vector, b: Vector, c: Vector, d: Vector, e: Vector) {
   require not in_line(a, b, c, d), not in_line(a, c, b, d), not in_line(a, d, b, c)
   require not in_line(b, c, a, d), not in_line(b, d, a, c), not in_line(c, d, a, b)
@@ -151,18 +144,18 @@ pub proof fn through_is_a_conic(a: Vector, b: Vector, c: Vector, d: Vector, e: V
   claim through(a, b, c, d, e).is_symmetric() and not through(a, b, c, d, e).is_zero()
 
   (abc, abd, acd, bcd) = (volume(a, b, c), volume(a, b, d), volume(a, c, d), volume(b, c, d))
-  (ace, bde, abe, cde) = (volume(a, c, e), volume(b, d, e), volume(a, b, e), volume(c, d, e))
   vectors.volume_in_any_order(a, b, c)
   vectors.volume_in_any_order(a, b, d)
   vectors.volume_in_any_order(a, c, d)
   vectors.volume_in_any_order(b, c, d)
-  vectors.volume_in_any_order(a, c, e)
-  vectors.volume_in_any_order(b, d, e)
-  vectors.volume_in_any_order(a, b, e)
-  vectors.volume_in_any_order(c, d, e)
+
+  // Two triples that line up and share two points would make four in line. So one pair of lines has
+  // a weight that isn't 0, and one of the two points that are tried for it is off that pair.
+  prove (volume(a, c, e) != 0 and volume(b, d, e) != 0)
+    or (volume(a, b, e) != 0 and volume(c, d, e) != 0)
   prove (abc != 0 and acd != 0) or (abd != 0 and bcd != 0)
   prove (abc != 0 and abd != 0) or (acd != 0 and bcd != 0)
-  prove (ace != 0 and bde != 0) or (abe != 0 and cde != 0)
+
   off_first_pair(a, b, c, d, e, a.plus(c), abc, acd)
   off_first_pair(a, b, c, d, e, b.plus(d), abd, bcd)
   off_second_pair(a, b, c, d, e, a.plus(b), -abc, abd)

@@ -6,20 +6,6 @@ pub proof fn signs_are_ignored(a: Int, b: Int) {
   claim euclid(absolute(a), absolute(b)) == euclid(a, b)
 }
 
-proof fn order_is_ignored(a: Int, b: Int) {
-  claim euclid(a, b) == euclid(b, a)
-
-  signs_are_ignored(a, b)
-  signs_are_ignored(b, a)
-  if absolute(a) < absolute(b) {
-    remainder_is_unique(absolute(a), absolute(b), 0, absolute(a))
-  }
-
-  if absolute(b) < absolute(a) {
-    remainder_is_unique(absolute(b), absolute(a), 0, absolute(b))
-  }
-}
-
 proof fn remainder_is_unique(a: Int, b: Int, quotient: Int, rest: Int) {
   require a >= 0, 0 <= rest < b, a == quotient * b + rest
   claim a % b == rest and a / b == quotient
@@ -28,38 +14,24 @@ proof fn remainder_is_unique(a: Int, b: Int, quotient: Int, rest: Int) {
 proof fn adding_naturals_keeps_gcd(a: Int, b: Int) {
   require a >= 0, b >= 0
   claim euclid(a + b, b) == euclid(a, b) and euclid(a + b, a) == euclid(a, b)
-
-  order_is_ignored(a, b)
-  if b > 0 { remainder_is_unique(a + b, b, a / b + 1, a % b) }
-  if a > 0 { remainder_is_unique(a + b, a, b / a + 1, b % a) }
 }
 
 proof fn adding_keeps_gcd(a: Int, b: Int) {
   claim euclid(a + b, b) == euclid(a, b)
 
-  signs_are_ignored(a, b)
-  signs_are_ignored(a + b, b)
-  adding_naturals_keeps_gcd(absolute(a), absolute(b))
-  adding_naturals_keeps_gcd(absolute(a + b), absolute(b))
   adding_naturals_keeps_gcd(absolute(a), absolute(a + b))
-  order_is_ignored(absolute(a), absolute(b))
-  order_is_ignored(absolute(a + b), absolute(b))
 }
 
 proof fn step_keeps_gcd(a: Int, b: Int, quotient: Int) {
   decreases absolute(quotient)
   claim euclid(b, a - quotient * b) == euclid(a, b)
 
-  order_is_ignored(a, b)
   if quotient > 0 {
     adding_keeps_gcd(a - b, b)
     step_keeps_gcd(a - b, b, quotient - 1)
   }
 
-  if quotient < 0 {
-    adding_keeps_gcd(a, b)
-    step_keeps_gcd(a + b, b, quotient + 1)
-  }
+  if quotient < 0 { step_keeps_gcd(a + b, b, quotient + 1) }
 }
 
 pub proof fn gcd_divides_both(a: Int, b: Int) {
@@ -71,7 +43,6 @@ pub proof fn gcd_divides_both(a: Int, b: Int) {
     gcd_divides_both(y, x % y)
     multiple_is_divisible(g, x / y * (y / g) + x % y / g, x)
     multiple_is_divisible(g, -(x / g), -x)
-    multiple_is_divisible(g, -(y / g), -y)
   }
 }
 
@@ -83,8 +54,6 @@ proof fn multiple_is_divisible(divisor: Int, quotient: Int, n: Int) {
 pub proof fn division_is_transitive(a: Int, b: Int, c: Int) {
   require divides(a, b), divides(b, c)
   claim divides(a, c)
-
-  if a != 0 and b != 0 { multiple_is_divisible(a, c / b * (b / a), c) }
 }
 
 pub proof fn gcd_scales(k: Int, a: Int, b: Int) {
@@ -92,7 +61,6 @@ pub proof fn gcd_scales(k: Int, a: Int, b: Int) {
   claim euclid(k * a, k * b) == absolute(k) * euclid(a, b)
 
   (m, x, y) = (absolute(k), absolute(a), absolute(b))
-  prove absolute(k * a) == m * x and absolute(k * b) == m * y
   if k != 0 and b != 0 {
     remainder_is_unique(m * x, m * y, x / y, m * (x % y))
     gcd_scales(m, y, x % y)

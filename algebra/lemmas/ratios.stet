@@ -17,16 +17,13 @@ pub proof fn terms_give_ratio(four: Four, line: Vector, ratio: Vector) {
     terms_agree_with_apex(four, line, ratio, apex)
   }
 
-  vectors.scaling_keeps_zero(ratio, four.terms().scale())
   own_apex_is_not_zero(cross(four.a, four.c), cross(four.b, four.d))
-  own_apex_is_not_zero(cross(four.b, four.c), cross(four.a, four.d))
 }
 
 proof fn own_apex_is_not_zero(u: Vector, v: Vector) {
   claim if dot(u, v) != 0 { dot(u, u) * dot(v, u) != 0 }
 
   vectors.positive_square(u)
-  if dot(u, v) != 0 { vectors.cancel(dot(u, u), dot(v, u), 0) }
 }
 
 proof fn terms_agree_with_apex(four: Four, line: Vector, ratio: Vector, apex: Vector) {
@@ -48,8 +45,6 @@ proof fn terms_agree_with_apex(four: Four, line: Vector, ratio: Vector, apex: Ve
 proof fn same_fraction(top: Int, bottom: Int, j: Int, ratio: Vector, k: Int) {
   require j != 0, top * j == ratio.x * k, bottom * j == ratio.w * k
   claim ratio.x * bottom == ratio.w * top
-
-  vectors.cancel(j, ratio.x * bottom, ratio.w * top)
 }
 
 proof fn areas_follow_bases(
@@ -65,7 +60,6 @@ proof fn areas_follow_bases(
     == dot(cross(p, q), cross(r, s)) * dot(line, apex) * dot(line, apex)
 
   vectors.triple_product(line, p, q)
-  vectors.triple_product(line, r, s)
   along_one_line(line, cross(p, q), cross(r, s), apex)
 }
 
@@ -75,16 +69,12 @@ proof fn along_one_line(line: Vector, u: Vector, v: Vector, apex: Vector) {
     == dot(u, v) * dot(line, apex) * dot(line, apex)
 
   swap_factors(line, u, apex, line)
-  swap_factors(line, v, apex, u)
-  prove dot(u, apex) * dot(line, line) == dot(line, apex) * dot(u, line)
   prove dot(v, apex) * dot(u, line) == dot(line, apex) * dot(u, v)
 }
 
 proof fn swap_factors(line: Vector, u: Vector, p: Vector, q: Vector) {
   require cross(line, u).is_zero()
   claim dot(u, p) * dot(line, q) == dot(line, p) * dot(u, q)
-
-  prove dot(line, p) * dot(u, q) - dot(u, p) * dot(line, q) == dot(cross(line, u), cross(p, q))
 }
 
 pub proof fn ratio_is_kept(m: Rows, before: Four, ratio: Vector, after: Four, new_ratio: Vector) {
@@ -97,9 +87,6 @@ pub proof fn ratio_is_kept(m: Rows, before: Four, ratio: Vector, after: Four, ne
   first_apex = cross(before.a, before.c)
   apex = if before.numerator(first_apex) != 0 { first_apex } else { cross(before.b, before.c) }
   (top, bottom) = (before.numerator(apex), before.denominator(apex))
-  prove ratio.x * bottom == ratio.w * top
-  prove new_ratio.x * after.denominator(m.apply(apex))
-    == new_ratio.w * after.numerator(m.apply(apex))
   image_has_same_fraction(m, before, after, apex, new_ratio)
   fraction_has_one_ratio(top, bottom, ratio, new_ratio)
 }
@@ -119,7 +106,6 @@ proof fn image_has_same_fraction(m: Rows, before: Four, after: Four, apex: Vecto
   areas_are_scaled(
     m, before.b, after.b, before.c, after.c, before.a, after.a, before.d, after.d, apex,
   )
-  vectors.cancel(m.determinant(), m.determinant(), 0)
   scaled_fraction(
     before.numerator(apex),
     before.denominator(apex),
@@ -143,8 +129,6 @@ proof fn scaled_fraction(
   require j != 0, top * j == new_top * k, bottom * j == new_bottom * k
   require ratio.x * new_bottom == ratio.w * new_top
   claim ratio.x * bottom == ratio.w * top
-
-  vectors.cancel(j, ratio.x * bottom, ratio.w * top)
 }
 
 proof fn areas_are_scaled(
@@ -189,11 +173,7 @@ proof fn fraction_has_one_ratio(top: Int, bottom: Int, u: Vector, v: Vector) {
   require u.is_lowest(), u.y == 0, v.is_lowest(), v.y == 0
   claim u == v
 
-  if top != 0 {
-    vectors.cancel(top, u.w * v.x, u.x * v.w)
-  } else {
-    vectors.cancel(bottom, u.w * v.x, u.x * v.w)
-  }
+  if top != 0 { vectors.cancel(top, u.w * v.x, u.x * v.w) }
 
   vectors.proportional_is_equal(u, v)
 }

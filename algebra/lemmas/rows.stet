@@ -7,15 +7,11 @@ pub proof fn scale_divides(m: Rows) {
     m.y.is_divisible_by(m.scale()),
     m.w.is_divisible_by(m.scale())
 
-  unfold m.scale()
   pair = euclid(m.w.content(), m.y.content())
   gcd.gcd_divides_both(m.w.content(), m.y.content())
   gcd.gcd_divides_both(pair, m.x.content())
   gcd.division_is_transitive(m.content(), pair, m.y.content())
-  gcd.division_is_transitive(m.content(), pair, m.w.content())
   vectors.factor_of_content_divides(m.x, m.scale())
-  vectors.factor_of_content_divides(m.y, m.scale())
-  vectors.factor_of_content_divides(m.w, m.scale())
 }
 
 pub proof fn volume_is_scaled(m: Rows, a: Vector, b: Vector, c: Vector) {
@@ -40,8 +36,6 @@ pub proof fn cofactors_are_invertible(m: Rows) {
   claim m.cofactors().determinant() != 0
 
   prove m.cofactors().determinant() == m.determinant() * m.determinant()
-
-  vectors.cancel(m.determinant(), m.determinant(), 0)
 }
 
 pub proof fn reduced_is_invertible(m: Rows, lowest: Rows) {
@@ -147,18 +141,15 @@ pub proof fn frame_sends(a: Vector, b: Vector, c: Vector, d: Vector, lowest: Row
   reduced_sends(m, lowest, corner(0), a, volume(b, c, d))
   reduced_sends(m, lowest, corner(1), b, volume(c, a, d))
   reduced_sends(m, lowest, corner(2), c, volume(a, b, d))
-  cramers_rule(a, b, c, d)
-  reduced_sends(m, lowest, corner(3), d, volume(a, b, c))
-}
 
-proof fn cramers_rule(a: Vector, b: Vector, c: Vector, d: Vector) {
-  claim frame(a, b, c, d).apply(corner(3)) == d.times(volume(a, b, c))
+  // This is Cramer's rule.
+  prove m.apply(corner(3)) == d.times(volume(a, b, c))
+  reduced_sends(m, lowest, corner(3), d, volume(a, b, c))
 }
 
 proof fn reduced_sends(m: Rows, lowest: Rows, from: Vector, to: Vector, k: Int) {
   require m.reduces_to(lowest), to.is_lowest(), k != 0, m.apply(from) == to.times(k)
   claim lowest.sends(from, to)
 
-  apply_is_linear(lowest, from, m.scale())
   vectors.proportional_reduces(lowest.apply(from), m.scale(), to, k)
 }

@@ -5,8 +5,6 @@ part of rows
 pub proof fn tangent_has_its_point(conic: Rows, p: Vector, tangent: Vector) {
   require conic.form(p) == 0, conic.sends(p, tangent)
   claim dot(tangent, p) == 0
-
-  vectors.dot_ignores_scale(tangent, conic.apply(p).scale(), p)
 }
 
 // If the tangent at p had another point q of the conic, the tangents at both would be their join,
@@ -18,7 +16,6 @@ pub proof fn tangent_has_no_other(conic: Rows, p: Vector, tangent: Vector, q: Ve
 
   (at_p, at_q) = (conic.apply(p), conic.apply(q))
   vectors.dot_ignores_scale(tangent, at_p.scale(), q)
-  prove dot(at_q, p) == dot(at_p, q)
   vectors.proportional_is_equal(p, q)
   if not cross(p, q).is_zero() {
     vectors.join_is_unique(p, q, at_p, at_q)

@@ -7,8 +7,6 @@ pub proof fn content_divides(v: Vector) {
 
   gcd.gcd_divides_both(v.w, v.y)
   gcd.gcd_divides_both(euclid(v.w, v.y), v.x)
-  gcd.division_is_transitive(v.content(), euclid(v.w, v.y), v.y)
-  gcd.division_is_transitive(v.content(), euclid(v.w, v.y), v.w)
 }
 
 pub proof fn scaling(v: Vector, k: Int) {
@@ -17,8 +15,6 @@ pub proof fn scaling(v: Vector, k: Int) {
 
   gcd.gcd_scales(k, v.w, v.y)
   gcd.gcd_scales(k, euclid(v.w, v.y), v.x)
-  gcd.signs_are_ignored(k * euclid(v.w, v.y), k * v.x)
-  gcd.signs_are_ignored(absolute(k) * euclid(v.w, v.y), k * v.x)
 }
 
 pub proof fn lowest_is_unique(u: Vector, j: Int, v: Vector, k: Int) {
@@ -54,7 +50,6 @@ proof fn proportion_ignores_scale(u: Vector, j: Int, v: Vector, k: Int) {
 
   cancel(j * k, u.x * v.y, u.y * v.x)
   cancel(j * k, u.y * v.w, u.w * v.y)
-  cancel(j * k, u.w * v.x, u.x * v.w)
 }
 
 pub proof fn cancel(k: Int, a: Int, b: Int) {
@@ -65,8 +60,6 @@ pub proof fn cancel(k: Int, a: Int, b: Int) {
 pub proof fn dot_ignores_scale(u: Vector, k: Int, v: Vector) {
   require k != 0
   claim (dot(u.times(k), v) == 0) == (dot(u, v) == 0)
-
-  cancel(k, dot(u, v), 0)
 }
 
 // What `join` and `meet` rely on.
@@ -74,7 +67,6 @@ pub proof fn reduced_cross(u: Vector, v: Vector, lowest: Vector) {
   require cross(u, v).reduces_to(lowest)
   claim dot(lowest, u) == 0 and dot(lowest, v) == 0
 
-  dot_ignores_scale(lowest, cross(u, v).scale(), u)
   dot_ignores_scale(lowest, cross(u, v).scale(), v)
 }
 
@@ -83,10 +75,7 @@ pub proof fn factor_of_content_divides(v: Vector, k: Int) {
   claim v.is_divisible_by(k)
 
   content_divides(v)
-  prove divides(k, v.content())
   gcd.division_is_transitive(k, v.content(), v.x)
-  gcd.division_is_transitive(k, v.content(), v.y)
-  gcd.division_is_transitive(k, v.content(), v.w)
 }
 
 pub proof fn scaling_keeps_zero(v: Vector, k: Int) {
@@ -114,8 +103,6 @@ pub proof fn proportional_reduces(v: Vector, j: Int, lowest: Vector, k: Int) {
 pub proof fn reduces_one_way(v: Vector, a: Vector, b: Vector) {
   require v.reduces_to(a), v.reduces_to(b)
   claim a == b
-
-  lowest_is_unique(a, v.scale(), b, v.scale())
 }
 
 pub proof fn volume_ignores_scale(a: Vector, i: Int, b: Vector, j: Int, c: Vector, k: Int) {
@@ -124,8 +111,6 @@ pub proof fn volume_ignores_scale(a: Vector, i: Int, b: Vector, j: Int, c: Vecto
   claim (volume(a.times(i), b.times(j), c.times(k)) == 0) == (volume(a, b, c) == 0)
 
   cancel(i, j, 0)
-  cancel(i * j, k, 0)
-  cancel(i * j * k, volume(a, b, c), 0)
 }
 
 pub proof fn repeats_have_no_volume(a: Vector, b: Vector) {
@@ -144,7 +129,6 @@ pub proof fn join_is_unique(p: Vector, q: Vector, l: Vector, m: Vector) {
   n = cross(p, q)
   is_along_join(p, q, l)
   is_along_join(p, q, m)
-  positive_square(n)
   prove cross(l.times(dot(n, n)), m.times(dot(n, n))).is_zero() by {
     multiples_are_proportional(n, dot(n, l), dot(n, m))
   }
@@ -164,8 +148,6 @@ proof fn is_along_join(p: Vector, q: Vector, l: Vector) {
   claim l.times(dot(n, n)) == n.times(dot(n, l))
 
   triple_product(l, p, q)
-  prove cross(l, n).is_zero()
-  triple_product(n, l, n)
 }
 
 pub proof fn triple_product(a: Vector, b: Vector, c: Vector) {

@@ -15,10 +15,6 @@ proof fn no_three_line_up(points: [Point; 4]) {
   count_of_four(points[0], points[1], points)
   count_of_four(points[0], points[2], points)
   count_of_four(points[1], points[2], points)
-  prove count_in_line(points[0], points[1], points) <= 2
-  prove count_in_line(points[0], points[2], points) <= 2
-  prove count_in_line(points[1], points[2], points) <= 2
-  prove volume(c, a, d) == -volume(a, c, d)
   prove volume(a, b, a) == 0 and volume(a, b, b) == 0
   prove volume(a, c, a) == 0 and volume(a, c, c) == 0
   prove volume(b, c, b) == 0 and volume(b, c, c) == 0
