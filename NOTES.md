@@ -20,3 +20,13 @@
 6. No perspective changes a cross-ratio.
 7. Input is refused only if it has no unique, exact answer, and the points that a refusal names
    really do coincide or line up.
+
+## Other rules
+- Points, lines and maps are stored and printed in lowest terms, with the last number that isn't 0
+  positive. A conic's equation has its first coefficient positive.
+- A refusal reports one fault. Sources are checked before targets, and points that coincide before
+  points that line up.
+- The cross-ratio of A, B, C and D is (AC × BD) / (BC × AD). There's one infinity, with no sign.
+- Two crossings or tangents come in no promised order.
+- A degenerate conic has no tangents from a point that's off it.
+- An equation with no real points, such as x² + y² + 1 = 0, is accepted, and its kind is `empty`.

@@ -1,2 +1,99 @@
 # projective
-Exact homogeneous points, lines, conics and perspective maps, as a Stet package.
+Exact points, lines, conics and perspective maps, as a Stet package. Points and lines are triples of
+integers of any size, with scale ignored. Parallel lines meet at infinity, so joining and crossing
+have no special cases. Nothing is rounded and nothing overflows, so you can compare results with
+`==`, and use them as keys.
+
+Add it to a program with `stet add PATH/TO/THIS/FOLDER geometry/projective`.
+
+```stet
+import geometry/projective { Conic, Perspective, Point, cross_ratio, join, meet }
+
+fn main() {
+  // Two vertical lines meet at infinity.
+  square = [Point.at(0, 0), Point.at(2, 0), Point.at(2, 2), Point.at(0, 2)]
+  up = meet(join(square[0], square[3]), join(square[1], square[2]))
+  Console.print("{up}")  // (0 : 1 : 0)
+
+  // In perspective, they meet at a vanishing point.
+  seen = [Point.at(0, 0), Point.at(6, 0), Point.at(4, 4), Point.at(2, 4)]
+  camera = Perspective.between(square, seen)
+  Console.print("{camera.map_point(up)}")  // (3 : 6 : 1)
+
+  rim = [Point.at(5, 0), Point.at(3, 4), Point.at(0, 5), Point.at(-4, 3), Point.at(0, -5)]
+  circle = Conic.through(rim)
+  Console.print("{circle}")  // x^2 + y^2 - 25 = 0
+  Console.print("{circle.tangent_at(rim[1])}")  // [-3 : -4 : 25]
+  Console.print("{camera.map_conic(circle).has(camera.map_point(rim[1]))}")  // true
+
+  row = [Point.at(0, 0), Point.at(1, 1), Point.at(2, 2), Point.at(3, 3)]
+  Console.print("{cross_ratio(row)}")  // 4/3
+
+  _ = Perspective.between(square, row) catch e {
+    Console.print("{e}")  // target points 0, 1, 2 and 3 line up on [-1 : 1 : 0]
+    return
+  }
+}
+```
+
+demo/main.stet draws a tiled floor, a pond and its tangents in perspective. To see it, run
+`stet run demo/main.stet > floor.svg`.
+
+## What's in it
+| Type | Make one with | Then |
+|-|-|-|
+| `Point` (x : y : w) is at (x/w, y/w), or at infinity if w is 0 | `at`, `new`, `meet` | `coordinates`, `is_at_infinity`, `to_floats`, `are_collinear` |
+| `Line` [a : b : c] is ax + by + c = 0 | `new`, `at_infinity`, `join` | `coefficients`, `has`, `are_concurrent` |
+| `Perspective` | `between` four pairs, `new` from a matrix, `identity` | `map_point`, `map_line`, `map_conic`, `then`, `inverse`, `rows` |
+| `Conic` | `through` five points, `new` from an equation | `has`, `kind`, `tangent_at`, `tangents_from`, `polar`, `crossings`, `coefficients` |
+| `Ratio`, which may be infinite | `cross_ratio`, `cross_ratio_of_lines`, `new` | `numerator`, `denominator`, `to_float` |
+
+Each `new` takes Ints, and has a `from_big` beside it that takes `big.Integer`s. For a fraction, use
+w: (1/2, 3/2) is `Point.new(1, 3, 2)`.
+
+Exact numbers grow, so each map in a long chain costs more than the last. With coordinates the size
+of pixels a call takes under 10 µs, and with 1,000 digits up to 60 ms. Limit the size of numbers that
+come from outside.
+
+## What's refused
+A refusal prints as a sentence. It holds the positions of the inputs at fault, counted from 0, and
+the point or line that they share.
+
+| Call | Fails with | When |
+|-|-|-|
+| `new`, `from_big` | `AllZero`, or for a map `SingularMatrix` | All the numbers are 0, or the matrix has no inverse |
+| `join`, `meet` | `Degenerate` | The two coincide |
+| `Perspective.between` | `DegeneratePairs` | Two sources or two targets coincide, or three line up |
+| `Conic.through` | `Degenerate` | Two points coincide, or four line up. Three in line give a pair of lines |
+| `cross_ratio`, `cross_ratio_of_lines` | `Degenerate`, `NotCollinear`, `NotConcurrent` | Three coincide, or the four don't share a line or a point |
+| `tangent_at` | `NoTangent` | The point is off the conic, or is where a degenerate conic's lines meet |
+| `crossings`, `tangents_from` | `NoExactAnswer` | The answers are irrational, or the line is part of the conic. `tangents_from` also fails as `tangent_at` does where lines meet |
+
+## What's proved
+These hold for numbers of any size, in every call that returns. proved.stet has the laws that take
+several calls, and the rest are claims on the functions in geometry/.
+
+- Two triples give equal points, or equal lines, exactly when they're proportional.
+- A join has both its points, and a meet is on both its lines. Either is refused only if the two
+  coincide.
+- A point is on a line or a conic after both are mapped exactly when it was before.
+- A map from four pairs sends each point to its partner. On points, an inverse undoes its map, and a
+  composed map does what its parts do in turn.
+- The conic through five points has all five.
+- `tangent_at` returns a line through the point, which has no other point of the conic unless that's
+  degenerate. It's refused only off the conic or at a singular point.
+- Four points or lines and their images under a map never get different cross-ratios.
+- `Perspective.between` and `Conic.through` are refused exactly as the table says. When they or
+  `cross_ratio` name points, those really do coincide, line up or make a triangle, as the refusal
+  says.
+
+## What's only tested
+- That proportional matrices and equations give equal maps and conics, and that a map or a conic has
+  the matrix or equation that it was given.
+- That only one conic has the five points, which is compared with Gaussian elimination, and that
+  only one map has the four pairs.
+- Inverses and compositions on lines and conics.
+- `crossings`, `tangents_from`, `kind`, the refusals of `cross_ratio_of_lines`, conversion to floats
+  and printing.
+- That no call panics or runs forever. A few checks remain at run time, such as for overflow inside
+  the greatest common divisor, and no known input makes one fail.

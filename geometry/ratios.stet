@@ -68,7 +68,7 @@ pub fn cross_ratio(points: [Point; 4]) -> Ratio fails Degenerate | NotCollinear 
 }
 
 // Takes four lines through one point, or four parallels, and returns the cross-ratio of the points
-// where any other line crosses them.
+// where they cross any line that misses that point.
 pub fn cross_ratio_of_lines(lines: [Line; 4]) -> Ratio fails Degenerate | NotConcurrent {
   claim if succeeds { four_lines(lines).has_ratio(result.value()) }
 
