@@ -5,6 +5,8 @@
 
 pub module
 
+must terminate
+
 part geometry/points, geometry/incidence, geometry/perspectives, geometry/conics
 part geometry/tangents, geometry/ratios, geometry/refusals, geometry/spread
 part geometry/lemmas/spread

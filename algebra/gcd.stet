@@ -3,6 +3,8 @@
 // `big` has a gcd too, but claims nothing about its result. Whether two points are equal rests on
 // this number, so the package has one that's proved. It takes about twice as long on large numbers.
 
+must not panic
+
 part lemmas/gcd
 
 import big { Integer, Nat }
@@ -63,6 +65,7 @@ fn word_gcd(a: u64, b: u64) -> u64 {
 
 // An Int has room for this many bits of a number, plus a cofactor that's no larger.
 const leading_bits = 61
+const leading_limit = 1 << leading_bits
 
 // Takes as many of Euclid's steps as the leading bits settle, or returns none if they settle none.
 // This is Algorithm L in section 4.5.2 of Knuth's The Art of Computer Programming.
@@ -73,10 +76,14 @@ fn leap(x: Nat, y: Nat) -> (Nat, Nat)? {
 
   shift = max(max(x.bit_length(), y.bit_length()) - leading_bits, 0)
   var u = leading(x, shift), v = leading(y, shift)
+  spec first_u = u
+  spec first_v = v
   var a = 1, b = 0, c = 0, d = 1
   while v + c > 0 and v + d > 0 {
     invariant euclid(a * x.value() + b * y.value(), c * x.value() + d * y.value())
       == euclid(x.value(), y.value())
+    invariant 0 <= u < leading_limit, 0 <= v < leading_limit
+    invariant are_cofactors(b, d, u, v, first_u), are_cofactors(a, c, u, v, first_v)
     decreases v
 
     // The true quotient is between these two.
@@ -86,6 +93,8 @@ fn leap(x: Nat, y: Nat) -> (Nat, Nat)? {
     rest = u - quotient * v
     if not (0 <= rest < v) { break }
 
+    proof step_keeps_cofactors(b, d, u, v, first_u, quotient)
+    proof step_keeps_cofactors(a, c, u, v, first_v, quotient)
     proof step_keeps_gcd(a * x.value() + b * y.value(), c * x.value() + d * y.value(), quotient)
     (a, b, c, d) = (c, d, a - quotient * c, b - quotient * d)
     (u, v) = (v, rest)
@@ -97,8 +106,21 @@ fn leap(x: Nat, y: Nat) -> (Nat, Nat)? {
   (combine(whole_x, a, whole_y, b), combine(whole_x, c, whole_y, d))
 }
 
+// Two cofactors in a row have opposite signs, and their sizes rebuild one of the first numbers from
+// u and v. So neither outgrows that number, which is why they can't overflow.
+spec fn are_cofactors(earlier: Int, later: Int, u: Int, v: Int, first: Int) -> Bool {
+  (earlier <= 0 <= later or later <= 0 <= earlier)
+    and absolute(later) * u + absolute(earlier) * v == first
+    and absolute(earlier) < leading_limit
+    and absolute(later) < leading_limit
+}
+
 fn leading(n: Nat, shift: Size) -> Int {
-  Int(n.shr(shift).to_u64() else panic("the shift leaves only the leading bits"))
+  proved require big.bit_size(n.value()) <= shift + leading_bits
+  claim 0 <= result < leading_limit
+
+  proof shift_leaves_leading_bits(n.value(), shift)
+  Int(n.shr(shift).to_u64() else never)
 }
 
 fn combine(x: Integer, a: Int, y: Integer, b: Int) -> Nat {

@@ -66,3 +66,24 @@ pub proof fn gcd_scales(k: Int, a: Int, b: Int) {
     gcd_scales(m, y, x % y)
   }
 }
+
+proof fn shift_leaves_leading_bits(n: Int, shift: Int) {
+  require n >= 0, shift >= 0, big.bit_size(n) <= shift + leading_bits
+  claim n / big.power(2, shift) < leading_limit
+
+  big.bit_size_upper_bound(n)
+  big.power_of_two_is_monotonic(big.bit_size(n), shift + leading_bits)
+  big.exponents_add(2, shift, leading_bits)
+  big.power_of_two_is_shift(leading_bits)
+}
+
+proof fn step_keeps_cofactors(earlier: Int, later: Int, u: Int, v: Int, first: Int, quotient: Int) {
+  require are_cofactors(earlier, later, u, v, first), first < leading_limit
+  require u >= 0, 0 <= u - quotient * v < v
+  claim are_cofactors(later, earlier - quotient * later, v, u - quotient * v, first)
+
+  next = absolute(earlier - quotient * later)
+  prove quotient >= 0
+  prove next == absolute(earlier) + quotient * absolute(later)
+  prove next * v + absolute(later) * (u - quotient * v) == first
+}
