@@ -5,6 +5,8 @@
 
 pub module
 
+// No input can crash a caller, or keep it waiting forever.
+must not panic
 must terminate
 
 part geometry/points, geometry/incidence, geometry/perspectives, geometry/conics

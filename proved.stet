@@ -2,7 +2,9 @@
 // answers compare. This file is only here for its proofs, and the package's users can't import it.
 
 import big { Integer }
-import ./projective { Conic, Line, Perspective, Point, four_lines, four_points }
+import ./projective {
+  Conic, Line, Perspective, Point, cross_ratio, cross_ratio_of_lines, four_lines, four_points,
+}
 import ./algebra/ratios
 import ./algebra/rows
 import ./algebra/triples { vector_of }
@@ -107,12 +109,19 @@ pub fn a_tangent_touches_once(conic: Conic, point: Point, other: Point) -> Bool 
   other == point
 }
 
+// Four points and their images get the same cross-ratio, or else both are refused.
 pub fn maps_keep_cross_ratios(map: Perspective, points: [Point; 4]) -> Bool {
-  claim if succeeds { result }
+  claim result
 
   [a, b, c, d] = points
   images = [map.map_point(a), map.map_point(b), map.map_point(c), map.map_point(d)]
-  (before, after) = (projective.cross_ratio(points), projective.cross_ratio(images))
+  proof ratios.refusal_is_kept(map.value(), four_points(points), four_points(images))
+  before = cross_ratio(points) catch _ {
+    _ = cross_ratio(images) catch _ { return true }
+    return false
+  }
+
+  after = cross_ratio(images) catch _ { return false }
   proof ratios.ratio_is_kept(
     map.value(),
     four_points(points),
@@ -124,13 +133,18 @@ pub fn maps_keep_cross_ratios(map: Perspective, points: [Point; 4]) -> Bool {
 }
 
 pub fn maps_keep_cross_ratios_of_lines(map: Perspective, lines: [Line; 4]) -> Bool {
-  claim if succeeds { result }
+  claim result
 
   [a, b, c, d] = lines
   images = [map.map_line(a), map.map_line(b), map.map_line(c), map.map_line(d)]
-  (before, after) =
-    (projective.cross_ratio_of_lines(lines), projective.cross_ratio_of_lines(images))
   proof rows.cofactors_are_invertible(map.value())
+  proof ratios.refusal_is_kept(map.value().cofactors(), four_lines(lines), four_lines(images))
+  before = cross_ratio_of_lines(lines) catch _ {
+    _ = cross_ratio_of_lines(images) catch _ { return true }
+    return false
+  }
+
+  after = cross_ratio_of_lines(images) catch _ { return false }
   proof ratios.ratio_is_kept(
     map.value().cofactors(),
     four_lines(lines),

@@ -3,8 +3,6 @@
 // `big` has a gcd too, but claims nothing about its result. Whether two points are equal rests on
 // this number, so the package has one that's proved. It takes about twice as long on large numbers.
 
-must not panic
-
 part lemmas/gcd
 
 import big { Integer, Nat }

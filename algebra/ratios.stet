@@ -24,6 +24,17 @@ pub spec fn Four.is_on(self, line: Vector) -> Bool {
   dot(line, @a) == 0 and dot(line, @b) == 0 and dot(line, @c) == 0 and dot(line, @d) == 0
 }
 
+pub spec fn Four.is_in_line(self) -> Bool {
+  volume(@a, @b, @c) == 0
+    and volume(@a, @b, @d) == 0
+    and volume(@a, @c, @d) == 0
+    and volume(@b, @c, @d) == 0
+}
+
+pub spec fn Four.has_three_equal(self) -> Bool {
+  (@a == @b and (@b == @c or @b == @d)) or (@c == @d and (@a == @c or @b == @c))
+}
+
 // The three at these positions don't line up.
 pub spec fn Four.has_triangle(self, positions: [Size; 3]) -> Bool {
   all = [@a, @b, @c, @d]

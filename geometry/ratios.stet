@@ -50,15 +50,19 @@ pub fn Ratio.to_float(self) -> F64? { @triple.x.divide_to_float(@triple.w) }
 // Takes four points A, B, C and D on one line, and returns (AC × BD) / (BC × AD), where those are
 // signed distances. Any of them may be at infinity. If two coincide, the ratio is 0, 1 or infinite.
 pub fn cross_ratio(points: [Point; 4]) -> Ratio fails Degenerate | NotCollinear {
-  claim if succeeds { four_points(points).has_ratio(result.value()) }
+  spec four = four_points(points)
+
+  claim succeeds == (four.is_in_line() and not four.has_three_equal())
+  claim if succeeds { four.has_ratio(result.value()) }
   claim if fails Degenerate(cause) {
     cause is :points_coincide(named, shared)
       and named.size > 2
       and are_copies(named, shared, points)
   }
 
-  claim if fails NotCollinear { positions } { four_points(points).has_triangle(positions) }
+  claim if fails NotCollinear { positions } { four.has_triangle(positions) }
 
+  proof three_equal_by_count(points, four)
   for point in points {
     positions = positions_of(point, points)
     if positions.size > 2 { fail Degenerate.points_coincide(positions, point) }
@@ -70,8 +74,17 @@ pub fn cross_ratio(points: [Point; 4]) -> Ratio fails Degenerate | NotCollinear 
 // Takes four lines through one point, or four parallels, and returns the cross-ratio of the points
 // where they cross any line that misses that point.
 pub fn cross_ratio_of_lines(lines: [Line; 4]) -> Ratio fails Degenerate | NotConcurrent {
-  claim if succeeds { four_lines(lines).has_ratio(result.value()) }
+  spec four = four_lines(lines)
 
+  claim succeeds == (four.is_in_line() and not four.has_three_equal())
+  claim if succeeds { four.has_ratio(result.value()) }
+  claim if fails Degenerate(cause) {
+    cause is :lines_coincide(named, shared) and named.size > 2 and are_copies(named, shared, lines)
+  }
+
+  claim if fails NotConcurrent { positions } { four.has_triangle(positions) }
+
+  proof three_equal_by_count(lines, four)
   for line in lines {
     positions = positions_of(line, lines)
     if positions.size > 2 { fail Degenerate.lines_coincide(positions, line) }
@@ -86,7 +99,9 @@ pub fn cross_ratio_of_lines(lines: [Line; 4]) -> Ratio fails Degenerate | NotCon
 fn ratio_of(a: Triple, b: Triple, c: Triple, d: Triple) -> Ratio fails NotCollinear {
   spec four = Four { a: a.value(), b: b.value(), c: c.value(), d: d.value() }
 
-  proved require four.a.is_lowest(), four.b.is_lowest(), four.c.is_lowest(), a != b or a != c
+  proved require four.a.is_lowest(), four.b.is_lowest(), four.c.is_lowest(), four.d.is_lowest()
+  proved require not four.has_three_equal()
+  claim succeeds == four.is_in_line()
   claim if succeeds { four.has_ratio(result.value()) }
   claim if fails NotCollinear { positions } { four.has_triangle(positions) }
 
@@ -101,10 +116,8 @@ fn ratio_of(a: Triple, b: Triple, c: Triple, d: Triple) -> Ratio fails NotCollin
   // Each cross product is a multiple of the carrier, and the multiples act as signed distances.
   numerator = a.cross(c).dot(b.cross(d))
   denominator = b.cross(c).dot(a.cross(d))
-  ratio = Ratio.from_big(numerator, denominator) catch _ {
-    panic("only three equal points give 0/0")
-  }
-
+  proof ratios.shared_line_gives_terms(four, carrier.value())
+  ratio = Ratio.from_big(numerator, denominator) catch _ { never }
   proof ratios.terms_give_ratio(four, carrier.value(), ratio.value())
   ratio
 }

@@ -31,6 +31,7 @@ fn check_spread(points: [Point], most_in_line: Size) fails Degenerate {
 fn positions_of<T: Equal>(wanted: T, items: [T]) -> List<Size> {
   claim are_positions(result, items.size)
   claim every at, item in items { result.has(at) == (item == wanted) }
+  claim result.size == items.count_of(wanted)
 
   var positions = List<Size>()
   for at, item in items {
@@ -77,9 +78,8 @@ spec fn Degenerate.is_true_of(self, points: [Point], most_in_line: Int) -> Bool 
   }
 }
 
-spec fn are_copies(named: [Size], shared: Point, points: [Point]) -> Bool {
-  are_positions(named, points.size)
-    and every at, point in points { named.has(at) == (point == shared) }
+spec fn are_copies<T: Equal>(named: [Size], shared: T, items: [T]) -> Bool {
+  are_positions(named, items.size) and every at, item in items { named.has(at) == (item == shared) }
 }
 
 // Each is a position in a list of this size, and they rise.

@@ -20,6 +20,45 @@ pub proof fn terms_give_ratio(four: Four, line: Vector, ratio: Vector) {
   own_apex_is_not_zero(cross(four.a, four.c), cross(four.b, four.d))
 }
 
+// Four that share a line give 0/0 only if three are equal.
+pub proof fn shared_line_gives_terms(four: Four, line: Vector) {
+  require four.a.is_lowest(), four.b.is_lowest(), four.c.is_lowest(), four.d.is_lowest()
+  require not line.is_zero(), four.is_on(line), not four.has_three_equal()
+  claim four.is_in_line(), not four.terms().is_zero()
+
+  vectors.shared_line_has_no_volume(line, four.a, four.b, four.c)
+  vectors.shared_line_has_no_volume(line, four.a, four.b, four.d)
+  vectors.shared_line_has_no_volume(line, four.a, four.c, four.d)
+  vectors.shared_line_has_no_volume(line, four.b, four.c, four.d)
+  distances_are_not_zero(line, four.a, four.c, four.b, four.d)
+  distances_are_not_zero(line, four.b, four.c, four.a, four.d)
+}
+
+proof fn distances_are_not_zero(line: Vector, p: Vector, q: Vector, r: Vector, s: Vector) {
+  require p.is_lowest(), q.is_lowest(), r.is_lowest(), s.is_lowest(), not line.is_zero()
+  require dot(line, p) == 0, dot(line, q) == 0, dot(line, r) == 0, dot(line, s) == 0
+  claim if p != q and r != s { dot(cross(p, q), cross(r, s)) != 0 }
+
+  vectors.proportional_is_equal(p, q)
+  vectors.proportional_is_equal(r, s)
+  vectors.triple_product(line, p, q)
+  vectors.triple_product(line, r, s)
+  if p != q and r != s { parallels_have_a_product(line, cross(p, q), cross(r, s)) }
+}
+
+proof fn parallels_have_a_product(line: Vector, u: Vector, v: Vector) {
+  require not line.is_zero(), not u.is_zero(), not v.is_zero()
+  require cross(line, u).is_zero(), cross(line, v).is_zero()
+  claim dot(u, v) != 0
+
+  vectors.positive_square(line)
+  vectors.positive_square(u)
+  vectors.positive_square(v)
+  prove dot(u, line) != 0 by { swap_factors(line, u, u, line) }
+  prove dot(line, v) != 0 by { swap_factors(line, v, v, line) }
+  swap_factors(line, u, v, line)
+}
+
 proof fn own_apex_is_not_zero(u: Vector, v: Vector) {
   claim if dot(u, v) != 0 { dot(u, u) * dot(v, u) != 0 }
 
@@ -75,6 +114,24 @@ proof fn along_one_line(line: Vector, u: Vector, v: Vector, apex: Vector) {
 proof fn swap_factors(line: Vector, u: Vector, p: Vector, q: Vector) {
   require cross(line, u).is_zero()
   claim dot(u, p) * dot(line, q) == dot(line, p) * dot(u, q)
+}
+
+pub proof fn refusal_is_kept(m: Rows, before: Four, after: Four) {
+  require m.determinant() != 0, m.sends(before.a, after.a), m.sends(before.b, after.b)
+  require m.sends(before.c, after.c), m.sends(before.d, after.d)
+  require before.a.is_lowest(), before.b.is_lowest(), before.c.is_lowest(), before.d.is_lowest()
+  claim after.is_in_line() == before.is_in_line()
+  claim after.has_three_equal() == before.has_three_equal()
+
+  rows.lining_up_is_kept(m, before.a, after.a, before.b, after.b, before.c, after.c)
+  rows.lining_up_is_kept(m, before.a, after.a, before.b, after.b, before.d, after.d)
+  rows.lining_up_is_kept(m, before.a, after.a, before.c, after.c, before.d, after.d)
+  rows.lining_up_is_kept(m, before.b, after.b, before.c, after.c, before.d, after.d)
+  rows.equality_is_kept(m, before.a, after.a, before.b, after.b)
+  rows.equality_is_kept(m, before.a, after.a, before.c, after.c)
+  rows.equality_is_kept(m, before.b, after.b, before.c, after.c)
+  rows.equality_is_kept(m, before.b, after.b, before.d, after.d)
+  rows.equality_is_kept(m, before.c, after.c, before.d, after.d)
 }
 
 pub proof fn ratio_is_kept(m: Rows, before: Four, ratio: Vector, after: Four, new_ratio: Vector) {

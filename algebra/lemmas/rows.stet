@@ -113,6 +113,46 @@ pub proof fn incidence_is_kept(
   vectors.dot_ignores_scale(new_point, m.apply(point).scale(), new_line)
 }
 
+pub proof fn equality_is_kept(m: Rows, p: Vector, new_p: Vector, q: Vector, new_q: Vector) {
+  require m.determinant() != 0, p.is_lowest(), q.is_lowest(), m.sends(p, new_p), m.sends(q, new_q)
+  claim (new_p == new_q) == (p == q)
+
+  if p == q { vectors.reduces_one_way(m.apply(p), new_p, new_q) }
+  if new_p == new_q {
+    adjugate_sends_back(m, p, new_p)
+    adjugate_sends_back(m, q, new_p)
+    vectors.reduces_one_way(m.cofactors().transposed().apply(new_p), p, q)
+  }
+}
+
+proof fn adjugate_sends_back(m: Rows, p: Vector, q: Vector) {
+  require m.determinant() != 0, p.is_lowest(), m.sends(p, q)
+  claim m.cofactors().transposed().sends(q, p)
+
+  adjugate = m.cofactors().transposed()
+  adjugate_undoes(m, p)
+  apply_is_linear(adjugate, q, m.apply(p).scale())
+  vectors.proportional_reduces(adjugate.apply(q), m.apply(p).scale(), p, m.determinant())
+}
+
+pub proof fn lining_up_is_kept(
+  m: Rows,
+  p: Vector,
+  new_p: Vector,
+  q: Vector,
+  new_q: Vector,
+  r: Vector,
+  new_r: Vector,
+) {
+  require m.determinant() != 0, m.sends(p, new_p), m.sends(q, new_q), m.sends(r, new_r)
+  claim (volume(new_p, new_q, new_r) == 0) == (volume(p, q, r) == 0)
+
+  (i, j, k) = (m.apply(p).scale(), m.apply(q).scale(), m.apply(r).scale())
+  volume_is_scaled(m, p, q, r)
+  vectors.volume_ignores_scale(new_p, i, new_q, j, new_r, k)
+  vectors.cancel(m.determinant(), volume(p, q, r), 0)
+}
+
 pub spec fn frame(a: Vector, b: Vector, c: Vector, d: Vector) -> Rows {
   Rows {
     x: a.times(volume(b, c, d)),

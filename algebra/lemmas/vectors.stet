@@ -121,6 +121,22 @@ pub proof fn volume_in_any_order(a: Vector, b: Vector, c: Vector) {
   claim volume(a, c, b) == -volume(a, b, c) and volume(b, c, a) == volume(a, b, c)
 }
 
+pub proof fn shared_line_has_no_volume(line: Vector, p: Vector, q: Vector, r: Vector) {
+  require not line.is_zero(), dot(line, p) == 0, dot(line, q) == 0, dot(line, r) == 0
+  claim volume(p, q, r) == 0
+
+  rebuilt_from_products(line, p, q, r)
+  if volume(p, q, r) != 0 { scaling_keeps_zero(line, volume(p, q, r)) }
+}
+
+proof fn rebuilt_from_products(v: Vector, p: Vector, q: Vector, r: Vector) {
+  claim v.times(volume(p, q, r))
+    == cross(q, r)
+      .times(dot(v, p))
+      .plus(cross(r, p).times(dot(v, q)))
+      .plus(cross(p, q).times(dot(v, r)))
+}
+
 // Two lines that share two points are one line.
 pub proof fn join_is_unique(p: Vector, q: Vector, l: Vector, m: Vector) {
   require not cross(p, q).is_zero(), dot(l, p) == 0, dot(l, q) == 0, dot(m, p) == 0, dot(m, q) == 0
