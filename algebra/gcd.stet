@@ -31,21 +31,36 @@ pub fn gcd(a: Nat, b: Nat) -> Nat {
 
   if a.to_u64() is some(u) and b.to_u64() is some(v) { return Nat.from_u64(word_gcd(u, v)) }
 
+  // Each pass takes at least one bit off y, so it's 0 by the end.
   var x = a, y = b
-  loop {
+  for pass in 0..b.bit_length() {
     invariant euclid(x.value(), y.value()) == euclid(a.value(), b.value())
-    decreases y.value()
+    invariant big.bit_size(y.value()) <= big.bit_size(b.value()) - pass
 
     if x.to_u64() is some(u) and y.to_u64() is some(v) { return Nat.from_u64(word_gcd(u, v)) }
-    if leap(x, y) is some((next_x, next_y)) and next_y.compare(y) < 0 {
+    if leap(x, y) is some((next_x, next_y)) and next_y.bit_length() < y.bit_length() {
       x = next_x
       y = next_y
     } else {
       division = x.div_rem(y) else return x
       x = y
-      y = division.remainder
+      y = shorter_remainder(x, division.remainder)
     }
   }
+
+  x
+}
+
+// A remainder that has as many bits as its divisor is over half of it, so their difference has
+// fewer.
+fn shorter_remainder(divisor: Nat, take remainder: Nat) -> Nat {
+  proved require remainder.value() < divisor.value()
+  claim euclid(divisor.value(), result.value()) == euclid(divisor.value(), remainder.value())
+  claim big.bit_size(result.value()) < big.bit_size(divisor.value())
+
+  if remainder.bit_length() < divisor.bit_length() { return remainder }
+  proof difference_is_shorter(divisor.value(), remainder.value())
+  divisor.checked_sub(remainder) else never
 }
 
 fn word_gcd(a: u64, b: u64) -> u64 {

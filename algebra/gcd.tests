@@ -25,3 +25,10 @@ test "numbers at the edges of a word" {
   y = Integer.from_int(1).shl(each(1, 61, 63, 64, 65, 128)).sub_int(each(0, 1)).magnitude
   expect gcd(x, y) == x.gcd(y) and gcd(y, x) == x.gcd(y)
 }
+
+// Their leading bits are equal, so no leap is taken, and the remainder is as long as its divisor.
+test "numbers that differ only in their last bits" {
+  x = Nat.from_u64(210).shl(each(64, 200))
+  y = x.add(Nat.from_u64(each(1, 6, 35)))
+  expect gcd(x, y) == x.gcd(y) and gcd(y, x) == x.gcd(y)
+}

@@ -87,3 +87,12 @@ proof fn step_keeps_cofactors(earlier: Int, later: Int, u: Int, v: Int, first: I
   prove next == absolute(earlier) + quotient * absolute(later)
   prove next * v + absolute(later) * (u - quotient * v) == first
 }
+
+proof fn difference_is_shorter(a: Int, b: Int) {
+  require 0 <= b < a, big.bit_size(b) >= big.bit_size(a)
+  claim big.bit_size(a - b) < big.bit_size(a), euclid(a, a - b) == euclid(a, b)
+
+  if b <= a / 2 { big.bit_size_is_monotonic(b, a / 2) }
+  big.bit_size_is_monotonic(a - b, a / 2)
+  adding_naturals_keeps_gcd(a - b, b)
+}
