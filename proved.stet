@@ -5,6 +5,7 @@ import big { Integer }
 import ./projective {
   Conic, Line, Perspective, Point, cross_ratio, cross_ratio_of_lines, four_lines, four_points,
 }
+import ./algebra/matrices { rows_of }
 import ./algebra/ratios
 import ./algebra/rows
 import ./algebra/triples { vector_of }
@@ -24,6 +25,33 @@ pub fn lines_are_equal(a: [Integer; 3], b: [Integer; 3]) -> Bool {
   (l, m) = (Line.from_big(a), Line.from_big(b))
   proof vectors.reduce_alike(vector_of(a), l.value(), vector_of(b), m.value())
   l == m
+}
+
+pub fn maps_are_equal(a: [[Integer; 3]; 3], b: [[Integer; 3]; 3]) -> Bool {
+  claim if succeeds { result == rows_of(a).is_proportional_to(rows_of(b)) }
+
+  (f, g) = (Perspective.from_big(a), Perspective.from_big(b))
+  proof rows.reduce_alike(rows_of(a), f.value(), rows_of(b), g.value())
+  proof projective.maps_are_their_values(f, g)
+  f == g
+}
+
+pub fn a_map_multiplies_by_its_matrix(matrix: [[Integer; 3]; 3], point: Point) -> Point {
+  claim if succeeds { rows_of(matrix).sends(point.value(), result.value()) }
+
+  map = Perspective.from_big(matrix)
+  image = map.map_point(point)
+  proof rows.multiple_sends(map.value(), rows_of(matrix).scale(), point.value(), image.value())
+  image
+}
+
+pub fn rows_give_the_map_back(map: Perspective) -> Bool {
+  claim succeeds and result
+
+  again = Perspective.from_big(map.rows())
+  proof rows.lowest_is_unique(map.value(), 1, again.value(), map.value().scale())
+  proof projective.maps_are_their_values(again, map)
+  again == map
 }
 
 pub fn maps_keep_points_on_lines(map: Perspective, line: Line, point: Point) -> Bool {

@@ -3,13 +3,25 @@
 import big { Integer }
 import ./gcd
 import ./rows { Rows }
-import ./triples { Triple }
+import ./triples { Triple, vector_of }
 import ./vectors { Vector }
 
 // Each field is a row, named for the coordinate that it gives when the matrix is applied.
 pub data Matrix { x: Triple, y: Triple, w: Triple }
 
 pub spec fn Matrix.value(self) -> Rows { Rows { x: @x.value(), y: @y.value(), w: @w.value() } }
+
+pub spec fn rows_of(numbers: [[Integer; 3]; 3]) -> Rows {
+  Rows { x: vector_of(numbers[0]), y: vector_of(numbers[1]), w: vector_of(numbers[2]) }
+}
+
+pub spec fn rows_of_ints(numbers: [[Int; 3]; 3]) -> Rows {
+  Rows {
+    x: Vector { x: numbers[0][0], y: numbers[0][1], w: numbers[0][2] },
+    y: Vector { x: numbers[1][0], y: numbers[1][1], w: numbers[1][2] },
+    w: Vector { x: numbers[2][0], y: numbers[2][1], w: numbers[2][2] },
+  }
+}
 
 // The matrix of the conic that's made of two lines.
 pub fn Matrix.line_pair(l: Triple, m: Triple) -> Matrix {
@@ -75,7 +87,9 @@ pub fn Matrix.reduced(self) -> Matrix {
 
   scale = @scale()
   proof rows.scale_divides(@value())
-  Matrix { x: @x.divided(scale), y: @y.divided(scale), w: @w.divided(scale) }
+  lowest = Matrix { x: @x.divided(scale), y: @y.divided(scale), w: @w.divided(scale) }
+  proof rows.quotient_is_lowest(@value(), lowest.value())
+  lowest
 }
 
 fn Matrix.scale(self) -> Integer {
@@ -84,4 +98,12 @@ fn Matrix.scale(self) -> Integer {
   last = if not @w.is_zero() { @w } else if not @y.is_zero() { @y } else { @x }
   content = gcd.gcd(gcd.gcd(@w.content(), @y.content()), @x.content())
   Integer.from_sign_and_magnitude(last.ends_negative(), content)
+}
+
+pub proof fn equal_by_value(m: Matrix, n: Matrix) {
+  claim (m == n) == (m.value() == n.value())
+
+  triples.equal_by_value(m.x, n.x)
+  triples.equal_by_value(m.y, n.y)
+  triples.equal_by_value(m.w, n.w)
 }

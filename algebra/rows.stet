@@ -1,7 +1,7 @@
 // Three-by-three matrices of unbounded integers, in which the package's claims are written. None
 // of this is ever built: matrices.stet has the code that runs.
 
-part lemmas/rows, lemmas/conics, lemmas/tangents
+part lemmas/lowest, lemmas/rows, lemmas/conics, lemmas/tangents
 
 import ./gcd { divides, euclid }
 import ./vectors { Vector, cross, dot, volume }
@@ -43,15 +43,34 @@ pub spec fn Rows.determinant(self) -> Int { volume(@x, @y, @w) }
 
 pub spec fn Rows.content(self) -> Int { euclid(euclid(@w.content(), @y.content()), @x.content()) }
 
+// The last number that isn't 0, if there is one.
+pub spec fn Rows.last(self) -> Int {
+  if not @w.is_zero() { @w.last() } else if not @y.is_zero() { @y.last() } else { @x.last() }
+}
+
+// Of each family of proportional matrices, exactly one is in lowest terms.
+pub spec fn Rows.is_lowest(self) -> Bool {
+  opaque
+  @content() == 1 and @last() > 0
+}
+
 // What a matrix is divided by to put it in lowest terms.
 pub spec fn Rows.scale(self) -> Int {
   opaque
-  last = if not @w.is_zero() { @w } else if not @y.is_zero() { @y } else { @x }
-  if last.last() < 0 { -@content() } else { @content() }
+  if @last() < 0 { -@content() } else { @content() }
 }
 
 pub spec fn Rows.reduces_to(self, lowest: Rows) -> Bool {
-  @scale() != 0 and self == lowest.times(@scale())
+  lowest.is_lowest() and @scale() != 0 and self == lowest.times(@scale())
+}
+
+// Two multipliers of any size.
+pub spec data Factors { left: Int, right: Int }
+
+pub spec fn Rows.is_proportional_to(self, other: Rows) -> Bool {
+  any k: Factors {
+    k.left != 0 and k.right != 0 and @times(k.left) == other.times(k.right)
+  }
 }
 
 // This matrix maps the point `from` to the point `to`.

@@ -6,6 +6,7 @@ part of projective
 // which p · Mp is a multiple of that sum.
 pub type Conic { matrix: Matrix }
   claim @matrix.value().is_symmetric() and not @matrix.value().is_zero()
+  claim @matrix.value().is_lowest()
 
 Conic is Equal
 

@@ -5,6 +5,7 @@ part of projective
 // A map of the plane that sends lines to lines. It always has an inverse.
 pub type Perspective { matrix: Matrix }
   claim @matrix.value().determinant() != 0
+  claim @matrix.value().is_lowest()
 
 Perspective is Equal
 
@@ -83,6 +84,9 @@ fn frame(points: [Point; 4]) -> Perspective fails Degenerate {
 // Returns the map that multiplies the column (x, y, w) by a matrix, given row by row. So
 // [[1, 0, 5], [0, 1, 0], [0, 0, 1]] adds 5 to x.
 pub fn Perspective.new(matrix: [[Int; 3]; 3]) -> Perspective fails SingularMatrix {
+  claim fails == (rows_of_ints(matrix).determinant() == 0)
+  claim if succeeds { rows_of_ints(matrix).reduces_to(result.value()) }
+
   wide = matrix.map(row => Triple.new(row[0], row[1], row[2]))
   Perspective.from_big([wide[0].numbers(), wide[1].numbers(), wide[2].numbers()])
 }
@@ -90,6 +94,7 @@ pub fn Perspective.new(matrix: [[Int; 3]; 3]) -> Perspective fails SingularMatri
 // The same as `new`, for numbers of any size.
 pub fn Perspective.from_big(matrix: [[Integer; 3]; 3]) -> Perspective fails SingularMatrix {
   claim fails == (volume(vector_of(matrix[0]), vector_of(matrix[1]), vector_of(matrix[2])) == 0)
+  claim if succeeds { rows_of(matrix).reduces_to(result.value()) }
 
   given = Matrix { x: Triple.of(matrix[0]), y: Triple.of(matrix[1]), w: Triple.of(matrix[2]) }
   if given.determinant().is_zero() { fail SingularMatrix {} }
@@ -99,6 +104,8 @@ pub fn Perspective.from_big(matrix: [[Integer; 3]; 3]) -> Perspective fails Sing
 // Returns the rows of the map's matrix in lowest terms: its numbers share no factor, and the last
 // that isn't 0 is positive.
 pub fn Perspective.rows(self) -> [[Integer; 3]; 3] {
+  claim rows_of(result) == @value()
+
   [@matrix.x.numbers(), @matrix.y.numbers(), @matrix.w.numbers()]
 }
 
@@ -141,4 +148,10 @@ fn perspective_of(matrix: Matrix) -> Perspective {
 
   lowest = matrix.reduced()
   Perspective { matrix: lowest }
+}
+
+internal proof fn maps_are_their_values(f: Perspective, g: Perspective) {
+  claim (f == g) == (f.value() == g.value())
+
+  matrices.equal_by_value(f.matrix, g.matrix)
 }

@@ -1,5 +1,6 @@
+import big { Integer }
 import projective { Line, Perspective, Point, SingularMatrix, join, meet }
-import ./helpers { Far, Grid, line, perspective, point, refusal, tilt }
+import ./helpers { Far, Grid, line, map_array, perspective, point, refusal, tilt }
 
 test "the first map is applied first" {
   slide = Perspective.new([[1, 0, 5], [0, 1, 0], [0, 0, 1]])
@@ -27,6 +28,14 @@ test "proportional matrices are equal maps" {
   expect "{Perspective.new([[0, 0, 6], [0, 4, 0], [-2, 0, 0]])}"
     == "[[0, 0, -3], [0, -2, 0], [1, 0, 0]]"
   expect Perspective.from_big(tilt().rows()) == tilt()
+}
+
+test "a factor of any size is ignored, in a key too" (matrix: Grid, factor: Integer) {
+  if factor.is_zero() { return }
+  map = perspective(matrix)
+  scaled = Perspective.from_big(map_array(map.rows(), row => map_array(row, n => n.mul(factor))))
+  expect scaled.rows() == map.rows()
+  expect Set.of([map, scaled, map.inverse().inverse()]).size == 1
 }
 
 test "a matrix with no inverse is refused" {

@@ -63,6 +63,16 @@ proof fn apply_is_linear(m: Rows, v: Vector, k: Int) {
   claim m.times(k).apply(v) == m.apply(v).times(k)
 }
 
+pub proof fn multiple_sends(lowest: Rows, k: Int, from: Vector, to: Vector) {
+  require k != 0, lowest.sends(from, to)
+  claim lowest.times(k).sends(from, to)
+
+  j = lowest.apply(from).scale()
+  apply_is_linear(lowest, from, k)
+  vectors.scales_multiply(to, j, k)
+  vectors.proportional_reduces(lowest.times(k).apply(from), 1, to, j * k)
+}
+
 proof fn product_applies_both(m: Rows, n: Rows, v: Vector) {
   claim m.mul(n).apply(v) == m.apply(n.apply(v))
 }

@@ -57,6 +57,11 @@ pub proof fn cancel(k: Int, a: Int, b: Int) {
   claim (k * a == k * b) == (a == b)
 }
 
+pub proof fn cancel_scale(k: Int, u: Vector, v: Vector) {
+  require k != 0, u.times(k) == v.times(k)
+  claim u == v
+}
+
 pub proof fn dot_ignores_scale(u: Vector, k: Int, v: Vector) {
   require k != 0
   claim (dot(u.times(k), v) == 0) == (dot(u, v) == 0)
