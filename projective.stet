@@ -14,6 +14,7 @@ part geometry/tangents, geometry/ratios, geometry/refusals, geometry/spread
 part geometry/lemmas/spread
 
 import big { Integer }
+import ./algebra/equations { equation_of, equation_of_ints }
 import ./algebra/matrices { Matrix, rows_of, rows_of_ints }
 import ./algebra/ratios { Four }
 import ./algebra/rows { Rows }

@@ -5,6 +5,7 @@ import big { Integer }
 import ./projective {
   Conic, Line, Perspective, Point, cross_ratio, cross_ratio_of_lines, four_lines, four_points,
 }
+import ./algebra/equations { equation_of }
 import ./algebra/matrices { rows_of }
 import ./algebra/ratios
 import ./algebra/rows
@@ -52,6 +53,35 @@ pub fn rows_give_the_map_back(map: Perspective) -> Bool {
   proof rows.lowest_is_unique(map.value(), 1, again.value(), map.value().scale())
   proof projective.maps_are_their_values(again, map)
   again == map
+}
+
+pub fn conics_are_equal(a: [Integer; 6], b: [Integer; 6]) -> Bool {
+  claim if succeeds { result == equation_of(a).is_proportional_to(equation_of(b)) }
+
+  (c, d) = (Conic.from_big(a), Conic.from_big(b))
+  proof rows.reduce_alike(equation_of(a).matrix(), c.value(), equation_of(b).matrix(), d.value())
+  proof equations.matrices_are_as_proportional(equation_of(a), equation_of(b))
+  proof projective.conics_are_their_values(c, d)
+  c == d
+}
+
+pub fn a_conic_has_its_solutions(coefficients: [Integer; 6], point: Point) -> Bool {
+  claim if succeeds { result == (equation_of(coefficients).at(point.value()) == 0) }
+
+  conic = Conic.from_big(coefficients)
+  proof equations.matrix_has_the_solutions(equation_of(coefficients), conic.value(), point.value())
+  conic.has(point)
+}
+
+pub fn coefficients_give_the_conic_back(conic: Conic) -> Bool {
+  claim succeeds and result
+
+  coefficients = conic.coefficients()
+  again = Conic.from_big(coefficients)
+  spec scale = equation_of(coefficients).matrix().scale()
+  proof rows.lowest_is_unique(conic.value(), scale, again.value(), scale)
+  proof projective.conics_are_their_values(again, conic)
+  again == conic
 }
 
 pub fn maps_keep_points_on_lines(map: Perspective, line: Line, point: Point) -> Bool {

@@ -70,12 +70,22 @@ pub fn Conic.through(points: [Point; 5]) -> Conic fails Degenerate {
 
 // Takes [a, b, c, d, e, f], and returns the conic ax² + bxy + cy² + dx + ey + f = 0.
 pub fn Conic.new(coefficients: [Int; 6]) -> Conic fails AllZero {
+  claim fails == equation_of_ints(coefficients).is_zero()
+  claim if succeeds {
+    equation_of_ints(coefficients).matrix().reduces_to(result.value())
+  }
+
   k = coefficients.map(n => Integer.from_int(n))
   Conic.from_big([k[0], k[1], k[2], k[3], k[4], k[5]])
 }
 
 // The same as `new`, for numbers of any size.
 pub fn Conic.from_big(coefficients: [Integer; 6]) -> Conic fails AllZero {
+  claim fails == equation_of(coefficients).is_zero()
+  claim if succeeds {
+    equation_of(coefficients).matrix().reduces_to(result.value())
+  }
+
   [a, b, c, d, e, f] = coefficients
   doubled = Matrix {
     x: Triple { x: a.mul_int(2), y: b, w: d },
@@ -90,14 +100,30 @@ pub fn Conic.from_big(coefficients: [Integer; 6]) -> Conic fails AllZero {
 // Returns [a, b, c, d, e, f] as `new` takes them. They share no factor, and the first that isn't 0
 // is positive.
 pub fn Conic.coefficients(self) -> [Integer; 6] {
+  claim equation_of(result).matrix().reduces_to(@value())
+  claim equation_of(result).is_lowest()
+
   Matrix { x, y, w } = @matrix
   var terms = [x.x, x.y.mul_int(2), y.y, x.w.mul_int(2), y.w.mul_int(2), w.w]
 
   // The matrix is in lowest terms, so only the doubling can have made a common factor.
   halvings: Size = if terms.any(term => term.magnitude.is_odd()) { 0 } else { 1 }
-  first = terms.first_where(term => not term.is_zero()) else panic("a conic is never all 0")
+  first = terms.first_where(term => not term.is_zero()) else never
   sign = first.sign()
-  for edit term in terms { term = term.mul_int(sign).shr(halvings) }
+  spec whole = terms
+  spec factor = equations.common_factor(@value())
+  prove equation_of(whole) == equations.terms_of(@value())
+  prove first.value() == equation_of(whole).first()
+  prove factor == halvings + 1, factor == big.power(2, halvings)
+  prove every term in whole { term.value() % factor == 0 }
+  for at, edit term in terms {
+    invariant every i in 0..at { terms[i].value() * factor == whole[i].value() * sign }
+    invariant every i in at..6 { terms[i] == whole[i] }
+
+    term = term.mul_int(sign).shr(halvings)
+  }
+
+  proof equations.terms_reduce(@value(), sign, equation_of(terms))
   terms
 }
 
@@ -140,4 +166,10 @@ fn conic_of(matrix: Matrix) -> Conic {
   lowest = matrix.reduced()
   proof rows.reduced_is_a_conic(matrix.value(), lowest.value())
   Conic { matrix: lowest }
+}
+
+internal proof fn conics_are_their_values(c: Conic, d: Conic) {
+  claim (c == d) == (c.value() == d.value())
+
+  matrices.equal_by_value(c.matrix, d.matrix)
 }

@@ -20,11 +20,19 @@ pub proof fn quotient_is_lowest(m: Rows, lowest: Rows) {
   scaling(lowest, m.scale())
 }
 
-proof fn scale_of_multiple(lowest: Rows, k: Int) {
+pub proof fn scale_of_multiple(lowest: Rows, k: Int) {
   require lowest.is_lowest()
   claim lowest.times(k).scale() == k
 
   scaling(lowest, k)
+}
+
+pub proof fn factor_is_at_most_scale(m: Rows, factor: Int, lowest: Rows, scale: Int) {
+  require lowest.is_lowest(), scale != 0, m.times(factor) == lowest.times(scale)
+  claim factor <= gcd.absolute(scale)
+
+  scaling(m, factor)
+  scaling(lowest, scale)
 }
 
 pub proof fn lowest_is_unique(m: Rows, j: Int, n: Rows, k: Int) {
