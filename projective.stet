@@ -17,6 +17,7 @@ import big { Integer }
 import ./algebra/equations { equation_of, equation_of_ints }
 import ./algebra/matrices { Matrix, rows_of, rows_of_ints }
 import ./algebra/ratios { Four }
+import ./algebra/roots { floor_root }
 import ./algebra/rows { Rows }
 import ./algebra/triples { Triple, vector_of }
 import ./algebra/vectors { Vector, cross, dot, volume }

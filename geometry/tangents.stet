@@ -33,7 +33,7 @@ pub fn Conic.crossings(self, line: Line) -> List<Point> fails NoExactAnswer {
 
   discriminant = b.mul(b).sub(a.mul(c))
   if discriminant.negative { return [] }
-  root = discriminant.magnitude.sqrt().to_integer()
+  root = floor_root(discriminant.magnitude).to_integer()
   if root.mul(root) != discriminant { fail :irrational }
 
   // The quadratic formula gives each s : t in two forms. Both are needed, since one may be 0 : 0.

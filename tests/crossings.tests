@@ -1,3 +1,4 @@
+import big { Integer }
 import projective { Conic, Line, NoTangent, Point, join, meet }
 import ./helpers {
   Grid, Near, Small, circle, conic, line, on_circle, map_array, perspective, point, refusal,
@@ -25,6 +26,30 @@ test "what integers can't hold is refused, and not rounded" {
   expect refusal(() => Conic.new([0, 1, 0, 0, 0, 0]).crossings(Line.new(1, 0, 0)))
     == "the whole line is part of the conic"
   expect circle().tangents_from(Point.at(6, 0)) fails :irrational
+}
+
+test "a huge square is told from its neighbors, in any perspective" (matrix: Grid) {
+  map = perspective(matrix)
+  parabola = map.map_conic(Conic.new([1, 0, 0, 0, -1, 0]))
+  (zero, one) = (Integer.from_int(0), Integer.from_int(1))
+  for x in [one.shl(32), one.shl(64).sub_int(1), one.shl(64), Integer.from_int(7).pow(300)] {
+    // The line y = x² crosses the parabola at ±x, where its tangents from (0, -x²) touch it.
+    y = x.mul(x)
+    ends = [x, x.neg()].map(end => map.map_point(Point.from_big([end, y, one])))
+    expect Set.of(parabola.crossings(map.map_line(Line.from_big([zero, one, y.neg()]))))
+      == Set.of(ends)
+    expect Set.of(parabola.tangents_from(map.map_point(Point.from_big([zero, y.neg(), one]))))
+      == Set.of(ends.map(end => parabola.tangent_at(end)))
+
+    for below in [y.neg().add_int(1), y.neg().sub_int(1)] {
+      expect parabola.crossings(map.map_line(Line.from_big([zero, one, below]))) fails :irrational
+      expect parabola.tangents_from(map.map_point(Point.from_big([
+        zero,
+        below,
+        one,
+      ]))) fails :irrational
+    }
+  }
 }
 
 test "a point has two tangents, one or none" {
