@@ -16,8 +16,9 @@ part geometry/lemmas/spread
 import big { Integer }
 import ./algebra/equations { equation_of, equation_of_ints }
 import ./algebra/matrices { Matrix, rows_of, rows_of_ints }
+import ./algebra/quadratics { Solution }
 import ./algebra/ratios { Four }
-import ./algebra/roots { floor_root }
 import ./algebra/rows { Rows }
+import ./algebra/spans { Span }
 import ./algebra/triples { Triple, vector_of }
 import ./algebra/vectors { Vector, cross, dot, volume }

@@ -28,23 +28,13 @@ pub fn Conic.polar(self, point: Point) -> Line? {
 pub fn Conic.crossings(self, line: Line) -> List<Point> fails NoExactAnswer {
   // The line's points are sp + tq, and those on the conic have as² + 2bst + ct² = 0.
   (p, q) = two_points_on(line)
-  (a, b, c) = (@pairing(p, p), @pairing(p, q), @pairing(q, q))
-  if a.is_zero() and b.is_zero() and c.is_zero() { fail :infinitely_many }
-
-  discriminant = b.mul(b).sub(a.mul(c))
-  if discriminant.negative { return [] }
-  root = floor_root(discriminant.magnitude).to_integer()
-  if root.mul(root) != discriminant { fail :irrational }
-
-  // The quadratic formula gives each s : t in two forms. Both are needed, since one may be 0 : 0.
-  (upper, lower) = (root.sub(b), root.add(b).neg())
-  var found = List<Point>()
-  for (s, t) in [(upper, a), (c, lower), (lower, a), (c, upper)] {
-    triple = p.times(s).add(q.times(t))
-    if not triple.is_zero() { found.push_unique(Point { triple: triple.reduced() }) }
+  match quadratics.solve(@pairing(p, p), @pairing(p, q), @pairing(q, q)) {
+    :one(x) => [mix(p, q, x)]
+    :two(x, y) => [mix(p, q, x), mix(p, q, y)]
+    :imaginary => []
+    :irrational => fail :irrational
+    :everything => fail :infinitely_many
   }
-
-  found
 }
 
 // Returns the tangents that pass through a point: two from outside this conic, one from a point on
@@ -61,7 +51,25 @@ fn Conic.pairing(self, p: Triple, q: Triple) -> Integer { p.dot(@matrix.apply(q)
 
 // The first is at infinity. The second differs from it, since the two triples are at right angles.
 fn two_points_on(line: Line) -> (Triple, Triple) {
-  axis = if line == Line.at_infinity() { Triple.new(1, 0, 0) } else { Triple.new(0, 0, 1) }
+  claim Span { p: result.0.value(), q: result.1.value() }.covers(line.value())
+
+  axis = if line.triple.x.is_zero() and line.triple.y.is_zero() {
+    Triple.new(1, 0, 0)
+  } else {
+    Triple.new(0, 0, 1)
+  }
+
   first = line.triple.cross(axis)
+  proof spans.right_angle_covers(line.value(), first.value())
   (first, line.triple.cross(first))
+}
+
+fn mix(p: Triple, q: Triple, weights: Solution) -> Point {
+  spec span = Span { p: p.value(), q: q.value() }
+
+  proved require not span.join().is_zero(), not weights.value().is_zero()
+  claim span.at(weights.value()).reduces_to(result.value())
+
+  proof spans.mix_is_not_zero(span, weights.value())
+  Point { triple: p.times(weights.s).add(q.times(weights.t)).reduced() }
 }
