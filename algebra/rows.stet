@@ -93,6 +93,28 @@ pub spec fn Rows.is_symmetric(self) -> Bool { self == @transposed() }
 // This is 0 at the points of the conic that has this matrix.
 pub spec fn Rows.form(self, v: Vector) -> Int { dot(v, @apply(v)) }
 
+// The point is on both this conic and the line.
+pub spec fn Rows.meets(self, line: Vector, point: Vector) -> Bool {
+  not point.is_zero() and dot(line, point) == 0 and @form(point) == 0
+}
+
+// The whole line is part of this conic.
+pub spec fn Rows.contains(self, line: Vector) -> Bool {
+  every point: Vector {
+    if dot(line, point) == 0 { @form(point) == 0 }
+  }
+}
+
+pub spec data Segment { from: Vector, to: Vector }
+
+// The line has points on both sides of this conic. So in real numbers it crosses it twice, whether
+// or not integers can say where.
+pub spec fn Rows.is_cut_by(self, line: Vector) -> Bool {
+  any ends: Segment {
+    dot(line, ends.from) == 0 and dot(line, ends.to) == 0 and @form(ends.from) < 0 < @form(ends.to)
+  }
+}
+
 // The conic whose points `map` sends to this conic's.
 pub spec fn Rows.pulled_back(self, map: Rows) -> Rows { @mul(map).transposed().mul(map) }
 

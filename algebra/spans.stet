@@ -2,7 +2,8 @@
 
 part lemmas/spans
 
-import ./quadratics { Proportion }
+import ./quadratics { Proportion, Quadratic }
+import ./rows { Rows, Segment }
 import ./vectors { Vector, cross, dot }
 
 pub spec data Span { p: Vector, q: Vector }
@@ -15,3 +16,8 @@ pub spec fn Span.covers(self, line: Vector) -> Bool {
 }
 
 pub spec fn Span.at(self, x: Proportion) -> Vector { @p.times(x.s).plus(@q.times(x.t)) }
+
+// A conic's equation, for the points of this line.
+pub spec fn Span.quadratic(self, conic: Rows) -> Quadratic {
+  Quadratic { a: conic.form(@p), b: dot(@p, conic.apply(@q)), c: conic.form(@q) }
+}

@@ -26,11 +26,42 @@ pub fn Conic.polar(self, point: Point) -> Line? {
 // Returns the points that a line shares with this conic: two if it cuts it, one if it touches it,
 // and none if it misses. If one of two is a triple of integers, so is the other.
 pub fn Conic.crossings(self, line: Line) -> List<Point> fails NoExactAnswer {
+  spec conic = @value()
+
+  claim if succeeds {
+    result.size < 2 or (result.size == 2 and result[0] != result[1])
+  }
+
+  claim if succeeds {
+    every point: Point {
+      result.has(point) == conic.meets(line.value(), point.value())
+    }
+  }
+
+  claim (fails :infinitely_many) == conic.contains(line.value())
+  claim conic.is_cut_by(line.value()) == (fails :irrational or (succeeds and result.size == 2))
+  claim if fails :irrational {
+    every point: Vector { not conic.meets(line.value(), point) }
+  }
+
   // The line's points are sp + tq, and those on the conic have as² + 2bst + ct² = 0.
   (p, q) = two_points_on(line)
-  match quadratics.solve(@pairing(p, p), @pairing(p, q), @pairing(q, q)) {
-    :one(x) => [mix(p, q, x)]
-    :two(x, y) => [mix(p, q, x), mix(p, q, y)]
+  solutions = quadratics.solve(@pairing(p, p), @pairing(p, q), @pairing(q, q))
+  spec span = Span { p: p.value(), q: q.value() }
+  spec l = line.value()
+  proof spans.quadratic_describes_line(span, conic, l)
+  proof if solutions is :imaginary | :irrational { spans.no_solution_no_crossing(span, conic, l) }
+  match solutions {
+    :one(x) => {
+      u = mix(p, q, x)
+      proof spans.roots_are_crossings(span, conic, l, x.value(), u.value(), x.value(), u.value())
+      [u]
+    }
+    :two(x, y) => {
+      (u, v) = (mix(p, q, x), mix(p, q, y))
+      proof spans.roots_are_crossings(span, conic, l, x.value(), u.value(), y.value(), v.value())
+      [u, v]
+    }
     :imaginary => []
     :irrational => fail :irrational
     :everything => fail :infinitely_many

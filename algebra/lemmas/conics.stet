@@ -25,6 +25,19 @@ proof fn form_ignores_scale(conic: Rows, v: Vector, k: Int) {
   prove conic.form(v.times(k)) == k * k * conic.form(v)
 }
 
+pub proof fn side_ignores_scale(conic: Rows, v: Vector, k: Int) {
+  require k != 0
+  claim (conic.form(v.times(k)) < 0) == (conic.form(v) < 0)
+  claim (conic.form(v.times(k)) > 0) == (conic.form(v) > 0)
+
+  square_keeps_sign(k, conic.form(v), conic.form(v.times(k)))
+}
+
+proof fn square_keeps_sign(k: Int, n: Int, product: Int) {
+  require k != 0, product == k * k * n
+  claim (product < 0) == (n < 0), (product > 0) == (n > 0)
+}
+
 proof fn product_is_not_zero(m: Rows, n: Rows) {
   require not m.is_zero(), n.determinant() != 0
   claim not m.mul(n).is_zero()

@@ -116,3 +116,28 @@ proof fn two_roots_differ(q: Quadratic, root: Int, x: Proportion, y: Proportion)
     prove x.t * y.t == 0, x.s * y.s == 0
   }
 }
+
+pub proof fn both_signs_need_two_roots(q: Quadratic, x: Proportion, y: Proportion) {
+  require q.at(x) < 0 < q.at(y)
+  claim q.discriminant() > 0
+
+  mixed = q.a * x.s * y.s + q.b * (x.s * y.t + x.t * y.s) + q.c * x.t * y.t
+  gap = x.s * y.t - x.t * y.s
+  product_is_negative(q.at(x), q.at(y), mixed, q.discriminant(), gap)
+}
+
+proof fn product_is_negative(low: Int, high: Int, mixed: Int, n: Int, gap: Int) {
+  require low < 0 < high, low * high == mixed * mixed - n * gap * gap
+  claim n > 0
+}
+
+// Somewhere that a quadratic with two real roots has this sign.
+pub spec fn Quadratic.place_with(self, sign: Int) -> Proportion {
+  opaque
+
+  claim if @discriminant() > 0 and sign == 1 { @at(result) > 0 }
+  claim if @discriminant() > 0 and sign == -1 { @at(result) < 0 }
+
+  if @a == 0 { return Proportion { s: sign - @c, t: 2 * @b } }
+  if (@a > 0) == (sign > 0) { Proportion { s: 1, t: 0 } } else { Proportion { s: -@b, t: @a } }
+}
