@@ -11,7 +11,7 @@ must terminate
 
 part geometry/points, geometry/incidence, geometry/perspectives, geometry/conics
 part geometry/tangents, geometry/ratios, geometry/refusals, geometry/spread
-part geometry/lemmas/spread
+part geometry/lemmas/spread, geometry/lemmas/tangents
 
 import big { Integer }
 import ./algebra/equations { equation_of, equation_of_ints }

@@ -167,6 +167,20 @@ pub fn a_tangent_touches_once(conic: Conic, point: Point, other: Point) -> Bool 
   other == point
 }
 
+// Every tangent from a point has that point, and just one of the conic's, unless that's degenerate.
+pub fn tangents_pass_through_and_touch(conic: Conic, point: Point, line: Line) -> Bool {
+  claim result
+
+  tangents = conic.tangents_from(point) catch _ { return true }
+  if not tangents.has(line) { return true }
+  if conic.kind() == :degenerate { return line.has(point) }
+
+  proof projective.tangent_has_one_point(conic, line, point)
+  shared = conic.crossings(line) catch _ { return false }
+  prove if shared.size == 2 { shared.has(shared[0]) and shared.has(shared[1]) }
+  line.has(point) and shared.size == 1
+}
+
 // Four points and their images get the same cross-ratio, or else both are refused.
 pub fn maps_keep_cross_ratios(map: Perspective, points: [Point; 4]) -> Bool {
   claim result

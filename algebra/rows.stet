@@ -98,8 +98,14 @@ pub spec fn Rows.meets(self, line: Vector, point: Vector) -> Bool {
   not point.is_zero() and dot(line, point) == 0 and @form(point) == 0
 }
 
+// The point is on this conic, and the line is its tangent there.
+pub spec fn Rows.has_tangent(self, line: Vector, point: Vector) -> Bool {
+  @form(point) == 0 and @sends(point, line)
+}
+
 // The whole line is part of this conic.
 pub spec fn Rows.contains(self, line: Vector) -> Bool {
+  opaque
   every point: Vector {
     if dot(line, point) == 0 { @form(point) == 0 }
   }
@@ -110,9 +116,15 @@ pub spec data Segment { from: Vector, to: Vector }
 // The line has points on both sides of this conic. So in real numbers it crosses it twice, whether
 // or not integers can say where.
 pub spec fn Rows.is_cut_by(self, line: Vector) -> Bool {
+  opaque
   any ends: Segment {
     dot(line, ends.from) == 0 and dot(line, ends.to) == 0 and @form(ends.from) < 0 < @form(ends.to)
   }
+}
+
+// In real numbers the point has two tangents, which touch this conic where its polar cuts it.
+pub spec fn Rows.has_outside(self, point: Vector) -> Bool {
+  @determinant() != 0 and @form(point) != 0 and @is_cut_by(@apply(point))
 }
 
 // The conic whose points `map` sends to this conic's.

@@ -6,7 +6,8 @@ part of projective
 pub fn Conic.tangent_at(self, point: Point) -> Line fails NoTangent {
   claim (fails :off_conic(_)) == (@value().form(point.value()) != 0)
   claim (fails :singular(_)) == @value().apply(point.value()).is_zero()
-  claim if succeeds { @value().sends(point.value(), result.value()) }
+  claim if fails :off_conic(named) | :singular(named) { named == point }
+  claim if succeeds { @value().has_tangent(result.value(), point.value()) }
 
   if not @has(point) { fail :off_conic(point) }
   @polar(point) else fail :singular(point)
@@ -39,6 +40,7 @@ pub fn Conic.crossings(self, line: Line) -> List<Point> fails NoExactAnswer {
   }
 
   claim (fails :infinitely_many) == conic.contains(line.value())
+  claim if fails :infinitely_many { conic.determinant() == 0 }
   claim conic.is_cut_by(line.value()) == (fails :irrational or (succeeds and result.size == 2))
   claim if fails :irrational {
     every point: Vector { not conic.meets(line.value(), point) }
@@ -71,11 +73,53 @@ pub fn Conic.crossings(self, line: Line) -> List<Point> fails NoExactAnswer {
 // Returns the tangents that pass through a point: two from outside this conic, one from a point on
 // it, and none from inside. A degenerate conic's only tangents are its own lines.
 pub fn Conic.tangents_from(self, point: Point) -> List<Line> fails NoTangent | NoExactAnswer {
-  if @has(point) { return [@tangent_at(point)] }
-  if @kind() == :degenerate { return [] }
+  spec conic = @value()
 
-  chord = @polar(point) else panic("a singular point would be on the conic")
-  @crossings(chord).map(touching => @tangent_at(touching))
+  claim if succeeds {
+    result.size < 2 or (result.size == 2 and result[0] != result[1])
+  }
+
+  claim if succeeds {
+    every line: Line { result.has(line) == @has_tangent_through(line, point) }
+  }
+
+  claim (fails NoTangent) == conic.apply(point.value()).is_zero()
+  claim if fails NoTangent(cause) { cause is :singular(named) and named == point }
+  claim conic.has_outside(point.value()) == (fails NoExactAnswer or (succeeds and result.size == 2))
+  claim if fails NoExactAnswer(cause) {
+    cause == :irrational and every line: Line { not @has_tangent_through(line, point) }
+  }
+
+  if @has(point) {
+    tangent = @tangent_at(point)
+    proof own_tangent_is_alone(self, point, tangent)
+    return [tangent]
+  }
+
+  if @kind() == :degenerate {
+    proof no_tangent_leaves(self, point)
+    return []
+  }
+
+  chord = @polar(point) else never
+  proof tangents_touch_on_polar(self, point, chord)
+  ends = @crossings(chord)
+  prove every end in ends {
+    conic.form(end.value()) == 0 and not conic.apply(end.value()).is_zero()
+  } by {
+    prove ends.has(end)
+    rows.image_is_not_zero(conic, end.value())
+  }
+
+  tangents = ends.map(end => @tangent_at(end))
+  proof ends_give_the_tangents(self, point, chord, ends, tangents)
+  tangents
+}
+
+spec fn Conic.has_tangent_through(self, line: Line, point: Point) -> Bool {
+  opaque
+  dot(line.value(), point.value()) == 0
+    and any touching: Point { @value().has_tangent(line.value(), touching.value()) }
 }
 
 fn Conic.pairing(self, p: Triple, q: Triple) -> Integer { p.dot(@matrix.apply(q)) }

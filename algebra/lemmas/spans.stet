@@ -102,6 +102,9 @@ pub proof fn quadratic_describes_line(span: Span, conic: Rows, line: Vector) {
 
   claim conic.contains(line) == q.is_zero() by { zero_has_whole_line(span, conic, line) }
   claim conic.is_cut_by(line) == (q.discriminant() > 0) by { two_roots_cut(span, conic, line) }
+  claim if q.is_zero() { conic.determinant() == 0 } by {
+    rows.only_degenerate_has_a_line(conic, span.p, span.q)
+  }
 }
 
 proof fn zero_has_whole_line(span: Span, conic: Rows, line: Vector) {

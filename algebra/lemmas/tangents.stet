@@ -28,3 +28,103 @@ pub proof fn tangent_has_no_other(conic: Rows, p: Vector, tangent: Vector, q: Ve
 proof fn cofactors_map_joins(m: Rows, p: Vector, q: Vector) {
   claim m.cofactors().apply(cross(p, q)) == cross(m.apply(p), m.apply(q))
 }
+
+pub proof fn cutting_ignores_scale(conic: Rows, line: Vector, lowest: Vector) {
+  require line.reduces_to(lowest)
+  claim conic.is_cut_by(line) == conic.is_cut_by(lowest)
+
+  prove every ends: Segment {
+    (dot(line, ends.from) == 0 and dot(line, ends.to) == 0)
+      == (dot(lowest, ends.from) == 0 and dot(lowest, ends.to) == 0)
+  } by {
+    vectors.dot_ignores_scale(lowest, line.scale(), ends.from)
+    vectors.dot_ignores_scale(lowest, line.scale(), ends.to)
+  }
+}
+
+proof fn pairing_is_symmetric(conic: Rows, p: Vector, q: Vector) {
+  require conic.is_symmetric()
+  claim dot(conic.apply(p), q) == dot(conic.apply(q), p)
+}
+
+// La Hire's theorem: q is on p's polar exactly when p is on q's.
+pub proof fn polars_are_mutual(conic: Rows, p: Vector, at_p: Vector, q: Vector, at_q: Vector) {
+  require conic.is_symmetric(), conic.sends(p, at_p), conic.sends(q, at_q)
+  claim (dot(at_p, q) == 0) == (dot(at_q, p) == 0)
+
+  pairing_is_symmetric(conic, p, q)
+  vectors.dot_ignores_scale(at_p, conic.apply(p).scale(), q)
+  vectors.dot_ignores_scale(at_q, conic.apply(q).scale(), p)
+}
+
+pub proof fn tangent_is_shared(conic: Rows, p: Vector, at_p: Vector, q: Vector, at_q: Vector) {
+  require conic.is_symmetric(), p.is_lowest(), q.is_lowest()
+  require conic.has_tangent(at_p, p), conic.has_tangent(at_q, q), dot(at_q, p) == 0
+  claim at_p == at_q
+
+  if p == q {
+    vectors.reduces_one_way(conic.apply(p), at_p, at_q)
+  } else {
+    tangent_has_its_point(conic, p, at_p)
+    tangent_has_its_point(conic, q, at_q)
+    polars_are_mutual(conic, p, at_p, q, at_q)
+    vectors.proportional_is_equal(p, q)
+    vectors.join_is_unique(p, q, at_p, at_q)
+    vectors.proportional_is_equal(at_p, at_q)
+  }
+}
+
+// This is the determinant of the three points' pairings, of which those with p's tangent are 0.
+proof fn determinant_by_tangent(conic: Rows, p: Vector, q: Vector, r: Vector) {
+  require conic.is_symmetric(), conic.form(p) == 0, dot(conic.apply(p), q) == 0
+  claim conic.determinant() * volume(p, q, r) * volume(p, q, r)
+    == -conic.form(q) * dot(conic.apply(p), r) * dot(conic.apply(p), r)
+
+  points = Rows { x: p, y: q, w: r }
+  (at_p, at_q, at_r) = (conic.apply(p), conic.apply(q), conic.apply(r))
+  volume_is_scaled(conic, p, q, r)
+  volume_is_scaled(points, at_p, at_q, at_r)
+  pairing_is_symmetric(conic, p, q)
+  pairing_is_symmetric(conic, p, r)
+  corner_of_zeros(points.apply(at_p), points.apply(at_q), points.apply(at_r))
+}
+
+proof fn corner_of_zeros(a: Vector, b: Vector, c: Vector) {
+  require a.x == 0, a.y == 0, b.x == 0, c.x == a.w
+  claim volume(a, b, c) == -b.y * a.w * a.w
+}
+
+pub proof fn degenerate_has_its_tangents(conic: Rows, p: Vector, tangent: Vector, q: Vector) {
+  require conic.is_symmetric(), conic.determinant() == 0
+  require conic.has_tangent(tangent, p), dot(tangent, q) == 0
+  claim conic.form(q) == 0
+
+  vectors.dot_ignores_scale(tangent, conic.apply(p).scale(), q)
+  vectors.dot_ignores_scale(tangent, conic.apply(p).scale(), tangent)
+  vectors.positive_square(tangent)
+  degenerate_by_tangent(conic, p, q, tangent)
+}
+
+pub proof fn only_degenerate_has_a_line(conic: Rows, p: Vector, q: Vector) {
+  require conic.is_symmetric(), not cross(p, q).is_zero()
+  require conic.form(p) == 0, conic.form(q) == 0, dot(p, conic.apply(q)) == 0
+  claim conic.determinant() == 0
+
+  pairing_is_symmetric(conic, p, q)
+  vectors.positive_square(cross(p, q))
+  degenerate_by_tangent(conic, p, q, cross(p, q))
+}
+
+proof fn degenerate_by_tangent(conic: Rows, p: Vector, q: Vector, r: Vector) {
+  require conic.is_symmetric(), conic.form(p) == 0, dot(conic.apply(p), q) == 0
+  claim (conic.determinant() == 0 or volume(p, q, r) == 0)
+    == (conic.form(q) == 0 or dot(conic.apply(p), r) == 0)
+
+  determinant_by_tangent(conic, p, q, r)
+  same_zeros(conic.determinant(), volume(p, q, r), conic.form(q), dot(conic.apply(p), r))
+}
+
+proof fn same_zeros(a: Int, b: Int, c: Int, d: Int) {
+  require a * b * b == -c * d * d
+  claim (a == 0 or b == 0) == (c == 0 or d == 0)
+}
