@@ -18,7 +18,7 @@ import ./algebra/equations { equation_of, equation_of_ints }
 import ./algebra/matrices { Matrix, rows_of, rows_of_ints }
 import ./algebra/quadratics { Solution }
 import ./algebra/ratios { Four }
-import ./algebra/rows { Rows }
+import ./algebra/rows { Rows, line_at_infinity }
 import ./algebra/spans { Span }
 import ./algebra/triples { Triple, vector_of }
 import ./algebra/vectors { Vector, cross, dot, volume }

@@ -122,6 +122,24 @@ pub spec fn Rows.is_cut_by(self, line: Vector) -> Bool {
   }
 }
 
+// The line has a point of this conic, but doesn't cut it.
+pub spec fn Rows.is_touched_by(self, line: Vector) -> Bool {
+  not @is_cut_by(line) and any point: Vector { @meets(line, point) }
+}
+
+// The line has no point of this conic, even in real numbers.
+pub spec fn Rows.is_missed_by(self, line: Vector) -> Bool {
+  not @is_cut_by(line) and every point: Vector { not @meets(line, point) }
+}
+
+// This conic has no point, even in real numbers, since its form is never 0 and never changes sign.
+pub spec fn Rows.is_empty(self) -> Bool {
+  (every point: Vector { point.is_zero() or @form(point) > 0 })
+    or every point: Vector { point.is_zero() or @form(point) < 0 }
+}
+
+pub spec fn line_at_infinity() -> Vector { Vector { x: 0, y: 0, w: 1 } }
+
 // In real numbers the point has two tangents, which touch this conic where its polar cuts it.
 pub spec fn Rows.has_outside(self, point: Vector) -> Bool {
   @determinant() != 0 and @form(point) != 0 and @is_cut_by(@apply(point))

@@ -1,9 +1,9 @@
 // A line as the mixes of two of its points, for the package's proofs. None of this is ever built.
 
-part lemmas/spans
+part lemmas/spans, lemmas/kinds
 
 import ./quadratics { Proportion, Quadratic }
-import ./rows { Rows, Segment }
+import ./rows { Rows, Segment, line_at_infinity }
 import ./vectors { Vector, cross, dot }
 
 pub spec data Span { p: Vector, q: Vector }

@@ -137,8 +137,19 @@ pub fn Conic.has(self, point: Point) -> Bool {
 pub fn Conic.kind(self) -> ConicKind {
   claim (result == :degenerate) == (@value().determinant() == 0)
 
+  // No conic fits two of these, so they settle the answer.
+  claim match result {
+    :hyperbola => @value().is_cut_by(line_at_infinity())
+    :parabola => @value().is_touched_by(line_at_infinity())
+    :ellipse => @value().is_missed_by(line_at_infinity()) and not @value().is_empty()
+    :empty => @value().is_empty()
+    :degenerate => true
+  }
+
   determinant = @matrix.determinant()
   if determinant.is_zero() { return :degenerate }
+
+  proof spans.signs_give_kind(@value())
 
   // This sign says whether the conic crosses the line at infinity, touches it or misses it.
   match @matrix.x.cross(@matrix.y).w.sign() {

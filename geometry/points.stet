@@ -57,7 +57,11 @@ pub fn Point.coordinates(self) -> [Integer; 3] {
   @triple.numbers()
 }
 
-pub fn Point.is_at_infinity(self) -> Bool { @triple.w.is_zero() }
+pub fn Point.is_at_infinity(self) -> Bool {
+  claim result == (dot(line_at_infinity(), @value()) == 0)
+
+  @triple.w.is_zero()
+}
 
 // Returns the floats nearest to x/w and y/w, for drawing. Returns none if the point is at infinity,
 // or too far away for an F64.
@@ -82,7 +86,11 @@ pub fn Line.from_big(coefficients: [Integer; 3]) -> Line fails AllZero {
 }
 
 // Returns the line on which all parallel lines meet.
-pub fn Line.at_infinity() -> Line { Line { triple: Triple.new(0, 0, 1) } }
+pub fn Line.at_infinity() -> Line {
+  claim result.value() == line_at_infinity()
+
+  Line { triple: Triple.new(0, 0, 1) }
+}
 
 // Returns a, b and c in lowest terms: they share no factor, and the last that isn't 0 is positive.
 pub fn Line.coefficients(self) -> [Integer; 3] {

@@ -19,6 +19,29 @@ test kind_of {
   [-2, 1, -3, 0, 0, -1] => :empty
 }
 
+test "a map that leaves infinity where it is keeps a conic's kind" (top: [[Int; 3]; 2]) {
+  map = Perspective.new([top[0], top[1], [0, 0, 7]]) catch _ { return }
+  for (coefficients, kind) in [
+    ([1, 0, 1, 0, 0, -1], ConicKind.ellipse),
+    ([1, 0, 0, 0, -1, 0], :parabola),
+    ([0, 1, 0, 0, 0, -1], :hyperbola),
+    ([1, 0, 1, 0, 0, 0], :degenerate),
+    ([1, 0, 1, 0, 0, 1], :empty),
+  ] {
+    expect map.map_conic(conic(coefficients)).kind() == kind
+  }
+}
+
+test "no perspective makes a conic empty or degenerate, or stops it being so" (
+  matrix: Grid,
+  k: [Small; 6],
+) {
+  given = conic(map_array(k, n => Int(n)))
+  (before, after) = (given.kind(), perspective(matrix).map_conic(given).kind())
+  expect (before == :empty) == (after == :empty)
+  expect (before == :degenerate) == (after == :degenerate)
+}
+
 fn equation(coefficients: [Int; 6]) -> Text { "{conic(coefficients)}" }
 
 test equation {

@@ -42,7 +42,7 @@ proof fn equal_squares(x: Int, y: Int) {
   claim x == y or x == -y
 }
 
-proof fn solutions_need_a_square(q: Quadratic, floor: Int) {
+pub proof fn solutions_need_a_square(q: Quadratic, floor: Int) {
   spec n = q.discriminant()
 
   require n < 0 or (is_floor_root(floor, n) and floor * floor != n)

@@ -1,0 +1,110 @@
+// Why a few signs say what kind a conic is.
+
+part of spans
+
+// The determinant of the matrix's top left corner.
+spec fn corner_of(conic: Rows) -> Int { cross(conic.x, conic.y).w }
+
+pub proof fn signs_give_kind(conic: Rows) {
+  spec corner = corner_of(conic)
+
+  require conic.is_symmetric(), conic.determinant() != 0
+
+  claim if corner < 0 { conic.is_cut_by(line_at_infinity()) }
+  claim if corner == 0 { conic.is_touched_by(line_at_infinity()) }
+  claim if corner > 0 { conic.is_missed_by(line_at_infinity()) }
+  claim if corner > 0 {
+    conic.is_empty() == ((conic.determinant() < 0) == (conic.x.x < 0))
+  }
+
+  span = Span { p: Vector { x: 1, y: 0, w: 0 }, q: Vector { x: 0, y: 1, w: 0 } }
+  prove span.quadratic(conic).discriminant() == -corner
+  two_roots_cut(span, conic, line_at_infinity())
+  if corner == 0 { axis_is_on_parabola(conic, cross(conic.x, conic.y)) }
+  if corner > 0 {
+    quadratics.solutions_need_a_square(span.quadratic(conic), 0)
+    no_solution_no_crossing(span, conic, line_at_infinity())
+    if (conic.determinant() < 0) == (conic.x.x < 0) {
+      like_signs_leave_it_empty(conic)
+    } else {
+      center_is_inside(conic)
+    }
+  }
+}
+
+proof fn form_at_center(conic: Rows) {
+  claim conic.form(cross(conic.x, conic.y)) == corner_of(conic) * conic.determinant()
+}
+
+proof fn axis_is_on_parabola(conic: Rows, axis: Vector) {
+  require conic.determinant() != 0, corner_of(conic) == 0, axis == cross(conic.x, conic.y)
+  claim conic.meets(line_at_infinity(), axis)
+
+  form_at_center(conic)
+}
+
+proof fn center_is_inside(conic: Rows) {
+  require conic.is_symmetric(), conic.determinant() != 0, corner_of(conic) > 0
+  require (conic.determinant() < 0) != (conic.x.x < 0)
+  claim not conic.is_empty()
+
+  (center, far) = (cross(conic.x, conic.y), Vector { x: 1, y: 0, w: 0 })
+  form_at_center(conic)
+  positive_keeps_sign(corner_of(conic), conic.determinant(), conic.form(center))
+  prove conic.x.x != 0
+  if conic.x.x < 0 {
+    has_both_sides(conic, far, center)
+  } else {
+    has_both_sides(conic, center, far)
+  }
+}
+
+proof fn positive_keeps_sign(k: Int, n: Int, product: Int) {
+  require k > 0, product == k * n
+  claim (product < 0) == (n < 0), (product > 0) == (n > 0)
+}
+
+proof fn has_both_sides(conic: Rows, below: Vector, above: Vector) {
+  require conic.form(below) < 0 < conic.form(above)
+  claim not conic.is_empty()
+}
+
+proof fn like_signs_leave_it_empty(conic: Rows) {
+  require conic.is_symmetric(), conic.determinant() != 0, corner_of(conic) > 0
+  require (conic.determinant() < 0) == (conic.x.x < 0)
+  claim conic.is_empty()
+
+  (a, corner) = (conic.x.x, corner_of(conic))
+  prove a != 0
+  prove every v: Vector {
+    v.is_zero() or if a < 0 { conic.form(v) < 0 } else { conic.form(v) > 0 }
+  } by {
+    squares_are_completed(conic, v)
+    sum_has_their_sign(a, corner, conic.determinant(), completed(conic, v), conic.form(v))
+  }
+}
+
+// The coordinates in which the conic's form is a sum of squares.
+spec fn completed(conic: Rows, v: Vector) -> Vector {
+  Vector { x: dot(conic.x, v), y: corner_of(conic) * v.y - cross(conic.x, conic.y).y * v.w, w: v.w }
+}
+
+proof fn squares_are_completed(conic: Rows, v: Vector) {
+  spec u = completed(conic, v)
+
+  require conic.is_symmetric(), conic.x.x != 0, corner_of(conic) != 0, not v.is_zero()
+
+  claim not u.is_zero() by { cases v.w == 0, v.y == 0 }
+  claim conic.x.x * corner_of(conic) * conic.form(v)
+    == corner_of(conic) * u.x * u.x + u.y * u.y + conic.x.x * conic.determinant() * u.w * u.w
+}
+
+proof fn sum_has_their_sign(a: Int, corner: Int, determinant: Int, u: Vector, form: Int) {
+  require corner > 0, (a < 0 and determinant < 0) or (a > 0 and determinant > 0), not u.is_zero()
+  require a * corner * form == corner * u.x * u.x + u.y * u.y + a * determinant * u.w * u.w
+  claim if a < 0 { form < 0 } else { form > 0 }
+
+  positive_keeps_sign(corner, u.x * u.x, corner * u.x * u.x)
+  positive_keeps_sign(a * determinant, u.w * u.w, a * determinant * u.w * u.w)
+  positive_keeps_sign(corner, a * form, a * corner * form)
+}
