@@ -108,6 +108,22 @@ pub fn an_inverse_undoes_its_map(map: Perspective, point: Point) -> Bool {
   back == point
 }
 
+pub fn the_identity_moves_nothing(point: Point) -> Bool {
+  claim result
+
+  Perspective.identity().map_point(point) == point
+}
+
+pub fn a_map_and_its_inverse_make_the_identity(map: Perspective) -> Bool {
+  claim result
+
+  (inverse, identity) = (map.inverse(), Perspective.identity())
+  both = map.then(inverse)
+  proof rows.inverse_cancels(map.value(), inverse.value(), both.value())
+  proof projective.maps_are_their_values(both, identity)
+  both == identity
+}
+
 pub fn composed_maps_apply_in_turn(first: Perspective, second: Perspective, point: Point) -> Bool {
   claim result
 

@@ -8,6 +8,14 @@ import ./vectors { Vector, cross, dot, volume }
 
 pub spec data Rows { x: Vector, y: Vector, w: Vector }
 
+pub spec fn identity() -> Rows {
+  Rows {
+    x: Vector { x: 1, y: 0, w: 0 },
+    y: Vector { x: 0, y: 1, w: 0 },
+    w: Vector { x: 0, y: 0, w: 1 },
+  }
+}
+
 pub spec fn Rows.is_zero(self) -> Bool { @x.is_zero() and @y.is_zero() and @w.is_zero() }
 
 pub spec fn Rows.times(self, k: Int) -> Rows {

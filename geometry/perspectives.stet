@@ -18,6 +18,8 @@ internal spec fn Perspective.value(self) -> Rows { @matrix.value() }
 
 // Returns the map that moves nothing.
 pub fn Perspective.identity() -> Perspective {
+  claim result.value() == rows.identity()
+
   Perspective {
     matrix: Matrix { x: Triple.new(1, 0, 0), y: Triple.new(0, 1, 0), w: Triple.new(0, 0, 1) },
   }

@@ -25,6 +25,11 @@ internal spec fn Ratio.value(self) -> Vector { @triple.value() }
 
 // Any number but 0, over 0, is the one infinite ratio.
 pub fn Ratio.new(numerator: Int, denominator: Int) -> Ratio fails AllZero {
+  claim fails == (numerator == 0 and denominator == 0)
+  claim if succeeds {
+    Vector { x: numerator, y: 0, w: denominator }.reduces_to(result.value())
+  }
+
   Ratio.from_big(Integer.from_int(numerator), Integer.from_int(denominator))
 }
 
@@ -39,10 +44,18 @@ pub fn Ratio.from_big(numerator: Integer, denominator: Integer) -> Ratio fails A
 }
 
 // Returns the numerator in lowest terms, which has the ratio's sign. Infinity is 1/0.
-pub fn Ratio.numerator(self) -> Integer { @triple.x }
+pub fn Ratio.numerator(self) -> Integer {
+  claim result.value() == @value().x
+
+  @triple.x
+}
 
 // Returns the denominator in lowest terms, which is never negative.
-pub fn Ratio.denominator(self) -> Integer { @triple.w }
+pub fn Ratio.denominator(self) -> Integer {
+  claim result.value() == @value().w
+
+  @triple.w
+}
 
 // Returns the nearest float, or none if the ratio is infinite or too large for an F64.
 pub fn Ratio.to_float(self) -> F64? { @triple.x.divide_to_float(@triple.w) }

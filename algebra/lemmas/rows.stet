@@ -103,6 +103,26 @@ pub proof fn inverse_sends(m: Rows, inverse: Rows, p: Vector, q: Vector) {
   vectors.proportional_reduces(inverse.apply(q), j * k, p, m.determinant())
 }
 
+pub proof fn inverse_cancels(m: Rows, inverse: Rows, both: Rows) {
+  require m.determinant() != 0, m.cofactors().transposed().reduces_to(inverse)
+  require inverse.mul(m).reduces_to(both)
+  claim both == identity()
+
+  (j, k) = (m.cofactors().transposed().scale(), inverse.mul(m).scale())
+  adjugate_cancels(m)
+  product_is_linear(inverse, j, m)
+  scales_multiply(both, k, j)
+  lowest_is_unique(identity(), m.determinant(), both, k * j)
+}
+
+proof fn adjugate_cancels(m: Rows) {
+  claim m.cofactors().transposed().mul(m) == identity().times(m.determinant())
+}
+
+proof fn product_is_linear(m: Rows, k: Int, n: Rows) {
+  claim m.times(k).mul(n) == m.mul(n).times(k)
+}
+
 proof fn dot_is_scaled(m: Rows, line: Vector, point: Vector) {
   claim dot(m.cofactors().apply(line), m.apply(point)) == m.determinant() * dot(line, point)
 }
