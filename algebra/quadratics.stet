@@ -56,6 +56,7 @@ pub fn solve(a: Integer, b: Integer, c: Integer) -> Solutions {
 
   discriminant = b.mul(b).sub(a.mul(c))
   if discriminant.negative {
+    prove discriminant.value() < 0
     proof solutions_need_a_square(q, 0)
     return :imaginary
   }

@@ -132,16 +132,19 @@ pub spec fn Rows.is_cut_by(self, line: Vector) -> Bool {
 
 // The line has a point of this conic, but doesn't cut it.
 pub spec fn Rows.is_touched_by(self, line: Vector) -> Bool {
+  opaque
   not @is_cut_by(line) and any point: Vector { @meets(line, point) }
 }
 
 // The line has no point of this conic, even in real numbers.
 pub spec fn Rows.is_missed_by(self, line: Vector) -> Bool {
+  opaque
   not @is_cut_by(line) and every point: Vector { not @meets(line, point) }
 }
 
 // This conic has no point, even in real numbers, since its form is never 0 and never changes sign.
 pub spec fn Rows.is_empty(self) -> Bool {
+  opaque
   (every point: Vector { point.is_zero() or @form(point) > 0 })
     or every point: Vector { point.is_zero() or @form(point) < 0 }
 }

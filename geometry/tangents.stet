@@ -101,17 +101,10 @@ pub fn Conic.tangents_from(self, point: Point) -> List<Line> fails NoTangent | N
     return []
   }
 
-  chord = @polar(point) else never
+  chord = @curve_polar(point)
   proof tangents_touch_on_polar(self, point, chord)
   ends = @crossings(chord)
-  prove every end in ends {
-    conic.form(end.value()) == 0 and not conic.apply(end.value()).is_zero()
-  } by {
-    prove ends.has(end)
-    rows.image_is_not_zero(conic, end.value())
-  }
-
-  tangents = ends.map(end => @tangent_at(end))
+  tangents = ends.map(end => @curve_polar(end))
   proof ends_give_the_tangents(self, point, chord, ends, tangents)
   tangents
 }
@@ -120,6 +113,15 @@ spec fn Conic.has_tangent_through(self, line: Line, point: Point) -> Bool {
   opaque
   dot(line.value(), point.value()) == 0
     and any touching: Point { @value().has_tangent(line.value(), touching.value()) }
+}
+
+// If a conic isn't degenerate, every point has a polar. At a point on it, that's the tangent.
+fn Conic.curve_polar(self, point: Point) -> Line {
+  proved require @value().determinant() != 0
+  claim @value().sends(point.value(), result.value())
+
+  proof rows.image_is_not_zero(@value(), point.value())
+  @polar(point) else never
 }
 
 fn Conic.pairing(self, p: Triple, q: Triple) -> Integer { p.dot(@matrix.apply(q)) }

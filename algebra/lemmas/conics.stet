@@ -60,6 +60,14 @@ pub proof fn pullback_is_a_conic(conic: Rows, map: Rows) {
 
 proof fn pullback_has_preimages(conic: Rows, map: Rows, v: Vector) {
   claim conic.pulled_back(map).form(v) == conic.form(map.apply(v))
+
+  product_applies_both(conic.mul(map).transposed(), map, v)
+  transpose_changes_sides(conic.mul(map), v, map.apply(v))
+  product_applies_both(conic, map, v)
+}
+
+proof fn transpose_changes_sides(m: Rows, u: Vector, v: Vector) {
+  claim dot(u, m.transposed().apply(v)) == dot(v, m.apply(u))
 }
 
 pub proof fn conic_is_kept(

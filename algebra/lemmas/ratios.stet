@@ -205,24 +205,29 @@ proof fn areas_are_scaled(
     == volume(new_p, new_q, m.apply(apex)) * volume(new_r, new_s, m.apply(apex))
       * m.apply(p).scale() * m.apply(q).scale() * m.apply(r).scale() * m.apply(s).scale()
 
+  area_is_scaled(m, p, new_p, q, new_q, apex)
+  area_is_scaled(m, r, new_r, s, new_s, apex)
+  equations_multiply(
+    volume(p, q, apex) * m.determinant(),
+    volume(new_p, new_q, m.apply(apex)) * m.apply(p).scale() * m.apply(q).scale(),
+    volume(r, s, apex) * m.determinant(),
+    volume(new_r, new_s, m.apply(apex)) * m.apply(r).scale() * m.apply(s).scale(),
+  )
+}
+
+proof fn area_is_scaled(m: Rows, p: Vector, new_p: Vector, q: Vector, new_q: Vector, apex: Vector) {
+  require m.sends(p, new_p), m.sends(q, new_q)
+  claim volume(p, q, apex) * m.determinant()
+    == volume(new_p, new_q, m.apply(apex)) * m.apply(p).scale() * m.apply(q).scale()
+
+  (j, k) = (m.apply(p).scale(), m.apply(q).scale())
   rows.volume_is_scaled(m, p, q, apex)
-  rows.volume_is_scaled(m, r, s, apex)
-  vectors.volume_ignores_scale(
-    new_p,
-    m.apply(p).scale(),
-    new_q,
-    m.apply(q).scale(),
-    m.apply(apex),
-    1,
-  )
-  vectors.volume_ignores_scale(
-    new_r,
-    m.apply(r).scale(),
-    new_s,
-    m.apply(s).scale(),
-    m.apply(apex),
-    1,
-  )
+  vectors.volume_ignores_scale(new_p, j, new_q, k, m.apply(apex), 1)
+}
+
+proof fn equations_multiply(a: Int, b: Int, c: Int, d: Int) {
+  require a == b, c == d
+  claim a * c == b * d
 }
 
 proof fn fraction_has_one_ratio(top: Int, bottom: Int, u: Vector, v: Vector) {

@@ -117,6 +117,13 @@ pub proof fn inverse_cancels(m: Rows, inverse: Rows, both: Rows) {
 
 proof fn adjugate_cancels(m: Rows) {
   claim m.cofactors().transposed().mul(m) == identity().times(m.determinant())
+
+  columns = m.transposed()
+  adjugate_undoes(m, identity().x)
+  adjugate_undoes(m, identity().y)
+  adjugate_undoes(m, identity().w)
+  prove m.apply(identity().x) == columns.x, m.apply(identity().y) == columns.y
+  prove m.apply(identity().w) == columns.w
 }
 
 proof fn product_is_linear(m: Rows, k: Int, n: Rows) {

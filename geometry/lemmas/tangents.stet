@@ -64,7 +64,7 @@ proof fn ends_give_the_tangents(
 
   require m.determinant() != 0, m.sends(point.value(), polar.value()), tangents.size == ends.size
   require every end: Point { ends.has(end) == m.meets(polar.value(), end.value()) }
-  require every at, end in ends { m.has_tangent(tangents[at].value(), end.value()) }
+  require every at, end in ends { m.sends(end.value(), tangents[at].value()) }
 
   claim every line: Line { tangents.has(line) == conic.has_tangent_through(line, point) }
   claim if ends.size == 2 and ends[0] != ends[1] { tangents[0] != tangents[1] } by {

@@ -1,0 +1,18 @@
+#!/bin/sh
+# Adds the package to a new program, as a user would. `must not panic` makes `stet add` prove the
+# package's claims, and it doesn't get proofs/, so each has to be found with an empty cache.
+set -eu
+
+package=$PWD
+scratch=$(mktemp -d)
+trap 'rm -rf "$scratch"' EXIT
+cd "$scratch"
+export STET_CACHE="$scratch/cache"
+
+stet new program tool empty
+cd program
+stet add "$package" geometry/projective > ../told 2>&1 || { cat ../told; exit 1; }
+if grep -E 'panic|unproved|may not terminate' ../told; then
+  echo "whoever adds the package is warned of that" >&2
+  exit 1
+fi
