@@ -62,7 +62,6 @@ pub fn solve(a: Integer, b: Integer, c: Integer) -> Solutions {
   }
 
   root = floor_root(discriminant.magnitude).to_integer()
-  prove is_floor_root(root.value(), discriminant.value())
   if root.mul(root).compare(discriminant) != 0 {
     proof solutions_need_a_square(q, root.value())
     return :irrational

@@ -42,12 +42,10 @@ proof fn product_is_not_zero(m: Rows, n: Rows) {
   require not m.is_zero(), n.determinant() != 0
   claim not m.mul(n).is_zero()
 
-  transpose_keeps_determinant(n)
-
   // Whichever row isn't zero stays so.
   if not m.x.is_zero() { image_is_not_zero(n.transposed(), m.x) }
   if not m.y.is_zero() { image_is_not_zero(n.transposed(), m.y) }
-  if not m.w.is_zero() { image_is_not_zero(n.transposed(), m.w) }
+  if not m.w.is_zero() { image_is_not_zero(n.transposed(), m.w) }  // The last case.
 }
 
 pub proof fn pullback_is_a_conic(conic: Rows, map: Rows) {
@@ -63,7 +61,6 @@ proof fn pullback_has_preimages(conic: Rows, map: Rows, v: Vector) {
 
   product_applies_both(conic.mul(map).transposed(), map, v)
   transpose_changes_sides(conic.mul(map), v, map.apply(v))
-  product_applies_both(conic, map, v)
 }
 
 proof fn transpose_changes_sides(m: Rows, u: Vector, v: Vector) {
@@ -174,8 +171,6 @@ pub proof fn through_is_a_conic(a: Vector, b: Vector, c: Vector, d: Vector, e: V
   // a weight that isn't 0, and one of the two points that are tried for it is off that pair.
   prove (volume(a, c, e) != 0 and volume(b, d, e) != 0)
     or (volume(a, b, e) != 0 and volume(c, d, e) != 0)
-  prove (abc != 0 and acd != 0) or (abd != 0 and bcd != 0)
-  prove (abc != 0 and abd != 0) or (acd != 0 and bcd != 0)
 
   off_first_pair(a, b, c, d, e, a.plus(c), abc, acd)
   off_first_pair(a, b, c, d, e, b.plus(d), abd, bcd)

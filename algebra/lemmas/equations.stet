@@ -6,8 +6,6 @@ pub proof fn matrix_has_the_solutions(equation: Equation, conic: Rows, point: Ve
   require equation.matrix().reduces_to(conic)
   claim (conic.form(point) == 0) == (equation.at(point) == 0)
 
-  prove equation.matrix().form(point) == 2 * equation.at(point)
-
   rows.reduced_has_same_points(equation.matrix(), conic, point)
 }
 
@@ -17,10 +15,6 @@ proof fn matrix_is_linear(equation: Equation, k: Int) {
 
 pub proof fn matrices_are_as_proportional(p: Equation, q: Equation) {
   claim p.matrix().is_proportional_to(q.matrix()) == p.is_proportional_to(q)
-
-  prove every k: Factors {
-    (p.matrix().times(k.left) == q.matrix().times(k.right)) == (p.times(k.left) == q.times(k.right))
-  }
 }
 
 // The terms of a symmetric matrix's form, which Conic.coefficients starts from.
@@ -39,13 +33,10 @@ pub proof fn terms_reduce(conic: Rows, sign: Int, found: Equation) {
   claim found.matrix().reduces_to(conic), found.is_lowest()
 
   scale = if common_factor(conic) == 2 { sign } else { 2 * sign }
-  prove found.matrix() == conic.times(scale) by { cases sign == 1, common_factor(conic) == 2 }
-  prove found.first() > 0 by { cases sign == 1, common_factor(conic) == 2 }
+  prove found.matrix() == conic.times(scale)
   rows.scale_of_multiple(conic, scale)
   prove every way: Factoring { way.factor <= 1 or found != way.rest.times(way.factor) } by {
     matrix_is_linear(way.rest, way.factor)
     rows.factor_is_at_most_scale(way.rest.matrix(), way.factor, conic, scale)
-    prove way.factor == 2 and common_factor(conic) == 1
-    cases sign == 1
   }
 }

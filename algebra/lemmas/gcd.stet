@@ -74,18 +74,12 @@ proof fn shift_leaves_leading_bits(n: Int, shift: Int) {
   big.bit_size_upper_bound(n)
   big.power_of_two_is_monotonic(big.bit_size(n), shift + leading_bits)
   big.exponents_add(2, shift, leading_bits)
-  big.power_of_two_is_shift(leading_bits)
 }
 
 proof fn step_keeps_cofactors(earlier: Int, later: Int, u: Int, v: Int, first: Int, quotient: Int) {
   require are_cofactors(earlier, later, u, v, first), first < leading_limit
   require u >= 0, 0 <= u - quotient * v < v
   claim are_cofactors(later, earlier - quotient * later, v, u - quotient * v, first)
-
-  next = absolute(earlier - quotient * later)
-  prove quotient >= 0
-  prove next == absolute(earlier) + quotient * absolute(later)
-  prove next * v + absolute(later) * (u - quotient * v) == first
 }
 
 proof fn difference_is_shorter(a: Int, b: Int) {

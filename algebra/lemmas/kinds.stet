@@ -39,8 +39,6 @@ proof fn form_at_center(conic: Rows) {
 proof fn axis_is_on_parabola(conic: Rows, axis: Vector) {
   require conic.determinant() != 0, corner_of(conic) == 0, axis == cross(conic.x, conic.y)
   claim conic.meets(line_at_infinity(), axis)
-
-  form_at_center(conic)
 }
 
 proof fn center_is_inside(conic: Rows) {
@@ -50,18 +48,12 @@ proof fn center_is_inside(conic: Rows) {
 
   (center, far) = (cross(conic.x, conic.y), Vector { x: 1, y: 0, w: 0 })
   form_at_center(conic)
-  positive_keeps_sign(corner_of(conic), conic.determinant(), conic.form(center))
   prove conic.x.x != 0
   if conic.x.x < 0 {
     has_both_sides(conic, far, center)
   } else {
     has_both_sides(conic, center, far)
   }
-}
-
-proof fn positive_keeps_sign(k: Int, n: Int, product: Int) {
-  require k > 0, product == k * n
-  claim (product < 0) == (n < 0), (product > 0) == (n > 0)
 }
 
 proof fn has_both_sides(conic: Rows, below: Vector, above: Vector) {
@@ -74,13 +66,12 @@ proof fn like_signs_leave_it_empty(conic: Rows) {
   require (conic.determinant() < 0) == (conic.x.x < 0)
   claim conic.is_empty()
 
-  (a, corner) = (conic.x.x, corner_of(conic))
-  prove a != 0
+  a = conic.x.x
   prove every v: Vector {
     v.is_zero() or if a < 0 { conic.form(v) < 0 } else { conic.form(v) > 0 }
   } by {
+    // Each square has a positive weight, so their sum is positive.
     squares_are_completed(conic, v)
-    sum_has_their_sign(a, corner, conic.determinant(), completed(conic, v), conic.form(v))
   }
 }
 
@@ -97,14 +88,4 @@ proof fn squares_are_completed(conic: Rows, v: Vector) {
   claim not u.is_zero() by { cases v.w == 0, v.y == 0 }
   claim conic.x.x * corner_of(conic) * conic.form(v)
     == corner_of(conic) * u.x * u.x + u.y * u.y + conic.x.x * conic.determinant() * u.w * u.w
-}
-
-proof fn sum_has_their_sign(a: Int, corner: Int, determinant: Int, u: Vector, form: Int) {
-  require corner > 0, (a < 0 and determinant < 0) or (a > 0 and determinant > 0), not u.is_zero()
-  require a * corner * form == corner * u.x * u.x + u.y * u.y + a * determinant * u.w * u.w
-  claim if a < 0 { form < 0 } else { form > 0 }
-
-  positive_keeps_sign(corner, u.x * u.x, corner * u.x * u.x)
-  positive_keeps_sign(a * determinant, u.w * u.w, a * determinant * u.w * u.w)
-  positive_keeps_sign(corner, a * form, a * corner * form)
 }

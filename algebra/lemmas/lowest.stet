@@ -53,8 +53,6 @@ pub proof fn multiples_reduce_alike(m: Rows, lowest_m: Rows, n: Rows, lowest_n: 
   require k.left != 0, m.times(k.left) == n.times(k.right)
   claim lowest_m == lowest_n
 
-  scales_multiply(lowest_m, m.scale(), k.left)
-  scales_multiply(lowest_n, n.scale(), k.right)
   lowest_is_unique(lowest_m, m.scale() * k.left, lowest_n, n.scale() * k.right)
 }
 

@@ -25,16 +25,8 @@ proof fn root_is_irrational(n: Int, floor: Int, top: Int, bottom: Int) {
   size = absolute(top)
   if size * size == n * bottom * bottom {
     prove floor * floor * (bottom * bottom) < n * (bottom * bottom)
-    prove n * (bottom * bottom) < (floor + 1) * (floor + 1) * (bottom * bottom)
-    squares_keep_order(floor * bottom, size)
-    squares_keep_order(size, (floor + 1) * bottom)
     root_is_irrational(n, floor, n * bottom - floor * size, size - floor * bottom)
   }
-}
-
-proof fn squares_keep_order(x: Int, y: Int) {
-  require y >= 0, x * x < y * y
-  claim x < y
 }
 
 proof fn equal_squares(x: Int, y: Int) {
@@ -48,6 +40,7 @@ pub proof fn solutions_need_a_square(q: Quadratic, floor: Int) {
   require n < 0 or (is_floor_root(floor, n) and floor * floor != n)
 
   claim every x: Proportion { not q.is_solved_by(x) } by {
+    // At a solution, this makes the discriminant the square of a fraction.
     square_is_completed(q, x)
     if x.t != 0 { is_no_square(n, floor, q.a * x.s + q.b * x.t, x.t) }
     if x.s != 0 { is_no_square(n, floor, q.b * x.s + q.c * x.t, x.s) }
@@ -67,13 +60,13 @@ proof fn formula_gives_all(q: Quadratic, root: Int, x: Proportion, y: Proportion
   claim q.is_solved_by_just(x, y)
   claim root == 0 or not x.is_like(y)
 
-  square_is_completed(q, x)
-  square_is_completed(q, y)
   if root != 0 { two_roots_differ(q, root, x, y) }
   prove every other: Proportion {
     if q.is_solved_by(other) { other.is_like(x) or other.is_like(y) }
   } by {
     solution_has_a_root(q, root, other)
+
+    // Each square root gives just one proportion.
     if q.formula_gives(root, other) {
       one_root_agrees(q, root, other, x)
     } else {
@@ -87,7 +80,6 @@ proof fn solution_has_a_root(q: Quadratic, root: Int, x: Proportion) {
   claim q.formula_gives(root, x) or q.formula_gives(-root, x)
 
   (u, v) = (q.a * x.s + q.b * x.t, q.b * x.s + q.c * x.t)
-  square_is_completed(q, x)
   signs_are_opposite(root, x, u, v)
 }
 
@@ -96,7 +88,6 @@ proof fn signs_are_opposite(root: Int, x: Proportion, u: Int, v: Int) {
   claim (u == root * x.t and v == -root * x.s) or (u == -root * x.t and v == root * x.s)
 
   equal_squares(u, root * x.t)
-  equal_squares(v, root * x.s)
 }
 
 proof fn one_root_agrees(q: Quadratic, root: Int, x: Proportion, y: Proportion) {
@@ -110,11 +101,6 @@ proof fn one_root_agrees(q: Quadratic, root: Int, x: Proportion, y: Proportion) 
 proof fn two_roots_differ(q: Quadratic, root: Int, x: Proportion, y: Proportion) {
   require root != 0, q.formula_gives(root, x), q.formula_gives(-root, y)
   claim not x.is_like(y)
-
-  if x.is_like(y) {
-    prove root * x.t * y.t == 0, root * x.s * y.s == 0
-    prove x.t * y.t == 0, x.s * y.s == 0
-  }
 }
 
 pub proof fn both_signs_need_two_roots(q: Quadratic, x: Proportion, y: Proportion) {

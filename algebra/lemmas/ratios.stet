@@ -42,7 +42,6 @@ proof fn distances_are_not_zero(line: Vector, p: Vector, q: Vector, r: Vector, s
   vectors.proportional_is_equal(p, q)
   vectors.proportional_is_equal(r, s)
   vectors.triple_product(line, p, q)
-  vectors.triple_product(line, r, s)
   if p != q and r != s { parallels_have_a_product(line, cross(p, q), cross(r, s)) }
 }
 
@@ -51,8 +50,6 @@ proof fn parallels_have_a_product(line: Vector, u: Vector, v: Vector) {
   require cross(line, u).is_zero(), cross(line, v).is_zero()
   claim dot(u, v) != 0
 
-  vectors.positive_square(line)
-  vectors.positive_square(u)
   vectors.positive_square(v)
   prove dot(u, line) != 0 by { swap_factors(line, u, u, line) }
   prove dot(line, v) != 0 by { swap_factors(line, v, v, line) }
@@ -61,8 +58,6 @@ proof fn parallels_have_a_product(line: Vector, u: Vector, v: Vector) {
 
 proof fn own_apex_is_not_zero(u: Vector, v: Vector) {
   claim if dot(u, v) != 0 { dot(u, u) * dot(v, u) != 0 }
-
-  vectors.positive_square(u)
 }
 
 proof fn terms_agree_with_apex(four: Four, line: Vector, ratio: Vector, apex: Vector) {
@@ -129,7 +124,6 @@ pub proof fn refusal_is_kept(m: Rows, before: Four, after: Four) {
   rows.lining_up_is_kept(m, before.b, after.b, before.c, after.c, before.d, after.d)
   rows.equality_is_kept(m, before.a, after.a, before.b, after.b)
   rows.equality_is_kept(m, before.a, after.a, before.c, after.c)
-  rows.equality_is_kept(m, before.b, after.b, before.c, after.c)
   rows.equality_is_kept(m, before.b, after.b, before.d, after.d)
   rows.equality_is_kept(m, before.c, after.c, before.d, after.d)
 }
@@ -207,12 +201,6 @@ proof fn areas_are_scaled(
 
   area_is_scaled(m, p, new_p, q, new_q, apex)
   area_is_scaled(m, r, new_r, s, new_s, apex)
-  equations_multiply(
-    volume(p, q, apex) * m.determinant(),
-    volume(new_p, new_q, m.apply(apex)) * m.apply(p).scale() * m.apply(q).scale(),
-    volume(r, s, apex) * m.determinant(),
-    volume(new_r, new_s, m.apply(apex)) * m.apply(r).scale() * m.apply(s).scale(),
-  )
 }
 
 proof fn area_is_scaled(m: Rows, p: Vector, new_p: Vector, q: Vector, new_q: Vector, apex: Vector) {
@@ -223,11 +211,6 @@ proof fn area_is_scaled(m: Rows, p: Vector, new_p: Vector, q: Vector, new_q: Vec
   (j, k) = (m.apply(p).scale(), m.apply(q).scale())
   rows.volume_is_scaled(m, p, q, apex)
   vectors.volume_ignores_scale(new_p, j, new_q, k, m.apply(apex), 1)
-}
-
-proof fn equations_multiply(a: Int, b: Int, c: Int, d: Int) {
-  require a == b, c == d
-  claim a * c == b * d
 }
 
 proof fn fraction_has_one_ratio(top: Int, bottom: Int, u: Vector, v: Vector) {

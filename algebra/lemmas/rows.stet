@@ -9,7 +9,6 @@ pub proof fn scale_divides(m: Rows) {
 
   pair = euclid(m.w.content(), m.y.content())
   gcd.gcd_divides_both(m.w.content(), m.y.content())
-  gcd.gcd_divides_both(pair, m.x.content())
   gcd.division_is_transitive(m.content(), pair, m.y.content())
   vectors.factor_of_content_divides(m.x, m.scale())
 }
@@ -68,8 +67,6 @@ pub proof fn multiple_sends(lowest: Rows, k: Int, from: Vector, to: Vector) {
   claim lowest.times(k).sends(from, to)
 
   j = lowest.apply(from).scale()
-  apply_is_linear(lowest, from, k)
-  vectors.scales_multiply(to, j, k)
   vectors.proportional_reduces(lowest.times(k).apply(from), 1, to, j * k)
 }
 

@@ -7,8 +7,6 @@ pub proof fn right_angle_covers(line: Vector, p: Vector) {
   claim Span { p, q: cross(line, p) }.covers(line)
 
   vectors.triple_product(p, line, p)
-  vectors.positive_square(p)
-  vectors.scaling_keeps_zero(line, dot(p, p))
 }
 
 proof fn join_of_mixes(span: Span, x: Proportion, y: Proportion) {
@@ -30,14 +28,11 @@ pub proof fn mix_is_not_zero(span: Span, x: Proportion) {
   claim not span.at(x).is_zero()
 
   mixes_are_as_alike(span, x, Proportion { s: 1, t: 0 })
-  mixes_are_as_alike(span, x, Proportion { s: 0, t: 1 })
 }
 
 proof fn mix_is_on_line(span: Span, line: Vector, x: Proportion) {
   require span.covers(line)
   claim dot(line, span.at(x)) == 0
-
-  prove dot(line, span.at(x)) == x.s * dot(line, span.p) + x.t * dot(line, span.q)
 }
 
 proof fn form_of_mix(span: Span, conic: Rows, x: Proportion) {
@@ -45,7 +40,7 @@ proof fn form_of_mix(span: Span, conic: Rows, x: Proportion) {
   claim conic.form(span.at(x)) == span.quadratic(conic).at(x)
 }
 
-// The mix that gives a multiple of a point on the line.
+// The mix that gives a multiple of a point on the line, by Cramer's rule.
 spec fn Span.weights(self, point: Vector) -> Proportion {
   opaque
   Proportion { s: dot(cross(point, @q), @join()), t: dot(cross(@p, point), @join()) }
@@ -57,15 +52,6 @@ proof fn point_is_a_mix(span: Span, line: Vector, point: Vector) {
   claim dot(span.join(), span.join()) > 0
 
   vectors.shared_line_has_no_volume(line, span.p, span.q, point)
-  vectors.positive_square(span.join())
-  cramers_rule(span.p, span.q, span.join(), point)
-  unfold span.weights(point)
-}
-
-proof fn cramers_rule(p: Vector, q: Vector, n: Vector, v: Vector) {
-  require vectors.volume(p, q, v) == 0
-  claim p.times(dot(cross(v, q), n)).plus(q.times(dot(cross(p, v), n)))
-    == v.times(dot(cross(p, q), n))
 }
 
 proof fn weights_keep_sign(span: Span, conic: Rows, line: Vector, point: Vector) {
@@ -121,17 +107,8 @@ proof fn zero_has_whole_line(span: Span, conic: Rows, line: Vector) {
 
   if conic.contains(line) {
     middle = Proportion { s: 1, t: 1 }
-    mix_is_on_line(span, line, middle)
     form_of_mix(span, conic, middle)
-    whole_line_has(conic, line, span.p)
-    whole_line_has(conic, line, span.q)
-    whole_line_has(conic, line, span.at(middle))
   }
-}
-
-proof fn whole_line_has(conic: Rows, line: Vector, point: Vector) {
-  require conic.contains(line), dot(line, point) == 0
-  claim conic.form(point) == 0
 }
 
 proof fn two_roots_cut(span: Span, conic: Rows, line: Vector) {
@@ -172,7 +149,6 @@ pub proof fn no_solution_no_crossing(span: Span, conic: Rows, line: Vector) {
   require every x: Proportion { not span.quadratic(conic).is_solved_by(x) }
   claim every point: Vector { not conic.meets(line, point) } by {
     weights_keep_sign(span, conic, line, point)
-    prove span.quadratic(conic).is_solved_by(span.weights(point))
   }
 }
 
@@ -188,13 +164,12 @@ pub proof fn roots_are_crossings(
   require span.covers(line), conic.is_symmetric(), span.quadratic(conic).is_solved_by_just(x, y)
   require span.at(x).reduces_to(u), span.at(y).reduces_to(v)
   claim conic.meets(line, u) by { solution_is_a_crossing(span, conic, line, x, u) }
-  claim conic.meets(line, v) by { solution_is_a_crossing(span, conic, line, y, v) }
-  claim (u == v) == x.is_like(y) by { points_are_as_alike(span, x, u, y, v) }
+  claim conic.meets(line, v)
+  claim (u == v) == x.is_like(y)
   claim every point: Vector {
     if point.is_lowest() and conic.meets(line, point) { point == u or point == v }
   } by {
     weights_keep_sign(span, conic, line, point)
-    prove span.quadratic(conic).is_solved_by(span.weights(point))
     weights_give_point(span, line, point)
     points_are_as_alike(span, span.weights(point), point, x, u)
     points_are_as_alike(span, span.weights(point), point, y, v)

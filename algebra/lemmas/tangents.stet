@@ -38,7 +38,6 @@ pub proof fn cutting_ignores_scale(conic: Rows, line: Vector, lowest: Vector) {
       == (dot(lowest, ends.from) == 0 and dot(lowest, ends.to) == 0)
   } by {
     vectors.dot_ignores_scale(lowest, line.scale(), ends.from)
-    vectors.dot_ignores_scale(lowest, line.scale(), ends.to)
   }
 }
 
@@ -66,7 +65,6 @@ pub proof fn tangent_is_shared(conic: Rows, p: Vector, at_p: Vector, q: Vector, 
     vectors.reduces_one_way(conic.apply(p), at_p, at_q)
   } else {
     tangent_has_its_point(conic, p, at_p)
-    tangent_has_its_point(conic, q, at_q)
     polars_are_mutual(conic, p, at_p, q, at_q)
     vectors.proportional_is_equal(p, q)
     vectors.join_is_unique(p, q, at_p, at_q)
@@ -99,7 +97,6 @@ pub proof fn degenerate_has_its_tangents(conic: Rows, p: Vector, tangent: Vector
   require conic.has_tangent(tangent, p), dot(tangent, q) == 0
   claim conic.form(q) == 0
 
-  vectors.dot_ignores_scale(tangent, conic.apply(p).scale(), q)
   vectors.dot_ignores_scale(tangent, conic.apply(p).scale(), tangent)
   vectors.positive_square(tangent)
   degenerate_by_tangent(conic, p, q, tangent)
@@ -110,7 +107,6 @@ pub proof fn only_degenerate_has_a_line(conic: Rows, p: Vector, q: Vector) {
   require conic.form(p) == 0, conic.form(q) == 0, dot(p, conic.apply(q)) == 0
   claim conic.determinant() == 0
 
-  pairing_is_symmetric(conic, p, q)
   vectors.positive_square(cross(p, q))
   degenerate_by_tangent(conic, p, q, cross(p, q))
 }
@@ -121,10 +117,4 @@ proof fn degenerate_by_tangent(conic: Rows, p: Vector, q: Vector, r: Vector) {
     == (conic.form(q) == 0 or dot(conic.apply(p), r) == 0)
 
   determinant_by_tangent(conic, p, q, r)
-  same_zeros(conic.determinant(), volume(p, q, r), conic.form(q), dot(conic.apply(p), r))
-}
-
-proof fn same_zeros(a: Int, b: Int, c: Int, d: Int) {
-  require a * b * b == -c * d * d
-  claim (a == 0 or b == 0) == (c == 0 or d == 0)
 }

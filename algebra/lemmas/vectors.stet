@@ -71,8 +71,6 @@ pub proof fn dot_ignores_scale(u: Vector, k: Int, v: Vector) {
 pub proof fn reduced_cross(u: Vector, v: Vector, lowest: Vector) {
   require cross(u, v).reduces_to(lowest)
   claim dot(lowest, u) == 0 and dot(lowest, v) == 0
-
-  dot_ignores_scale(lowest, cross(u, v).scale(), v)
 }
 
 pub proof fn factor_of_content_divides(v: Vector, k: Int) {

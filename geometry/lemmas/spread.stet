@@ -95,18 +95,4 @@ proof fn three_equal_by_count<T: Equal>(items: [T; 4], four: Four) {
   require (items[0] == items[3]) == (four.a == four.d), (items[1] == items[2]) == (four.b == four.c)
   require (items[1] == items[3]) == (four.b == four.d), (items[2] == items[3]) == (four.c == four.d)
   claim four.has_three_equal() == any item in items { items.count_of(item) > 2 }
-
-  prove every item in items {
-    items.count_of(item)
-      == one_if(items[0] == item)
-        + one_if(items[1] == item)
-        + one_if(items[2] == item)
-        + one_if(items[3] == item)
-  }
-
-  prove four.has_three_equal() == (items.count_of(items[0]) > 2 or items.count_of(items[1]) > 2)
-}
-
-spec fn one_if(condition: Bool) -> Int {
-  if condition { 1 } else { 0 }
 }

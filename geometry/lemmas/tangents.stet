@@ -78,7 +78,6 @@ proof fn ends_give_the_tangents(
   }
 
   prove every at, line in tangents { conic.has_tangent_through(line, point) } by {
-    prove ends.has(ends[at]), m.has_tangent(line.value(), ends[at].value())
     rows.polars_are_mutual(m, point.value(), polar.value(), ends[at].value(), line.value())
   }
 
@@ -89,11 +88,11 @@ proof fn ends_give_the_tangents(
       }
     }
   } by {
+    // A tangent through the point touches the conic on that point's polar.
     rows.polars_are_mutual(m, point.value(), polar.value(), end.value(), line.value())
     prove ends.has(end)
     at = ends.find_where(each => each == end) else never
     vectors.reduces_one_way(m.apply(end.value()), line.value(), tangents[at].value())
-    prove tangents[at] == line
   }
 }
 
