@@ -64,7 +64,8 @@ test "a conic has the points that solve its equation" (k: [Small; 6], near: Near
 test "proportional equations are equal conics" (coefficients: [Int; 6], factor: Integer) {
   if factor.is_zero() or coefficients.all(n => n == 0) { return }
   given = Conic.new(coefficients)
-  expect Conic.from_big(map_array(coefficients, n => factor.mul_int(n))) == given
+  scaled = Conic.from_big(map_array(coefficients, n => factor.mul_int(n)))
+  expect scaled == given and Set.of([scaled, given]).size == 1
   expect Conic.from_big(given.coefficients()) == given
 
   var common = big.Nat.zero()
