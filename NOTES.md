@@ -10,16 +10,22 @@
   integers. They're returned when they are, and refused when they aren't. They're never rounded.
 
 ## Rules that must always hold
-1. Proportional triples are equal values, and no others are.
+1. Proportional triples are equal values, and no others are. The same goes for maps' matrices and
+   conics' equations.
 2. The line that joins two points passes through both, and the point where two lines meet is on
    both, even if the lines are parallel or vertical.
 3. A point on a line or a conic is exactly on it after both are mapped, and a point off it stays off.
 4. A map built from four pairs sends each point to its partner. Its inverse undoes it, and a
    composed map does what its parts do in turn.
 5. The conic through five points passes through all five, and a tangent touches it without cutting it.
-6. No perspective changes a cross-ratio.
+6. No perspective changes a cross-ratio, or whether there is one.
 7. Input is refused only if it has no unique, exact answer, and the points that a refusal names
    really do coincide or line up.
+8. A map does what its matrix says, and a conic has the points that solve its equation. Each gives
+   that matrix or equation back, apart from its scale.
+9. The crossings of a line and a conic are all the points on both, and the tangents from a point are
+   all those through it.
+10. No input makes a call panic or run forever.
 
 ## Other rules
 - Points, lines and maps are stored and printed in lowest terms, with the last number that isn't 0

@@ -4,7 +4,8 @@ integers of any size, with scale ignored. Parallel lines meet at infinity, so jo
 have no special cases. Nothing is rounded and nothing overflows, so you can compare results with
 `==`, and use them as keys.
 
-Add it to a program with `stet add PATH/TO/THIS/FOLDER geometry/projective`.
+Add it to a program with `stet add PATH/TO/THIS/FOLDER geometry/projective`. The first time, that
+takes about 15 s, since Stet proves on your machine that the package can't panic.
 
 ```stet
 import geometry/projective { Conic, Perspective, Point, cross_ratio, join, meet }
@@ -70,30 +71,46 @@ the point or line that they share.
 | `crossings`, `tangents_from` | `NoExactAnswer` | The answers are irrational, or the line is part of the conic. `tangents_from` also fails as `tangent_at` does where lines meet |
 
 ## What's proved
-These hold for numbers of any size, in every call that returns. proved.stet has the laws that take
-several calls, and the rest are claims on the functions in geometry/.
+These hold for numbers of any size. proved.stet has the laws that take several calls, and the rest
+are claims on the functions in geometry/. The proofs assume the claims of Stet's `big` and std.
 
-- Two triples give equal points, or equal lines, exactly when they're proportional.
-- A join has both its points, and a meet is on both its lines. Either is refused only if the two
-  coincide.
+- No call panics or runs forever, though one can run out of memory.
+- Two triples give equal points, or equal lines, exactly when they're proportional. So do two
+  matrices for maps, and two equations for conics. Every value is in lowest terms, whichever call
+  made it.
+- A map multiplies points by the matrix that it was given, and a conic has just the points that
+  solve its equation. `rows` and `coefficients` return lowest terms that make the same map or conic
+  again.
+- A join has both its points, and a meet is on both its lines.
 - A point is on a line or a conic after both are mapped exactly when it was before.
 - A map from four pairs sends each point to its partner. On points, an inverse undoes its map, and a
-  composed map does what its parts do in turn.
+  composed map does what its parts do in turn. A map and then its inverse equal the identity, which
+  moves no point.
 - The conic through five points has all five.
+- `kind` is `degenerate` exactly when the conic's determinant is 0. Otherwise it's a hyperbola if
+  the line at infinity cuts the conic, a parabola if it touches it, `empty` if the conic has no real
+  point, and an ellipse if it has some but that line misses it.
+- `crossings` returns every point that's on both the line and the conic, once, and no other. It says
+  `irrational` exactly when the line cuts the conic but no triple of integers is on both.
 - `tangent_at` returns a line through the point, which has no other point of the conic unless that's
-  degenerate. It's refused only off the conic or at a singular point.
-- Four points or lines and their images under a map never get different cross-ratios.
-- `Perspective.between` and `Conic.through` are refused exactly as the table says. When they or
-  `cross_ratio` name points, those really do coincide, line up or make a triangle, as the refusal
-  says.
+  degenerate. `tangents_from` returns every such tangent that passes through its point, once, and no
+  other line. It says `irrational` exactly when the point is outside the conic but no tangent
+  through it touches at a triple of integers.
+- A cross-ratio is (AC × BD) / (BC × AD). Four points or lines and their images under a map get the
+  same one, or else both are refused.
+- Each call is refused exactly when the table says. The points or lines that a refusal names really
+  do coincide, line up or make a triangle, as it says.
+
+The proofs use integers alone, so they speak of real points by signs. A line *cuts* a conic if the
+equation's left side is positive at one of its points and negative at another. A conic has *no real
+point* if that side is always positive, or always negative. A point is *outside* a conic that isn't
+degenerate if its polar cuts it.
 
 ## What's only tested
-- That proportional matrices and equations give equal maps and conics, and that a map or a conic has
-  the matrix or equation that it was given.
-- That only one conic has the five points, which is compared with Gaussian elimination, and that
-  only one map has the four pairs.
-- Inverses and compositions on lines and conics.
-- `crossings`, `tangents_from`, `kind`, the refusals of `cross_ratio_of_lines`, conversion to floats
-  and printing.
-- That no call panics or runs forever. A few checks remain at run time, such as for overflow inside
-  the greatest common divisor, and no known input makes one fail.
+- That only one conic has the five points, and that more than one has five that are refused, which
+  are compared with Gaussian elimination. Also that only one map has the four pairs.
+- Inverses and compositions on lines and conics, and that composing is associative.
+- That a degenerate conic's tangents are its own lines.
+- That four lines have the cross-ratio of the points where they cross another.
+- Which fault a refusal reports, if there are several.
+- That equal values are one key in a Set, conversion to floats, and printing.
