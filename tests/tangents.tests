@@ -26,6 +26,13 @@ test "a pair of lines has tangents, except where they cross" {
     == "the conic has no single tangent at (0 : 0 : 1), where its lines meet"
 }
 
+test "a conic that's one point or one line isn't said to have lines that meet" {
+  given = Conic.new(each([1, 0, 1, 0, 0, 0], [1, 0, 0, 0, 0, 0]))
+  said = "the conic is degenerate, and has no single tangent at (0 : 0 : 1)"
+  expect refusal(() => given.tangent_at(Point.at(0, 0))) == said
+  expect refusal(() => given.tangents_from(Point.at(0, 0))) == said
+}
+
 test "a tangent is still a tangent after a map" (matrix: Grid, slope: i16) {
   (map, touching) = (perspective(matrix), on_circle(slope))
   expect map.map_conic(circle()).tangent_at(map.map_point(touching))
