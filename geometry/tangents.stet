@@ -6,10 +6,12 @@ part of projective
 pub fn Conic.tangent_at(self, point: Point) -> Line fails NoTangent {
   claim (fails :off_conic(_)) == (@value().form(point.value()) != 0)
   claim (fails :singular(_)) == @value().apply(point.value()).is_zero()
+  claim if fails :singular(_) { @value().determinant() == 0 }
   claim if fails :off_conic(named) | :singular(named) { named == point }
   claim if succeeds { @value().has_tangent(result.value(), point.value()) }
 
   if not @has(point) { fail :off_conic(point) }
+  proof if @value().determinant() != 0 { rows.image_is_not_zero(@value(), point.value()) }
   @polar(point) else fail :singular(point)
 }
 
@@ -84,7 +86,10 @@ pub fn Conic.tangents_from(self, point: Point) -> List<Line> fails NoTangent | N
   }
 
   claim (fails NoTangent) == conic.apply(point.value()).is_zero()
-  claim if fails NoTangent(cause) { cause is :singular(named) and named == point }
+  claim if fails NoTangent(cause) {
+    cause is :singular(named) and named == point and conic.determinant() == 0
+  }
+
   claim conic.has_outside(point.value()) == (fails NoExactAnswer or (succeeds and result.size == 2))
   claim if fails NoExactAnswer(cause) {
     cause == :irrational and every line: Line { not @has_tangent_through(line, point) }

@@ -1,5 +1,5 @@
 import projective { Conic, Line, Point }
-import ./helpers { Grid, circle, on_circle, perspective, refusal }
+import ./helpers { Grid, Near, Small, circle, conic, on_circle, perspective, point, refusal }
 
 test "a circle's tangent is at right angles to its radius" {
   expect circle().tangent_at(Point.at(3, 4)) == Line.new(3, 4, -25)
@@ -31,6 +31,21 @@ test "a conic that's one point or one line isn't said to have lines that meet" {
   said = "the conic is degenerate, and has no single tangent at (0 : 0 : 1)"
   expect refusal(() => given.tangent_at(Point.at(0, 0))) == said
   expect refusal(() => given.tangents_from(Point.at(0, 0))) == said
+}
+
+// In some perspective, every conic is ax² + by² + c = 0. Those with a 0 among the three are the
+// degenerate ones, of every shape.
+test "what a refused tangent says is true of any conic" (k: [Small; 3], near: Near, matrix: Grid) {
+  map = perspective(matrix)
+  given = map.map_conic(conic([k[0], 0, k[1], 0, 0, k[2]]))
+  for tried in [point(near), Point.at(0, 0)].map(each => map.map_point(each)) {
+    said = refusal(() => given.tangent_at(tried))
+    if not given.has(tried) {
+      expect said == "{tried} isn't on the conic"
+    } else if said != "accepted" {
+      expect said == "the conic is {given.kind()}, and has no single tangent at {tried}"
+    }
+  }
 }
 
 test "a tangent is still a tangent after a map" (matrix: Grid, slope: i16) {
