@@ -67,8 +67,8 @@ the point or line that they share.
 | `Perspective.between` | `DegeneratePairs` | Two sources or two targets coincide, or three line up |
 | `Conic.through` | `Degenerate` | Two points coincide, or four line up. Three in line give a pair of lines |
 | `cross_ratio`, `cross_ratio_of_lines` | `Degenerate`, `NotCollinear`, `NotConcurrent` | Three coincide, or the four don't share a line or a point |
-| `tangent_at` | `NoTangent` | The point is off the conic, or is where a degenerate conic's lines meet |
-| `crossings`, `tangents_from` | `NoExactAnswer` | The answers are irrational, or the line is part of the conic. `tangents_from` also fails as `tangent_at` does where lines meet |
+| `tangent_at` | `NoTangent` | The point is off the conic, or is *singular*: it's where a pair of lines meet, or it's on a conic that's just one line or one point |
+| `crossings`, `tangents_from` | `NoExactAnswer` | The answers are irrational, or the line is part of the conic. `tangents_from` also fails as `tangent_at` does at a singular point |
 
 ## What's proved
 These hold for numbers of any size. proved.stet has the laws that take several calls, and the rest

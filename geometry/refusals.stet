@@ -56,14 +56,15 @@ NotConcurrent is Shown {
   fn text(self) -> Text { "lines {listed(@positions)} don't pass through one point" }
 }
 
-// Every line through a singular point touches the conic. Only a degenerate conic has one.
+// Only a degenerate conic has a singular point. A pair of lines has one, where they meet. If a
+// conic is just one line or one point, every point of it is singular.
 pub type NoTangent = off_conic(Point) | singular(Point)
 
 NoTangent is Shown {
   fn text(self) -> Text {
     match self {
       :off_conic(point) => "{point} isn't on the conic"
-      :singular(point) => "the conic has no single tangent at {point}, where its lines meet"
+      :singular(point) => "the conic is degenerate, and has no single tangent at {point}"
     }
   }
 }

@@ -73,7 +73,8 @@ pub fn Conic.crossings(self, line: Line) -> List<Point> fails NoExactAnswer {
 }
 
 // Returns the tangents that pass through a point: two from outside this conic, one from a point on
-// it, and none from inside. A degenerate conic's only tangents are its own lines.
+// it, and none from inside. A degenerate conic's only tangents are its own lines, and its singular
+// points are refused.
 pub fn Conic.tangents_from(self, point: Point) -> List<Line> fails NoTangent | NoExactAnswer {
   spec conic = @value()
 

@@ -23,7 +23,7 @@ test "a pair of lines has tangents, except where they cross" {
   expect axes.tangent_at(Point.at(3, 0)) == Line.new(0, 1, 0)
   expect axes.polar(Point.at(0, 0)) is none
   expect refusal(() => axes.tangent_at(Point.at(0, 0)))
-    == "the conic has no single tangent at (0 : 0 : 1), where its lines meet"
+    == "the conic is degenerate, and has no single tangent at (0 : 0 : 1)"
 }
 
 test "a conic that's one point or one line isn't said to have lines that meet" {
