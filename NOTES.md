@@ -30,8 +30,8 @@
 ## Other rules
 - Points, lines and maps are stored and printed in lowest terms, with the last number that isn't 0
   positive. A conic's equation has its first coefficient positive.
-- A refusal reports one fault. Sources are checked before targets, and points that coincide before
-  points that line up.
+- A refusal reports one fault. Of two that are alike, such as two pairs that coincide, it may name
+  either.
 - The cross-ratio of A, B, C and D is (AC × BD) / (BC × AD). There's one infinity, with no sign.
 - Two crossings or tangents come in no promised order.
 - A degenerate conic has no tangents from a point that's off it.

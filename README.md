@@ -99,7 +99,8 @@ are claims on the functions in geometry/. The proofs assume the claims of Stet's
 - A cross-ratio is (AC × BD) / (BC × AD). Four points or lines and their images under a map get the
   same one, or else both are refused.
 - Each call is refused exactly when the table says. The points or lines that a refusal names really
-  do coincide, line up or make a triangle, as it says.
+  do coincide, line up or make a triangle, as it says. If there are several faults, the sources'
+  come before the targets', and inputs that coincide come before any other.
 
 The proofs use integers alone, so they speak of real points by signs. A line *cuts* a conic if the
 equation's left side is positive at one of its points and negative at another. A conic has *no real
@@ -112,5 +113,4 @@ degenerate if its polar cuts it.
 - Inverses and compositions on lines and conics, and that composing is associative.
 - That a degenerate conic's tangents are its own lines.
 - That four lines have the cross-ratio of the points where they cross another.
-- Which fault a refusal reports, if there are several.
 - That equal values are one key in a Set, conversion to floats, and printing.

@@ -38,6 +38,8 @@ pub fn Perspective.between(sources: [Point; 4], targets: [Point; 4]) -> Perspect
     cause.is_true_of(if side == :source { sources } else { targets }, 2)
   }
 
+  claim if fails DegeneratePairs { side: :target, .. } { are_spread(sources, 2) }
+
   from = frame(sources) catch cause { fail DegeneratePairs { side: :source, cause } }
   to = frame(targets) catch cause { fail DegeneratePairs { side: :target, cause } }
   back = from.inverse()

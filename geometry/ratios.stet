@@ -73,7 +73,9 @@ pub fn cross_ratio(points: [Point; 4]) -> Ratio fails Degenerate | NotCollinear 
       and are_copies(named, shared, points)
   }
 
-  claim if fails NotCollinear { positions } { four.has_triangle(positions) }
+  claim if fails NotCollinear { positions } {
+    four.has_triangle(positions) and not four.has_three_equal()
+  }
 
   proof three_equal_by_count(points, four)
   for point in points {
@@ -95,7 +97,9 @@ pub fn cross_ratio_of_lines(lines: [Line; 4]) -> Ratio fails Degenerate | NotCon
     cause is :lines_coincide(named, shared) and named.size > 2 and are_copies(named, shared, lines)
   }
 
-  claim if fails NotConcurrent { positions } { four.has_triangle(positions) }
+  claim if fails NotConcurrent { positions } {
+    four.has_triangle(positions) and not four.has_three_equal()
+  }
 
   proof three_equal_by_count(lines, four)
   for line in lines {

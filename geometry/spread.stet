@@ -62,16 +62,24 @@ spec fn are_spread(points: [Point], most_in_line: Int) -> Bool {
   }
 }
 
+spec fn are_distinct(points: [Point]) -> Bool {
+  every j in 0..points.size {
+    every i in 0..j { points[i] != points[j] }
+  }
+}
+
 spec fn count_in_line(p: Point, q: Point, points: [Point]) -> Int {
   points.count(r => volume(p.value(), q.value(), r.value()) == 0)
 }
 
 // The refusal names enough points to matter, and they're all of those that have what it says in
-// common.
+// common. It only says that points line up if none coincide, since any point is in line with two
+// that do.
 spec fn Degenerate.is_true_of(self, points: [Point], most_in_line: Int) -> Bool {
   match self {
     :points_coincide(named, shared) => named.size > 1 and are_copies(named, shared, points)
     :points_line_up(named, line) => named.size > most_in_line
+      and are_distinct(points)
       and are_positions(named, points.size)
       and every at, point in points { named.has(at) == (dot(line.value(), point.value()) == 0) }
     else => false
