@@ -83,9 +83,9 @@ are claims on the functions in geometry/. The proofs assume the claims of Stet's
   again.
 - A join has both its points, and a meet is on both its lines.
 - A point is on a line or a conic after both are mapped exactly when it was before.
-- A map from four pairs sends each point to its partner. On points, an inverse undoes its map, and a
-  composed map does what its parts do in turn. A map and then its inverse equal the identity, which
-  moves no point.
+- A map from four pairs sends each point to its partner.
+- On points, lines and conics, a composed map does what its parts do in turn, and the identity
+  moves nothing. A map and then its inverse equal the identity, and composing is associative.
 - The conic through five points has all five.
 - `kind` is `degenerate` exactly when the conic's determinant is 0. Otherwise it's a hyperbola if
   the line at infinity cuts the conic, a parabola if it touches it, `empty` if the conic has no real
@@ -110,7 +110,6 @@ degenerate if its polar cuts it.
 ## What's only tested
 - That only one conic has the five points, and that more than one has five that are refused, which
   are compared with Gaussian elimination. Also that only one map has the four pairs.
-- Inverses and compositions on lines and conics, and that composing is associative.
 - That a degenerate conic's tangents are its own lines.
 - That four lines have the cross-ratio of the points where they cross another.
 - That equal values are one key in a Set, conversion to floats, and printing.

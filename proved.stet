@@ -142,6 +142,77 @@ pub fn composed_maps_apply_in_turn(first: Perspective, second: Perspective, poin
   at_once == in_turn
 }
 
+pub fn lines_follow_composed_maps(first: Perspective, second: Perspective, line: Line) -> Bool {
+  claim result
+
+  both = first.then(second)
+  halfway = first.map_line(line)
+  (in_turn, at_once) = (second.map_line(halfway), both.map_line(line))
+  proof rows.product_sends_line(
+    first.value(),
+    second.value(),
+    both.value(),
+    line.value(),
+    halfway.value(),
+    in_turn.value(),
+  )
+  proof vectors.reduces_one_way(
+    both.value().cofactors().apply(line.value()),
+    at_once.value(),
+    in_turn.value(),
+  )
+  at_once == in_turn
+}
+
+pub fn conics_follow_composed_maps(first: Perspective, second: Perspective, conic: Conic) -> Bool {
+  claim result
+
+  both = first.then(second)
+  halfway = first.map_conic(conic)
+  (in_turn, at_once) = (second.map_conic(halfway), both.map_conic(conic))
+  proof rows.product_sends_conic(
+    first.value(),
+    second.value(),
+    both.value(),
+    conic.value(),
+    halfway.value(),
+    in_turn.value(),
+    at_once.value(),
+  )
+  proof projective.conics_are_their_values(at_once, in_turn)
+  at_once == in_turn
+}
+
+// A map and its inverse compose to the identity. So with the two laws above, this says that an
+// inverse brings lines and conics back.
+pub fn the_identity_moves_no_line_or_conic(line: Line, conic: Conic) -> Bool {
+  claim result
+
+  identity = Perspective.identity()
+  image = identity.map_conic(conic)
+  proof rows.lowest_is_unique(conic.value(), 1, image.value(), conic.value().scale())
+  proof projective.conics_are_their_values(image, conic)
+  identity.map_line(line) == line and image == conic
+}
+
+pub fn composing_is_associative(f: Perspective, g: Perspective, h: Perspective) -> Bool {
+  claim result
+
+  (fg, gh) = (f.then(g), g.then(h))
+  (left, right) = (fg.then(h), f.then(gh))
+  proof rows.grouping_is_ignored(
+    f.value(),
+    g.value(),
+    h.value(),
+    fg.value(),
+    gh.value(),
+    left.value(),
+    right.value(),
+  )
+  proof projective.maps_are_their_values(left, right)
+  left == right
+}
+
 pub fn pairs_are_matched(sources: [Point; 4], targets: [Point; 4], pair: Int) -> Bool {
   require 0 <= pair < 4
   claim if succeeds { result }

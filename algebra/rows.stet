@@ -1,7 +1,7 @@
 // Three-by-three matrices of unbounded integers, in which the package's claims are written. None
 // of this is ever built: matrices.stet has the code that runs.
 
-part lemmas/lowest, lemmas/rows, lemmas/conics, lemmas/tangents
+part lemmas/lowest, lemmas/rows, lemmas/conics, lemmas/tangents, lemmas/products
 
 import ./gcd { divides, euclid }
 import ./vectors { Vector, cross, dot, volume }
@@ -158,6 +158,11 @@ pub spec fn Rows.has_outside(self, point: Vector) -> Bool {
 
 // The conic whose points `map` sends to this conic's.
 pub spec fn Rows.pulled_back(self, map: Rows) -> Rows { @mul(map).transposed().mul(map) }
+
+// This matrix maps the conic `from` to the conic `to`.
+pub spec fn Rows.sends_conic(self, from: Rows, to: Rows) -> Bool {
+  from.pulled_back(@cofactors().transposed()).reduces_to(to)
+}
 
 pub spec fn line_pair(l: Vector, m: Vector) -> Rows {
   outer = Rows { x: m.times(l.x), y: m.times(l.y), w: m.times(l.w) }

@@ -161,7 +161,7 @@ pub fn Conic.kind(self) -> ConicKind {
 
 // Returns the conic that has the images of this conic's points.
 pub fn Perspective.map_conic(self, conic: Conic) -> Conic {
-  claim conic.value().pulled_back(@value().cofactors().transposed()).reduces_to(result.value())
+  claim @value().sends_conic(conic.value(), result.value())
 
   back = @matrix.cofactors().transposed()
   proof rows.cofactors_are_invertible(@value())

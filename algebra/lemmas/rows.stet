@@ -78,12 +78,27 @@ pub proof fn product_sends(first: Rows, second: Rows, both: Rows, p: Vector, q: 
   require first.sends(p, q), second.sends(q, r), second.mul(first).reduces_to(both)
   claim both.sends(p, r)
 
+  scaled_product_sends(first, second, both, second.mul(first).scale(), p, q, r)
+}
+
+proof fn scaled_product_sends(
+  first: Rows,
+  second: Rows,
+  both: Rows,
+  scale: Int,
+  p: Vector,
+  q: Vector,
+  r: Vector,
+) {
+  require first.sends(p, q), second.sends(q, r), scale != 0, second.mul(first) == both.times(scale)
+  claim both.sends(p, r)
+
   (j, k) = (first.apply(p).scale(), second.apply(q).scale())
   product_applies_both(second, first, p)
   apply_is_linear(second, q, j)
-  apply_is_linear(both, p, second.mul(first).scale())
+  apply_is_linear(both, p, scale)
   vectors.scales_multiply(r, k, j)
-  vectors.proportional_reduces(both.apply(p), second.mul(first).scale(), r, k * j)
+  vectors.proportional_reduces(both.apply(p), scale, r, k * j)
 }
 
 pub proof fn inverse_sends(m: Rows, inverse: Rows, p: Vector, q: Vector) {
