@@ -83,7 +83,7 @@ are claims on the functions in geometry/. The proofs assume the claims of Stet's
   again.
 - A join has both its points, and a meet is on both its lines.
 - A point is on a line or a conic after both are mapped exactly when it was before.
-- A map from four pairs sends each point to its partner.
+- A map from four pairs sends each point to its partner, and no other map does.
 - On points, lines and conics, a composed map does what its parts do in turn, and the identity
   moves nothing. A map and then its inverse equal the identity, and composing is associative.
 - The conic through five points has all five.
@@ -109,7 +109,7 @@ degenerate if its polar cuts it.
 
 ## What's only tested
 - That only one conic has the five points, and that more than one has five that are refused, which
-  are compared with Gaussian elimination. Also that only one map has the four pairs.
+  are compared with Gaussian elimination.
 - That a degenerate conic's tangents are its own lines.
 - That four lines have the cross-ratio of the points where they cross another.
 - That equal values are one key in a Set, conversion to floats, and printing.

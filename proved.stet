@@ -227,6 +227,17 @@ pub fn pairs_are_matched(sources: [Point; 4], targets: [Point; 4], pair: Int) ->
   image == targets[pair]
 }
 
+// Whichever map has the four pairs, it's the one that `between` returns.
+pub fn only_one_map_has_the_pairs(map: Perspective, sources: [Point; 4]) -> Bool {
+  claim if succeeds { result }
+
+  [a, b, c, d] = sources
+  targets = [map.map_point(a), map.map_point(b), map.map_point(c), map.map_point(d)]
+  found = Perspective.between(sources, targets)
+  proof projective.pairs_fix_map(sources, targets, found, map)
+  found == map
+}
+
 pub fn maps_keep_points_on_conics(map: Perspective, conic: Conic, point: Point) -> Bool {
   claim result
 

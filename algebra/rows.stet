@@ -1,7 +1,7 @@
 // Three-by-three matrices of unbounded integers, in which the package's claims are written. None
 // of this is ever built: matrices.stet has the code that runs.
 
-part lemmas/lowest, lemmas/rows, lemmas/conics, lemmas/tangents, lemmas/products
+part lemmas/lowest, lemmas/rows, lemmas/conics, lemmas/tangents, lemmas/products, lemmas/pairs
 
 import ./gcd { divides, euclid }
 import ./vectors { Vector, cross, dot, volume }

@@ -10,7 +10,7 @@ proof fn no_three_line_up(points: [Point; 4]) {
 
   require are_spread(points, 2)
 
-  claim volume(a, b, c) != 0, volume(a, b, d) != 0, volume(c, a, d) != 0, volume(b, c, d) != 0
+  claim rows.is_frame(a, b, c, d)
 
   count_of_four(points[0], points[1], points)
   count_of_four(points[0], points[2], points)
@@ -18,6 +18,30 @@ proof fn no_three_line_up(points: [Point; 4]) {
   prove volume(a, b, a) == 0 and volume(a, b, b) == 0
   prove volume(a, c, a) == 0 and volume(a, c, c) == 0
   prove volume(b, c, b) == 0 and volume(b, c, c) == 0
+}
+
+internal proof fn pairs_fix_map(
+  sources: [Point; 4],
+  targets: [Point; 4],
+  f: Perspective,
+  g: Perspective,
+) {
+  require are_spread(sources, 2), are_spread(targets, 2)
+  require every i in 0..4 { f.value().sends(sources[i].value(), targets[i].value()) }
+  require every i in 0..4 { g.value().sends(sources[i].value(), targets[i].value()) }
+  claim f == g
+
+  no_three_line_up(sources)
+  no_three_line_up(targets)
+  rows.pairs_fix_map(
+    f.value(),
+    g.value(),
+    rows.Pair { from: sources[0].value(), to: targets[0].value() },
+    rows.Pair { from: sources[1].value(), to: targets[1].value() },
+    rows.Pair { from: sources[2].value(), to: targets[2].value() },
+    rows.Pair { from: sources[3].value(), to: targets[3].value() },
+  )
+  maps_are_their_values(f, g)
 }
 
 proof fn count_of_four(p: Point, q: Point, points: [Point; 4]) {
