@@ -86,7 +86,7 @@ are claims on the functions in geometry/. The proofs assume the claims of Stet's
 - A map from four pairs sends each point to its partner, and no other map does.
 - On points, lines and conics, a composed map does what its parts do in turn, and the identity
   moves nothing. A map and then its inverse equal the identity, and composing is associative.
-- The conic through five points has all five.
+- The conic through five points has all five, and no other conic does.
 - `kind` is `degenerate` exactly when the conic's determinant is 0. Otherwise it's a hyperbola if
   the line at infinity cuts the conic, a parabola if it touches it, `empty` if the conic has no real
   point, and an ellipse if it has some but that line misses it.
@@ -108,8 +108,8 @@ point* if that side is always positive, or always negative. A point is *outside*
 degenerate if its polar cuts it.
 
 ## What's only tested
-- That only one conic has the five points, and that more than one has five that are refused, which
-  are compared with Gaussian elimination.
+- That more than one conic has five points that are refused. This is compared with Gaussian
+  elimination.
 - That a degenerate conic's tangents are its own lines.
 - That four lines have the cross-ratio of the points where they cross another.
 - That equal values are one key in a Set, conversion to floats, and printing.

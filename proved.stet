@@ -252,6 +252,16 @@ pub fn maps_keep_points_on_conics(map: Perspective, conic: Conic, point: Point) 
   new_conic.has(new_point) == conic.has(point)
 }
 
+pub fn only_one_conic_has_the_points(points: [Point; 5], conic: Conic) -> Bool {
+  claim if succeeds { result }
+
+  found = Conic.through(points)
+  if not points.all(point => conic.has(point)) { return found != conic }
+
+  proof projective.five_have_one_conic(points, found, conic)
+  found == conic
+}
+
 pub fn a_tangent_touches_once(conic: Conic, point: Point, other: Point) -> Bool {
   claim if succeeds { result }
 

@@ -2,6 +2,7 @@
 // of this is ever built: matrices.stet has the code that runs.
 
 part lemmas/lowest, lemmas/rows, lemmas/conics, lemmas/tangents, lemmas/products, lemmas/pairs
+part lemmas/five_points
 
 import ./gcd { divides, euclid }
 import ./vectors { Vector, cross, dot, volume }

@@ -122,6 +122,7 @@ pub proof fn repeats_have_no_volume(a: Vector, b: Vector) {
 
 pub proof fn volume_in_any_order(a: Vector, b: Vector, c: Vector) {
   claim volume(a, c, b) == -volume(a, b, c) and volume(b, c, a) == volume(a, b, c)
+  claim volume(b, a, c) == -volume(a, b, c)
 }
 
 pub proof fn shared_line_has_no_volume(line: Vector, p: Vector, q: Vector, r: Vector) {

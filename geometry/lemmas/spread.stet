@@ -114,6 +114,47 @@ proof fn no_four_line_up(points: [Point; 5], i: Int, j: Int, k: Int, l: Int) {
       + one_if_in_line(p, q, points[4])
 }
 
+proof fn four_are_bent(points: [Point; 5], i: Int, j: Int, k: Int, l: Int) {
+  require are_spread(points, 3), 0 <= i < j < k < l < 5
+  claim rows.is_bent(points[i].value(), points[j].value(), points[k].value(), points[l].value())
+
+  no_four_line_up(points, i, j, k, l)
+  no_four_line_up(points, i, k, j, l)
+  no_four_line_up(points, i, l, j, k)
+  no_four_line_up(points, j, k, i, l)
+  no_four_line_up(points, j, l, i, k)
+  no_four_line_up(points, k, l, i, j)
+  rows.bent_if_not_in_line(
+    points[i].value(),
+    points[j].value(),
+    points[k].value(),
+    points[l].value(),
+  )
+}
+
+internal proof fn five_have_one_conic(points: [Point; 5], first: Conic, second: Conic) {
+  require are_spread(points, 3)
+  require every point in points { first.value().form(point.value()) == 0 }
+  require every point in points { second.value().form(point.value()) == 0 }
+  claim first == second
+
+  four_are_bent(points, 0, 1, 2, 3)
+  four_are_bent(points, 0, 1, 2, 4)
+  four_are_bent(points, 0, 1, 3, 4)
+  four_are_bent(points, 0, 2, 3, 4)
+  four_are_bent(points, 1, 2, 3, 4)
+  rows.five_points_fix_conic(
+    first.value(),
+    second.value(),
+    points[0].value(),
+    points[1].value(),
+    points[2].value(),
+    points[3].value(),
+    points[4].value(),
+  )
+  conics_are_their_values(first, second)
+}
+
 proof fn three_equal_by_count<T: Equal>(items: [T; 4], four: Four) {
   require (items[0] == items[1]) == (four.a == four.b), (items[0] == items[2]) == (four.a == four.c)
   require (items[0] == items[3]) == (four.a == four.d), (items[1] == items[2]) == (four.b == four.c)
