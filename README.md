@@ -96,6 +96,7 @@ are claims on the functions in geometry/. The proofs assume the claims of Stet's
   degenerate. `tangents_from` returns every such tangent that passes through its point, once, and no
   other line. It says `irrational` exactly when the point is outside the conic but no tangent
   through it touches at a triple of integers.
+- A degenerate conic's tangents are its own lines. A tangent or a polar is still one after a map.
 - A cross-ratio is (AC × BD) / (BC × AD). Four points or lines and their images under a map get the
   same one, or else both are refused.
 - Each call is refused exactly when the table says. The points or lines that a refusal names really
@@ -110,6 +111,5 @@ degenerate if its polar cuts it.
 ## What's only tested
 - That more than one conic has five points that are refused. This is compared with Gaussian
   elimination.
-- That a degenerate conic's tangents are its own lines.
 - That four lines have the cross-ratio of the points where they cross another.
 - That equal values are one key in a Set, conversion to floats, and printing.

@@ -275,6 +275,44 @@ pub fn a_tangent_touches_once(conic: Conic, point: Point, other: Point) -> Bool 
   other == point
 }
 
+pub fn a_degenerate_conic_has_its_tangents(conic: Conic, point: Point, other: Point) -> Bool {
+  claim if succeeds { result }
+
+  tangent = conic.tangent_at(point)
+  if conic.kind() != :degenerate or not tangent.has(other) { return true }
+
+  proof rows.degenerate_has_its_tangents(
+    conic.value(),
+    point.value(),
+    tangent.value(),
+    other.value(),
+  )
+  conic.has(other)
+}
+
+// A point on the conic stays on it, and its polar is its tangent, so tangents are kept too.
+pub fn maps_keep_polars(map: Perspective, conic: Conic, point: Point) -> Bool {
+  claim result
+
+  polar = conic.polar(point) else return true
+  (new_conic, new_point) = (map.map_conic(conic), map.map_point(point))
+  image = map.map_line(polar)
+  proof rows.polar_is_kept(
+    map.value(),
+    conic.value(),
+    new_conic.value(),
+    rows.Pair { from: point.value(), to: new_point.value() },
+    rows.Pair { from: polar.value(), to: image.value() },
+  )
+  new_polar = new_conic.polar(new_point) else return false
+  proof vectors.reduces_one_way(
+    new_conic.value().apply(new_point.value()),
+    new_polar.value(),
+    image.value(),
+  )
+  new_polar == image
+}
+
 // Every tangent from a point has that point, and just one of the conic's, unless that's degenerate.
 pub fn tangents_pass_through_and_touch(conic: Conic, point: Point, line: Line) -> Bool {
   claim result

@@ -27,7 +27,7 @@ proof fn triangle_fixes_matrix(m: Rows, n: Rows, a: Vector, b: Vector, c: Vector
   triangle_fixes_row(m.w, n.w, a, b, c)
 }
 
-// A point and its partner.
+// A point or a line, and its partner.
 pub spec data Pair { from: Vector, to: Vector }
 
 pub spec fn Pair.is_in_both(self, m: Rows, n: Rows) -> Bool {

@@ -118,3 +118,35 @@ proof fn degenerate_by_tangent(conic: Rows, p: Vector, q: Vector, r: Vector) {
 
   determinant_by_tangent(conic, p, q, r)
 }
+
+proof fn gradient_is_mapped_as_a_line(m: Rows, conic: Rows, p: Vector) {
+  require conic.is_symmetric()
+  claim conic.pulled_back(m.cofactors().transposed()).apply(m.apply(p))
+    == m.cofactors().apply(conic.apply(p).times(m.determinant()))
+
+  back = m.cofactors().transposed()
+  product_applies_both(conic.mul(back).transposed(), back, m.apply(p))
+  adjugate_undoes(m, p)
+  transpose_of_product(conic, back)
+  product_applies_both(m.cofactors(), conic, p.times(m.determinant()))
+  apply_is_linear(conic, p, m.determinant())
+}
+
+pub proof fn polar_is_kept(m: Rows, conic: Rows, new_conic: Rows, point: Pair, polar: Pair) {
+  require m.determinant() != 0, conic.is_symmetric(), conic.sends(point.from, polar.from)
+  require m.sends_conic(conic, new_conic), m.sends(point.from, point.to)
+  require m.cofactors().sends(polar.from, polar.to)
+  claim new_conic.sends(point.to, polar.to)
+
+  pulled = conic.pulled_back(m.cofactors().transposed())
+  (i, j) = (pulled.scale(), point.scale_in(m))
+  (k, l) = (point.scale_in(conic) * m.determinant(), polar.scale_in(m.cofactors()))
+  gradient_is_mapped_as_a_line(m, conic, point.from)
+  apply_is_linear(pulled, point.to, j)
+  apply_is_linear(new_conic, point.to, i)
+  vectors.scales_multiply(new_conic.apply(point.to), i, j)
+  vectors.scales_multiply(polar.from, point.scale_in(conic), m.determinant())
+  apply_is_linear(m.cofactors(), polar.from, k)
+  vectors.scales_multiply(polar.to, l, k)
+  vectors.proportional_reduces(new_conic.apply(point.to), i * j, polar.to, l * k)
+}
