@@ -98,7 +98,8 @@ are claims on the functions in geometry/. The proofs assume the claims of Stet's
   through it touches at a triple of integers.
 - A degenerate conic's tangents are its own lines. A tangent or a polar is still one after a map.
 - A cross-ratio is (AC × BD) / (BC × AD). Four points or lines and their images under a map get the
-  same one, or else both are refused.
+  same one, or else both are refused. So do four lines through a point, and the points where they
+  cross any line that misses it.
 - Each call is refused exactly when the table says. The points or lines that a refusal names really
   do coincide, line up or make a triangle, as it says. If there are several faults, the sources'
   come before the targets', and inputs that coincide come before any other.
@@ -111,5 +112,4 @@ degenerate if its polar cuts it.
 ## What's only tested
 - That more than one conic has five points that are refused. This is compared with Gaussian
   elimination.
-- That four lines have the cross-ratio of the points where they cross another.
 - That equal values are one key in a Set, conversion to floats, and printing.

@@ -3,7 +3,7 @@
 
 import big { Integer }
 import ./projective {
-  Conic, Line, Perspective, Point, cross_ratio, cross_ratio_of_lines, four_lines, four_points,
+  Conic, Line, Perspective, Point, cross_ratio, cross_ratio_of_lines, four_lines, four_points, meet,
 }
 import ./algebra/equations { equation_of }
 import ./algebra/matrices { rows_of }
@@ -371,4 +371,36 @@ pub fn maps_keep_cross_ratios_of_lines(map: Perspective, lines: [Line; 4]) -> Bo
     after.value(),
   )
   before == after
+}
+
+// Four lines through `eye` get the same cross-ratio as the points where they cross any line that
+// misses it, or else both are refused.
+pub fn lines_have_the_ratio_of_their_crossings(lines: [Line; 4], eye: Point, cut: Line) -> Bool {
+  claim succeeds and result
+
+  [a, b, c, d] = lines
+  if cut.has(eye) or not (a.has(eye) and b.has(eye) and c.has(eye) and d.has(eye)) { return true }
+
+  points = [meet(a, cut), meet(b, cut), meet(c, cut), meet(d, cut)]
+  spec section = ratios.section(eye.value(), cut.value())
+  proof ratios.section_is_invertible(eye.value(), cut.value())
+  prove every i in 0..4 { section.sends(lines[i].value(), points[i].value()) } by {
+    ratios.section_sends(eye.value(), cut.value(), lines[i].value(), points[i].value())
+  }
+
+  proof ratios.refusal_is_kept(section, four_lines(lines), four_points(points))
+  of_lines = cross_ratio_of_lines(lines) catch _ {
+    _ = cross_ratio(points) catch _ { return true }
+    return false
+  }
+
+  of_points = cross_ratio(points) catch _ { return false }
+  proof ratios.ratio_is_kept(
+    section,
+    four_lines(lines),
+    of_lines.value(),
+    four_points(points),
+    of_points.value(),
+  )
+  of_lines == of_points
 }

@@ -24,6 +24,7 @@ pub fn join(p: Point, q: Point) -> Line fails Degenerate {
 // Returns the point where two lines cross, which is at infinity if they're parallel.
 pub fn meet(l: Line, m: Line) -> Point fails Degenerate {
   claim if l == m { fails :lines_coincide([0, 1], named) and named == l } else { succeeds }
+  claim if succeeds { cross(l.value(), m.value()).reduces_to(result.value()) }
   claim if succeeds {
     dot(l.value(), result.value()) == 0 and dot(m.value(), result.value()) == 0
   }

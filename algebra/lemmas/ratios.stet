@@ -222,3 +222,31 @@ proof fn fraction_has_one_ratio(top: Int, bottom: Int, u: Vector, v: Vector) {
 
   vectors.proportional_is_equal(u, v)
 }
+
+// This matrix sends each line through `eye` to the point where it crosses `cut`. It has an inverse,
+// so it keeps cross-ratios as any map does.
+pub spec fn section(eye: Vector, cut: Vector) -> Rows {
+  Rows {
+    x: Vector { x: 0, y: cut.w, w: -cut.y }.plus(eye.times(cut.x)),
+    y: Vector { x: -cut.w, y: 0, w: cut.x }.plus(eye.times(cut.y)),
+    w: Vector { x: cut.y, y: -cut.x, w: 0 }.plus(eye.times(cut.w)),
+  }
+}
+
+pub proof fn section_is_invertible(eye: Vector, cut: Vector) {
+  require dot(cut, eye) != 0
+  claim section(eye, cut).determinant() != 0
+
+  prove section(eye, cut).determinant() == dot(cut, eye) * dot(cut, cut)
+
+  vectors.positive_square(cut)
+  vectors.cancel(dot(cut, eye), dot(cut, cut), 0)
+}
+
+pub proof fn section_sends(eye: Vector, cut: Vector, line: Vector, point: Vector) {
+  require dot(line, eye) == 0, cross(line, cut).reduces_to(point)
+  claim section(eye, cut).sends(line, point)
+
+  prove section(eye, cut).apply(line) == cross(line, cut).plus(cut.times(dot(line, eye)))
+  prove section(eye, cut).apply(line) == cross(line, cut)
+}
