@@ -31,6 +31,12 @@ test "ratios are kept in lowest terms" {
   expect Ratio.new(0, 0) fails AllZero {}
 }
 
+test "a factor of any size is ignored, in a key too" (top: Int, bottom: Int, factor: Integer) {
+  if factor.is_zero() or (top == 0 and bottom == 0) { return }
+  scaled = Ratio.from_big(factor.mul_int(top), factor.mul_int(bottom))
+  expect Set.of([scaled, Ratio.new(top, bottom)]).size == 1
+}
+
 test "a refusal names the points or lines at fault" {
   (a, b, c, off) = (Point.at(0, 0), Point.at(1, 0), Point.at(2, 0), Point.at(0, 1))
   expect refusal(() => cross_ratio([a, b, a, a])) == "points 0, 2 and 3 coincide at (0 : 0 : 1)"
