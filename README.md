@@ -110,6 +110,5 @@ point* if that side is always positive, or always negative. A point is *outside*
 degenerate if its polar cuts it.
 
 ## What's only tested
-- That more than one conic has five points that are refused. This is compared with Gaussian
-  elimination.
+- That five points or four pairs that are refused really have no unique answer.
 - That equal values are one key in a Set, conversion to floats, and printing.

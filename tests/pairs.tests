@@ -1,4 +1,4 @@
-import projective { DegeneratePairs, Line, Perspective, Point, are_collinear }
+import projective { DegeneratePairs, Line, Perspective, Point, are_collinear, join }
 import ./helpers { Far, Grid, Near, map_array, perspective, point, refusal }
 
 fn square() -> [Point; 4] {
@@ -49,6 +49,34 @@ test "pairs are matched, unless three points line up" (from: [Near; 4], to: [Nea
     map = Perspective.between(sources, targets)
     expect map_array(sources, source => map.map_point(source)) == targets
   }
+}
+
+// A map that moves every point but `center` and those on `axis`. Its determinant is odd, so not 0.
+fn stretch(center: Point, axis: Line) -> Perspective {
+  var matrix = Perspective.identity().rows()
+  for row, coordinate in center.coordinates() {
+    for column, coefficient in axis.coefficients() {
+      matrix[row][column] = matrix[row][column].add(coordinate.mul(coefficient).mul_int(2))
+    }
+  }
+
+  Perspective.from_big(matrix)
+}
+
+// If a stretch leaves one side's points alone, it turns any map that has the pairs into another.
+test "pairs are refused only if they can't fix one map" (given: [Near; 4]) {
+  points = map_array(given, near => point(near))
+  var is_loose = false
+  for p in points {
+    for q in points.filter(other => other != p) + [Point.at(9, 7)] {
+      maps = points.map(center => stretch(center, join(p, q)))
+      expect not maps.has(Perspective.identity())
+      if maps.any(map => points.all(kept => map.map_point(kept) == kept)) { is_loose = true }
+    }
+  }
+
+  expect (refusal(() => Perspective.between(points, square())) != "accepted") == is_loose
+  expect (refusal(() => Perspective.between(square(), points)) != "accepted") == is_loose
 }
 
 test "any four pairs of a map give that map back" (matrix: Grid, from: [Far; 4]) {
