@@ -167,15 +167,30 @@ pub proof fn through_is_a_conic(a: Vector, b: Vector, c: Vector, d: Vector, e: V
   vectors.volume_in_any_order(a, c, d)
   vectors.volume_in_any_order(b, c, d)
 
-  // Two triples that line up and share two points would make four in line. So one pair of lines has
-  // a weight that isn't 0, and one of the two points that are tried for it is off that pair.
-  prove (volume(a, c, e) != 0 and volume(b, d, e) != 0)
-    or (volume(a, b, e) != 0 and volume(c, d, e) != 0)
-
+  // For a pair of lines that has a weight, one of the two points that are tried is off that pair.
+  some_pair_has_a_weight(a, b, c, d, e)
   off_first_pair(a, b, c, d, e, a.plus(c), abc, acd)
   off_first_pair(a, b, c, d, e, b.plus(d), abd, bcd)
   off_second_pair(a, b, c, d, e, a.plus(b), -abc, abd)
   off_second_pair(a, b, c, d, e, c.plus(d), acd, -bcd)
+}
+
+// Two triples that line up and share two points would make four in line.
+proof fn some_pair_has_a_weight(a: Vector, b: Vector, c: Vector, d: Vector, e: Vector) {
+  require not in_line(a, e, b, c), not in_line(b, e, a, d), not in_line(c, e, a, d)
+  require not in_line(d, e, b, c)
+  claim (volume(a, c, e) != 0 and volume(b, d, e) != 0)
+    or (volume(a, b, e) != 0 and volume(c, d, e) != 0)
+
+  // Without these, the search only just succeeds.
+  prove volume(a, e, b) == -volume(a, b, e)
+    and volume(b, e, a) == volume(a, b, e)
+    and volume(a, e, c) == -volume(a, c, e)
+    and volume(c, e, a) == volume(a, c, e)
+    and volume(b, e, d) == -volume(b, d, e)
+    and volume(d, e, b) == volume(b, d, e)
+    and volume(c, e, d) == -volume(c, d, e)
+    and volume(d, e, c) == volume(c, d, e)
 }
 
 proof fn off_first_pair(
