@@ -16,3 +16,9 @@ if grep -E 'panic|unproved|may not terminate' ../told; then
   echo "whoever adds the package is warned of that" >&2
   exit 1
 fi
+
+# The README's example has to print what its comments say.
+sed -n '/^```stet/,/^```$/p' "$package/README.md" | grep -v '^```' > src/main.stet
+sed -n 's|.*Console.print.*  // ||p' src/main.stet > ../expected
+stet run src/main.stet > ../printed
+diff ../expected ../printed
