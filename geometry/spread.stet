@@ -13,6 +13,7 @@ fn check_spread(points: [Point], most_in_line: Size) fails Degenerate {
   }
 
   for j, q in points {
+    // No line through two earlier points has too many.
     invariant every k in 0..j {
       every i in 0..k { count_in_line(points[i], points[k], points) <= most_in_line }
     }

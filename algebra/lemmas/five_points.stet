@@ -89,6 +89,8 @@ proof fn conditions_differ(u: Vector, v: Vector, k: Int, join: Vector) {
   claim not cross(condition(u), condition(v)).is_zero()
 
   (n, both) = (cross(u, v), cross(condition(u), condition(v)))
+
+  // Each of these is a product, so it's 0 only if a factor is.
   prove both.x == -u.x * v.x * n.x, both.y == -u.y * v.y * n.y, both.w == -u.w * v.w * n.w
   product_of_four(u.x, v.x, k, join.x)
   product_of_four(u.y, v.y, k, join.y)
@@ -100,6 +102,8 @@ proof fn conditions_are_independent(axes: Axes, d: Vector, e: Vector) {
   claim not cross(condition(axes.place(d)), condition(axes.place(e))).is_zero()
 
   Axes { a, b, c } = axes
+
+  // On these axes, the two points' join is a multiple of `join`.
   volumes_are_related(a, b, c, d, e)
   volumes_are_related(b, c, a, d, e)
   volumes_are_related(c, a, b, d, e)
@@ -236,6 +240,7 @@ pub proof fn five_points_fix_conic(
     axes_tell_apart(a, b, c, d, e)
     axes_fix_conic(m, n, Axes { a, b, c }, d, e)
   } else {
+    // The first three line up, so c and d change places.
     bent_in_any_order(a, b, c, d)
     bent_in_any_order(a, c, d, e)
     bent_in_any_order(b, c, d, e)

@@ -20,6 +20,8 @@ pub proof fn signs_give_kind(conic: Rows) {
   span = Span { p: Vector { x: 1, y: 0, w: 0 }, q: Vector { x: 0, y: 1, w: 0 } }
   prove span.quadratic(conic).discriminant() == -corner
   two_roots_cut(span, conic, line_at_infinity())
+
+  // A parabola touches the line at infinity in the direction of its axis.
   if corner == 0 { axis_is_on_parabola(conic, cross(conic.x, conic.y)) }
   if corner > 0 {
     quadratics.solutions_need_a_square(span.quadratic(conic), 0)

@@ -105,7 +105,6 @@ pub proof fn pairs_fix_map(m: Rows, n: Rows, a: Pair, b: Pair, c: Pair, d: Pair)
 
   (j, k) = (d.scale_in(n), d.scale_in(m))
   vectors.volume_in_any_order(a.from, b.from, c.from)
-  vectors.volume_in_any_order(b.from, c.from, a.from)
   scales_are_proportional(m, n, a, b, c, d)
   scales_are_proportional(m, n, b, c, a, d)
   scales_are_proportional(m, n, c, a, b, d)

@@ -91,6 +91,7 @@ proof fn pullback_is_symmetric(conic: Rows, map: Rows) {
   require conic.is_symmetric()
   claim conic.pulled_back(map).is_symmetric()
 
+  // The transpose of MᵀCM is MᵀCᵀM.
   transpose_of_product(conic, map)
   transpose_of_product(conic.mul(map).transposed(), map)
   product_is_associative(map.transposed(), conic, map)
@@ -100,6 +101,7 @@ proof fn pullbacks_compose(conic: Rows, m: Rows, n: Rows) {
   require conic.is_symmetric()
   claim conic.pulled_back(m).pulled_back(n) == conic.pulled_back(m.mul(n))
 
+  // Nᵀ(MᵀCM)N is regrouped as (MN)ᵀC(MN).
   half = conic.mul(m).transposed()
   pullback_is_symmetric(conic, m)
   transpose_of_product(conic.pulled_back(m), n)
@@ -113,6 +115,7 @@ proof fn pullback_of_multiple(conic: Rows, map: Rows, k: Int) {
   claim conic.times(k).pulled_back(map) == conic.pulled_back(map).times(k)
   claim conic.pulled_back(map.times(k)) == conic.pulled_back(map).times(k * k)
 
+  // The conic is a factor of MᵀCM once, and the map twice.
   half = conic.mul(map).transposed()
   product_is_linear(conic, k, map)
   product_of_multiple(conic, map, k)

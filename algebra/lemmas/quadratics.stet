@@ -60,6 +60,7 @@ proof fn formula_gives_all(q: Quadratic, root: Int, x: Proportion, y: Proportion
   claim q.is_solved_by_just(x, y)
   claim root == 0 or not x.is_like(y)
 
+  // The root's two signs give different answers, unless it's 0.
   if root != 0 { two_roots_differ(q, root, x, y) }
   prove every other: Proportion {
     if q.is_solved_by(other) { other.is_like(x) or other.is_like(y) }

@@ -51,7 +51,7 @@ proof fn parallels_have_a_product(line: Vector, u: Vector, v: Vector) {
   claim dot(u, v) != 0
 
   vectors.positive_square(v)
-  prove dot(u, line) != 0 by { swap_factors(line, u, u, line) }
+  prove dot(u, line) != 0
   prove dot(line, v) != 0 by { swap_factors(line, v, v, line) }
   swap_factors(line, u, v, line)
 }
@@ -240,7 +240,6 @@ pub proof fn section_is_invertible(eye: Vector, cut: Vector) {
   prove section(eye, cut).determinant() == dot(cut, eye) * dot(cut, cut)
 
   vectors.positive_square(cut)
-  vectors.cancel(dot(cut, eye), dot(cut, cut), 0)
 }
 
 pub proof fn section_sends(eye: Vector, cut: Vector, line: Vector, point: Vector) {
@@ -248,5 +247,4 @@ pub proof fn section_sends(eye: Vector, cut: Vector, line: Vector, point: Vector
   claim section(eye, cut).sends(line, point)
 
   prove section(eye, cut).apply(line) == cross(line, cut).plus(cut.times(dot(line, eye)))
-  prove section(eye, cut).apply(line) == cross(line, cut)
 }

@@ -107,7 +107,6 @@ pub proof fn only_degenerate_has_a_line(conic: Rows, p: Vector, q: Vector) {
   require conic.form(p) == 0, conic.form(q) == 0, dot(p, conic.apply(q)) == 0
   claim conic.determinant() == 0
 
-  vectors.positive_square(cross(p, q))
   degenerate_by_tangent(conic, p, q, cross(p, q))
 }
 
