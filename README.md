@@ -107,8 +107,9 @@ are claims on the functions in geometry/. The proofs assume the claims of Stet's
 The proofs use integers alone, so they speak of real points by signs. A line *cuts* a conic if the
 equation's left side is positive at one of its points and negative at another. A conic has *no real
 point* if that side is always positive, or always negative. A point is *outside* a conic that isn't
-degenerate if its polar cuts it.
+degenerate if its polar cuts it. A point is *singular* if the left side's gradient is 0 there.
 
 ## What's only tested
 - That five points or four pairs that are refused really have no unique answer.
+- That the singular points are the ones that the table describes.
 - That equal values are one key in a Set, conversion to floats, and printing.

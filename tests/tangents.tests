@@ -1,5 +1,5 @@
-import projective { Conic, Line, Point }
-import ./helpers { Grid, Near, Small, circle, conic, on_circle, perspective, point, refusal }
+import projective { Conic, Line, Point, meet }
+import ./helpers { Grid, Near, Small, circle, conic, line, on_circle, perspective, point, refusal }
 
 test "a circle's tangent is at right angles to its radius" {
   expect circle().tangent_at(Point.at(3, 4)) == Line.new(3, 4, -25)
@@ -24,6 +24,23 @@ test "a pair of lines has tangents, except where they cross" {
   expect axes.polar(Point.at(0, 0)) is none
   expect refusal(() => axes.tangent_at(Point.at(0, 0)))
     == "the conic is degenerate, and has no single tangent at (0 : 0 : 1)"
+}
+
+// The two lines may be the same one, and then all its points are on both.
+test "two lines have no tangent just at a point that's on both" (
+  first: Near,
+  second: Near,
+  cut: Near,
+) {
+  if first == (0, 0, 0) or second == (0, 0, 0) or line(cut) == line(first) { return }
+  ((a, b, c), (d, e, f)) = (first, second)
+  pair = Conic.new([a * d, a * e + b * d, b * e, a * f + c * d, b * f + c * e, c * f])
+  tried = meet(line(first), line(cut))
+  if line(second).has(tried) {
+    expect pair.tangent_at(tried) fails :singular(_)
+  } else {
+    expect pair.tangent_at(tried) == line(first)
+  }
 }
 
 test "a conic that's one point or one line isn't said to have lines that meet" {
