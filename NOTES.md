@@ -8,6 +8,10 @@
   it's returned. Three that coincide are refused.
 - **"Its tangents"** may include those from a point off the conic, which often aren't triples of
   integers. They're returned when they are, and refused when they aren't. They're never rounded.
+- **Tangents of a degenerate conic.** SPEC.md doesn't say what they are. A conic that's one line,
+  such as x² = 0, is refused a tangent at all its points, though the line itself could be returned.
+  From a point off a degenerate conic there are no tangents, though a line from there through a
+  singular point has just one crossing, and could be counted as one.
 
 ## Rules that must always hold
 1. Proportional triples are equal values, and no others are. The same goes for maps' matrices and
@@ -34,5 +38,6 @@
   either.
 - The cross-ratio of A, B, C and D is (AC × BD) / (BC × AD). There's one infinity, with no sign.
 - Two crossings or tangents come in no promised order.
-- A degenerate conic has no tangents from a point that's off it.
+- A conic prints as its equation for ordinary points. So if one of its lines is at infinity, only the
+  other shows, as in "x = 0", and if both are, it prints as "1 = 0".
 - An equation with no real points, such as x² + y² + 1 = 0, is accepted, and its kind is `empty`.

@@ -5,7 +5,7 @@ have no special cases. Nothing is rounded and nothing overflows, so you can comp
 `==`, and use them as keys.
 
 Add it to a program with `stet add PATH/TO/THIS/FOLDER geometry/projective`. The first time, that
-takes about 15 s, since Stet proves on your machine that the package can't panic.
+takes about 20 s on four cores, since Stet proves on your machine that the package can't panic.
 
 ```stet
 import geometry/projective { Conic, Perspective, Point, cross_ratio, join, meet }
@@ -53,8 +53,8 @@ Each `new` takes Ints, and has a `from_big` beside it that takes `big.Integer`s.
 w: (1/2, 3/2) is `Point.new(1, 3, 2)`.
 
 Exact numbers grow, so each map in a long chain costs more than the last. With coordinates the size
-of pixels a call takes under 10 µs, and with 1,000 digits up to 60 ms. Limit the size of numbers that
-come from outside.
+of pixels a call takes up to about 10 µs, and with 1,000 digits up to 60 ms. Ten times the digits
+take up to a hundred times as long, so limit the size of numbers that come from outside.
 
 ## What's refused
 A refusal prints as a sentence. It holds the positions of the inputs at fault, counted from 0, and
@@ -85,7 +85,8 @@ are claims on the functions in geometry/. The proofs assume the claims of Stet's
 - A point is on a line or a conic after both are mapped exactly when it was before.
 - A map from four pairs sends each point to its partner, and no other map does.
 - On points, lines and conics, a composed map does what its parts do in turn, and the identity
-  moves nothing. A map and then its inverse equal the identity, and composing is associative.
+  moves nothing. A map and then its inverse equal the identity, so an inverse undoes its map.
+  Composing is associative.
 - The conic through five points has all five, and no other conic does.
 - `kind` is `degenerate` exactly when the conic's determinant is 0. Otherwise it's a hyperbola if
   the line at infinity cuts the conic, a parabola if it touches it, `empty` if the conic has no real
@@ -101,8 +102,8 @@ are claims on the functions in geometry/. The proofs assume the claims of Stet's
   same one, or else both are refused. So do four lines through a point, and the points where they
   cross any line that misses it.
 - Each call is refused exactly when the table says. The points or lines that a refusal names really
-  do coincide, line up or make a triangle, as it says. If there are several faults, the sources'
-  come before the targets', and inputs that coincide come before any other.
+  do coincide, line up or make a triangle, as it says. Of several faults, it reports one in the
+  sources before one in the targets. Within one list, it reports inputs that coincide first.
 
 The proofs use integers alone, so they speak of real points by signs. A line *cuts* a conic if the
 equation's left side is positive at one of its points and negative at another. A conic has *no real
