@@ -50,6 +50,8 @@ test "numbers of any size print in full" {
   expect "{Ratio.from_big(one, n.neg())}" == "-1/{digits}"
   expect "{Point.from_big([n.neg(), one, n])}" == "(-{digits} : 1 : {digits})"
   expect "{Line.from_big([one, n.neg(), n])}" == "[1 : -{digits} : {digits}]"
+  expect "{Conic.from_big([one, one, n, one, one, one])}"
+    == "x^2 + xy + {digits}y^2 + x + y + 1 = 0"
 }
 
 fn read_equation(text: Str) -> [Integer; 6]? {
@@ -62,7 +64,7 @@ fn read_equation(text: Str) -> [Integer; 6]? {
     coefficients[at] = match number {
       "" => Integer.from_int(1)
       "-" => Integer.from_int(-1)
-      else => try Integer.parse_decimal(number)
+      else => try Integer.parse_decimal(number, number.size)
     }
   }
 
