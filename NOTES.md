@@ -1,34 +1,26 @@
 # Notes
 
 ## Open questions
-- **Three of a conic's five points line up.** Just one conic passes through them, but it's a pair of
-  lines, and SPEC.md speaks of a "conic curve". It only asks to refuse what has no unique answer, so
-  the pair of lines is returned.
-- **Two of a cross-ratio's four points coincide.** The ratio is still unique (0, 1 or infinity), so
-  it's returned. Three that coincide are refused.
-- **"Its tangents"** may include those from a point off the conic, which often aren't triples of
-  integers. They're returned when they are, and refused when they aren't. They're never rounded.
-- **Tangents of a degenerate conic.** SPEC.md doesn't say what they are. A conic that's one line,
-  such as x² = 0, is refused a tangent at all its points, though the line itself could be returned.
-  From a point off a degenerate conic there are no tangents, though a line from there through a
-  singular point has just one crossing, and could be counted as one.
+None.
 
 ## Rules that must always hold
-1. Proportional triples are equal values, and no others are. The same goes for maps' matrices and
-   conics' equations.
+1. Proportional triples are equal values, and no others are. The same goes for maps' matrices,
+   conics' equations and root triples, even if the scale has a root in it.
 2. The line that joins two points passes through both, and the point where two lines meet is on
    both, even if the lines are parallel or vertical.
 3. A point on a line or a conic is exactly on it after both are mapped, and a point off it stays off.
+   The same goes for root points and root lines.
 4. A map built from four pairs sends each point to its partner. Its inverse undoes it, and a
    composed map does what its parts do in turn.
 5. The conic through five points passes through all five, and a tangent touches it without cutting it.
 6. No perspective changes a cross-ratio, or whether there is one.
-7. Input is refused only if it has no unique, exact answer, and the points that a refusal names
-   really do coincide or line up.
+7. Input is refused only if it has no unique answer that the call's result can hold exactly, and the
+   points that a refusal names really do coincide or line up.
 8. A map does what its matrix says, and a conic has the points that solve its equation. Each gives
    that matrix or equation back, apart from its scale.
 9. The crossings of a line and a conic are all the points on both, and the tangents from a point are
-   all those through it.
+   all those through it. The calls that give roots return every real one, exactly: a crossing is on
+   both figures, and a tangent passes through its point and touches where it says.
 10. No input makes a call panic or run forever.
 
 ## Other rules
@@ -41,3 +33,11 @@
 - A conic prints as its equation for ordinary points. So if one of its lines is at infinity, only the
   other shows, as in "x = 0", and if both are, it prints as "1 = 0".
 - An equation with no real points, such as x² + y² + 1 = 0, is accepted, and its kind is `empty`.
+- A cross-ratio with two equal points is 0, 1 or infinity.
+- A degenerate conic's only tangents are its own lines. It has none from a point off it, and one
+  that's just one line, such as x² = 0, has none anywhere.
+- The tangent from a point on a pair of lines is said to touch at that point, though it lies along
+  the conic.
+- A root point or line gives back numbers that make it again, which needn't be those that made it.
+  Its d is 1 if it converts back. Otherwise d isn't a square, but may have square factors.
+- A negative d is refused before anything else, even if no number uses it.
