@@ -11,6 +11,7 @@ must terminate
 
 part geometry/points, geometry/incidence, geometry/perspectives, geometry/conics
 part geometry/tangents, geometry/ratios, geometry/refusals, geometry/spread
+part geometry/root_points
 part geometry/lemmas/spread, geometry/lemmas/tangents
 
 import big { Integer }
@@ -18,6 +19,7 @@ import ./algebra/equations { equation_of, equation_of_ints }
 import ./algebra/matrices { Matrix, rows_of, rows_of_ints }
 import ./algebra/quadratics { Solution }
 import ./algebra/ratios { Four }
+import ./algebra/root_triples { RootTriple }
 import ./algebra/rows { Rows, line_at_infinity }
 import ./algebra/spans { Span }
 import ./algebra/triples { Triple, vector_of }

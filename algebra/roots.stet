@@ -3,7 +3,7 @@
 // `big` has a square root too, but claims nothing about its result. Whether a crossing is refused
 // as irrational rests on this number, so here that result is only a guess, which is checked.
 
-import big { Nat }
+import big { Integer, Nat }
 
 pub spec fn is_floor_root(root: Int, n: Int) -> Bool {
   root >= 0 and root * root <= n < (root + 1) * (root + 1)
@@ -14,6 +14,12 @@ pub fn floor_root(n: Nat) -> Nat {
   claim is_floor_root(result.value(), n.value())
 
   corrected(n.sqrt(), n)
+}
+
+// Returns the square root if it's whole.
+pub fn exact_root(n: Integer) -> Integer? {
+  root = floor_root(n.magnitude).to_integer()
+  if root.mul(root).compare(n) == 0 { root } else { none }
 }
 
 fn corrected(take guess: Nat, n: Nat) -> Nat {

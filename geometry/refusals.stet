@@ -9,6 +9,13 @@ AllZero is Shown {
   fn text(self) -> Text { "the numbers can't all be 0" }
 }
 
+// The square root of a negative number isn't real.
+pub data NegativeRoot {}
+
+NegativeRoot is Shown {
+  fn text(self) -> Text { "the number under the square root can't be negative" }
+}
+
 // A matrix whose determinant is 0 flattens the plane, so it isn't a perspective.
 pub data SingularMatrix {}
 

@@ -1,0 +1,68 @@
+// Arithmetic on three numbers of the form a + b√d, which share their d.
+
+import big { Integer }
+import ./roots { exact_root }
+import ./triples { Triple }
+
+// The three numbers are whole + root × √d. The methods need a triple that's *tidy*, as `new` makes
+// it: d is positive, and isn't a square unless `root` is zero. Then a + b√d is only 0 if a and b
+// are.
+pub data RootTriple { whole: Triple, root: Triple, d: Integer }
+
+// Works out √d if it's whole.
+pub fn RootTriple.new(whole: Triple, root: Triple, d: Integer) -> RootTriple {
+  k = exact_root(d) else return RootTriple { whole, root, d }
+  RootTriple.plain(whole.add(root.times(k)))
+}
+
+pub fn RootTriple.plain(whole: Triple) -> RootTriple {
+  RootTriple { whole, root: Triple.new(0, 0, 0), d: Integer.from_int(1) }
+}
+
+pub fn RootTriple.is_zero(self) -> Bool { @whole.is_zero() and @root.is_zero() }
+
+pub fn RootTriple.numbers(self) -> ([Integer; 3], [Integer; 3], Integer) {
+  (@whole.numbers(), @root.numbers(), @d)
+}
+
+// Returns the one triple that stands for all those that are proportional to this one.
+pub fn RootTriple.reduced(self) -> RootTriple {
+  cleared = @with_whole_last()
+  if cleared.root.is_zero() { return RootTriple.plain(cleared.whole.reduced()) }
+  cleared.rescaled()
+}
+
+// Multiplies by the conjugate of the last number that isn't 0, which takes the root out of it. That
+// leaves only a fraction's worth of scale to choose.
+fn RootTriple.with_whole_last(self) -> RootTriple {
+  (a, b) = if not (@whole.w.is_zero() and @root.w.is_zero()) {
+    (@whole.w, @root.w)
+  } else if not (@whole.y.is_zero() and @root.y.is_zero()) {
+    (@whole.y, @root.y)
+  } else {
+    (@whole.x, @root.x)
+  }
+
+  if b.is_zero() { self } else { @times(a, b.neg()) }
+}
+
+// Multiplies by a + b√d.
+fn RootTriple.times(self, a: Integer, b: Integer) -> RootTriple {
+  RootTriple {
+    whole: @whole.times(a).add(@root.times(b.mul(@d))),
+    root: @whole.times(b).add(@root.times(a)),
+    d: @d,
+  }
+}
+
+// Taking the square factors out of d would mean factoring it, which is far too slow. So factors go
+// under the root instead. The triple is proportional to u + v√(n/m) for just one u and n/m in
+// lowest terms, and one v whose numbers share no factor. This returns m times that, which is mu +
+// v√(nm).
+fn RootTriple.rescaled(self) -> RootTriple {
+  g = Integer.from_sign_and_magnitude(@whole.ends_negative(), @whole.content())
+  h = Integer.from_sign_and_magnitude(g.negative, @root.content())
+  fraction = Triple { x: h.mul(h).mul(@d), y: Integer.from_int(0), w: g.mul(g) }.reduced()
+  (n, m) = (fraction.x, fraction.w)
+  RootTriple { whole: @whole.divided(g).times(m), root: @root.divided(h), d: n.mul(m) }
+}

@@ -1,0 +1,53 @@
+// Generated root triples, and a model that works with their real values. It knows nothing of
+// conjugates or lowest terms: it just takes square roots to 400 binary places.
+
+import arrays
+import big { Integer }
+import projective { Line, Point, RootLine, RootPoint }
+import ./helpers { Small }
+
+// These have 0, squares, different roots, and the same root in disguise, as √2 and √8 are.
+pub type Radicand = Int where 0 <= it <= 12
+pub data Given { whole: [Small; 3], root: [Small; 3], d: Radicand }
+
+fn ints(numbers: [Small; 3]) -> [Int; 3] { [numbers[0], numbers[1], numbers[2]] }
+
+// Zeros stand for the origin, so that every generated triple is used.
+pub fn root_point(given: Given) -> RootPoint {
+  RootPoint.new(ints(given.whole), ints(given.root), given.d) catch _ { Point.at(0, 0).to_root() }
+}
+
+pub fn root_line(given: Given) -> RootLine {
+  RootLine.new(ints(given.whole), ints(given.root), given.d) catch _ {
+    Line.at_infinity().to_root()
+  }
+}
+
+const places = 400
+
+pub type Numbers = ([Integer; 3], [Integer; 3], Integer)
+
+pub fn Given.numbers(self) -> Numbers {
+  (
+    arrays.map(@whole, n => Integer.from_int(n)),
+    arrays.map(@root, n => Integer.from_int(n)),
+    Integer.from_int(@d),
+  )
+}
+
+pub fn reals(numbers: Numbers) -> List<Integer> {
+  (whole, root, d) = numbers
+  sqrt = d.magnitude.shl(2 * places).sqrt().to_integer()
+  List.filled_by(3, i => whole[i].shl(places).add(root[i].mul(sqrt)))
+}
+
+// What the tests' small numbers come to is either 0 or far more than 2^-200.
+pub fn is_nothing(real: Integer) -> Bool { real.magnitude.bit_length() < places / 2 }
+
+pub fn real_cross(u: [Integer], v: [Integer]) -> List<Integer> {
+  [(1, 2), (2, 0), (0, 1)].map(((i, j)) => u[i].mul(v[j]).sub(u[j].mul(v[i])).shr(places))
+}
+
+pub fn are_proportional(u: Numbers, v: Numbers) -> Bool {
+  real_cross(reals(u), reals(v)).all(real => is_nothing(real))
+}
