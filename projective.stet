@@ -20,6 +20,7 @@ import ./algebra/matrices { Matrix, rows_of, rows_of_ints }
 import ./algebra/quadratics { Solution }
 import ./algebra/ratios { Four }
 import ./algebra/root_triples { RootTriple }
+import ./algebra/roots { nearest_float }
 import ./algebra/rows { Rows, line_at_infinity }
 import ./algebra/spans { Span }
 import ./algebra/triples { Triple, vector_of }

@@ -22,6 +22,21 @@ pub fn exact_root(n: Integer) -> Integer? {
   if root.mul(root).compare(n) == 0 { root } else { none }
 }
 
+// Every float is a multiple of 2^-1074, so rounding only changes direction at multiples of 2^-1075.
+const rounding_places = 1075
+
+// Returns the float nearest to (a + b√d) / divisor, where d isn't a square unless b is 0. Returns
+// none if the divisor is 0, or if the number is too large for an F64.
+pub fn nearest_float(a: Integer, b: Integer, d: Integer, divisor: Integer) -> F64? {
+  if b.is_zero() { return a.divide_to_float(divisor) }
+
+  // Counted in units of 2^-1075, b√d is strictly between two whole numbers. The quotient rounds the
+  // same way all through that gap, however much of it `a` cancels, so its middle can stand in.
+  below = floor_root(b.mul(b).mul(d).magnitude.shl(2 * rounding_places)).to_integer()
+  halves = below.shl(1).add_int(1).mul_int(b.sign())
+  a.shl(rounding_places + 1).add(halves).divide_to_float(divisor.shl(rounding_places + 1))
+}
+
 fn corrected(take guess: Nat, n: Nat) -> Nat {
   claim is_floor_root(result.value(), n.value())
 

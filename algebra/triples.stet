@@ -82,8 +82,13 @@ pub fn Triple.content(self) -> Nat {
 pub fn Triple.ends_negative(self) -> Bool {
   claim result == (@value().last() < 0)
 
-  last = if not @w.is_zero() { @w } else if not @y.is_zero() { @y } else { @x }
+  last = @last()
   last.negative and not last.is_zero()
+}
+
+// The last number that isn't 0, if there is one.
+pub fn Triple.last(self) -> read Integer {
+  if not @w.is_zero() { @w } else if not @y.is_zero() { @y } else { @x }
 }
 
 pub fn Triple.divided(self, divisor: Integer) -> Triple {

@@ -12,6 +12,19 @@ pub type RootLine { triple: RootTriple }
 RootPoint is Equal
 RootLine is Equal
 
+// Prints as a Point does if it is one, and otherwise as in "(1/2 - sqrt(3/4) : 0 : 1)".
+RootPoint is Shown {
+  fn text(self) -> Text {
+    if @to_ordinary() is some(point) { "{point}" } else { "({written(@triple)})" }
+  }
+}
+
+RootLine is Shown {
+  fn text(self) -> Text {
+    if @to_ordinary() is some(line) { "{line}" } else { "[{written(@triple)}]" }
+  }
+}
+
 // Returns the point whole + root × √d. So (1 + √2, 3) is `RootPoint.new([1, 3, 1], [1, 0, 0], 2)`.
 pub fn RootPoint.new(whole: [Int; 3], root: [Int; 3], d: Int) -> RootPoint
     fails NegativeRoot | AllZero {
@@ -35,6 +48,13 @@ pub fn RootPoint.to_ordinary(self) -> Point? {
 }
 
 pub fn RootPoint.is_at_infinity(self) -> Bool { @triple.whole.w.is_zero() }
+
+// Returns the floats nearest to x/w and y/w, for drawing. Returns none if the point is at infinity,
+// or too far away for an F64.
+pub fn RootPoint.to_floats(self) -> (F64, F64)? {
+  RootTriple { whole, root, d } = @triple
+  (try nearest_float(whole.x, root.x, d, whole.w), try nearest_float(whole.y, root.y, d, whole.w))
+}
 
 // Returns the line whose coefficients are whole + root × √d.
 pub fn RootLine.new(whole: [Int; 3], root: [Int; 3], d: Int) -> RootLine
@@ -68,4 +88,27 @@ fn lowest_root_terms(whole: [Integer; 3], root: [Integer; 3], d: Integer) -> Roo
   triple = RootTriple.new(Triple.of(whole), Triple.of(root), d)
   if triple.is_zero() { fail AllZero {} }
   triple.reduced()
+}
+
+// Writes each number divided by the last that isn't 0, which in lowest terms has no root.
+fn written(triple: RootTriple) -> Text {
+  RootTriple { whole, root, d } = triple
+  last = whole.last()
+  x = written_number(whole.x, root.x, d, last)
+  y = written_number(whole.y, root.y, d, last)
+  w = written_number(whole.w, root.w, d, last)
+  "{x} : {y} : {w}"
+}
+
+// Writes (a + b√d) / divisor.
+fn written_number(a: Integer, b: Integer, d: Integer, divisor: Integer) -> Text {
+  r = Ratio.from_big(a, divisor) catch _ { never }
+  if b.is_zero() { return "{r}" }
+
+  s = Ratio.from_big(b.mul(b).mul(d), divisor.mul(divisor)) catch _ { never }
+  if a.is_zero() {
+    return if b.negative { "-sqrt({s})" } else { "sqrt({s})" }
+  }
+
+  if b.negative { "{r} - sqrt({s})" } else { "{r} + sqrt({s})" }
 }
