@@ -1,6 +1,7 @@
 // Arithmetic on three numbers of the form a + b√d, which share their d.
 
 import big { Integer }
+import ./matrices { Matrix }
 import ./roots { exact_root }
 import ./triples { Triple }
 
@@ -23,6 +24,23 @@ pub fn RootTriple.is_zero(self) -> Bool { @whole.is_zero() and @root.is_zero() }
 
 pub fn RootTriple.numbers(self) -> ([Integer; 3], [Integer; 3], Integer) {
   (@whole.numbers(), @root.numbers(), @d)
+}
+
+pub fn RootTriple.mapped(self, matrix: Matrix) -> RootTriple {
+  RootTriple { whole: matrix.apply(@whole), root: matrix.apply(@root), d: @d }
+}
+
+// Returns true if the dot product is 0. With √e as the other triple's root, it has terms in 1, √d,
+// √e and √(de). The first can only cancel the last, and the middle two can only cancel each other.
+pub fn RootTriple.is_incident_to(self, other: RootTriple) -> Bool {
+  one = Integer.from_int(1)
+  cancels(@whole.dot(other.whole), one, @root.dot(other.root), @d.mul(other.d))
+    and cancels(@root.dot(other.whole), @d, @whole.dot(other.root), other.d)
+}
+
+// Returns true if a√m + b√n is 0.
+fn cancels(a: Integer, m: Integer, b: Integer, n: Integer) -> Bool {
+  a.mul(a.abs()).mul(m).add(b.mul(b.abs()).mul(n)).is_zero()
 }
 
 // Returns the one triple that stands for all those that are proportional to this one.

@@ -146,6 +146,15 @@ pub fn Perspective.map_line(self, line: Line) -> Line {
   Line { triple: @matrix.cofactors().apply(line.triple).reduced() }
 }
 
+pub fn Perspective.map_root_point(self, point: RootPoint) -> RootPoint {
+  RootPoint { triple: point.triple.mapped(@matrix).reduced() }
+}
+
+// Returns the line that has the images of this line's points.
+pub fn Perspective.map_root_line(self, line: RootLine) -> RootLine {
+  RootLine { triple: line.triple.mapped(@matrix.cofactors()).reduced() }
+}
+
 fn perspective_of(matrix: Matrix) -> Perspective {
   proved require matrix.value().determinant() != 0
   claim matrix.value().reduces_to(result.value())

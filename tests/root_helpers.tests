@@ -3,7 +3,7 @@
 
 import arrays
 import big { Integer }
-import projective { Line, Point, RootLine, RootPoint }
+import projective { Conic, Line, Point, RootLine, RootPoint }
 import ./helpers { Small }
 
 // These have 0, squares, different roots, and the same root in disguise, as √2 and √8 are.
@@ -50,4 +50,16 @@ pub fn real_cross(u: [Integer], v: [Integer]) -> List<Integer> {
 
 pub fn are_proportional(u: Numbers, v: Numbers) -> Bool {
   real_cross(reals(u), reals(v)).all(real => is_nothing(real))
+}
+
+pub fn real_dot(u: [Integer], v: [Integer]) -> Integer {
+  u[0].mul(v[0]).add(u[1].mul(v[1])).add(u[2].mul(v[2])).shr(places)
+}
+
+// The gradient of ax² + bxy + cy² + dxw + eyw + fw², which at one of its points is its tangent.
+pub fn real_gradient(conic: Conic, point: [Integer]) -> List<Integer> {
+  [a, b, c, d, e, f] = conic.coefficients()
+  [[a.mul_int(2), b, d], [b, c.mul_int(2), e], [d, e, f.mul_int(2)]].map(row => {
+    real_dot(row.map(n => n.shl(places)), point)
+  })
 }
