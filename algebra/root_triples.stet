@@ -43,6 +43,38 @@ fn cancels(a: Integer, m: Integer, b: Integer, n: Integer) -> Bool {
   a.mul(a.abs()).mul(m).add(b.mul(b.abs()).mul(n)).is_zero()
 }
 
+// Returns the line that two points share, or the point that two lines do, in lowest terms. Returns
+// none if it can't be written with one root.
+pub fn RootTriple.common(self, other: RootTriple) -> RootTriple? {
+  if other.with_root_of(self) is some(second) { return @cross(second).reduced() }
+  if @root.is_zero() {
+    return RootTriple { ..self, d: other.d }.cross(other).reduced()
+  }
+
+  // A line's root differs from at least one of the two, so it has both parts of that point. That
+  // makes it the one ordinary line through the point, and so there's just this one to try.
+  carrier = RootTriple.plain(@whole.cross(@root))
+  if carrier.is_incident_to(other) { carrier.reduced() } else { none }
+}
+
+// Returns a proportional triple that has the other's d, if there is one.
+fn RootTriple.with_root_of(self, other: RootTriple) -> RootTriple? {
+  if @root.is_zero() or @d == other.d { return RootTriple { ..self, d: other.d } }
+
+  // If de = k², then e√d = k√e.
+  k = try exact_root(@d.mul(other.d))
+  RootTriple { whole: @whole.times(other.d), root: @root.times(k), d: other.d }
+}
+
+// The cross product of two triples that have the same d.
+fn RootTriple.cross(self, other: RootTriple) -> RootTriple {
+  RootTriple {
+    whole: @whole.cross(other.whole).add(@root.cross(other.root).times(@d)),
+    root: @whole.cross(other.root).add(@root.cross(other.whole)),
+    d: @d,
+  }
+}
+
 // Returns the one triple that stands for all those that are proportional to this one.
 pub fn RootTriple.reduced(self) -> RootTriple {
   cleared = @with_whole_last()

@@ -40,6 +40,27 @@ Degenerate is Shown {
   }
 }
 
+// The same as Degenerate, for root points and lines.
+pub type RootDegenerate =
+  | points_coincide(List<Size>, RootPoint)
+  | lines_coincide(List<Size>, RootLine)
+
+RootDegenerate is Shown {
+  fn text(self) -> Text {
+    match self {
+      :points_coincide(positions, point) => "points {listed(positions)} coincide at {point}"
+      :lines_coincide(positions, line) => "lines {listed(positions)} coincide on {line}"
+    }
+  }
+}
+
+// There's an answer, but a root point or line can't hold it.
+pub data TwoRoots {}
+
+TwoRoots is Shown {
+  fn text(self) -> Text { "the answer needs two different square roots" }
+}
+
 pub type Side = source | target
 
 // The points on one side of four pairs keep them from determining a perspective.

@@ -1,4 +1,4 @@
-// Which root points are on which lines and conics.
+// Which root points are on which lines and conics, and joining and crossing with roots.
 
 part of projective
 
@@ -8,4 +8,16 @@ pub fn RootLine.has(self, point: RootPoint) -> Bool { @triple.is_incident_to(poi
 // Returns true if the point is exactly on this conic.
 pub fn Conic.has_root(self, point: RootPoint) -> Bool {
   point.triple.mapped(@matrix).is_incident_to(point.triple)
+}
+
+// Returns the line through two points. If their roots differ, as √2 and √3 do, it may need both.
+pub fn join_roots(p: RootPoint, q: RootPoint) -> RootLine fails RootDegenerate | TwoRoots {
+  if p == q { fail RootDegenerate.points_coincide([0, 1], p) }
+  RootLine { triple: p.triple.common(q.triple) else fail TwoRoots {} }
+}
+
+// Returns the point where two lines cross. If their roots differ, it may need both.
+pub fn meet_roots(l: RootLine, m: RootLine) -> RootPoint fails RootDegenerate | TwoRoots {
+  if l == m { fail RootDegenerate.lines_coincide([0, 1], l) }
+  RootPoint { triple: l.triple.common(m.triple) else fail TwoRoots {} }
 }
