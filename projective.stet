@@ -11,7 +11,7 @@ must terminate
 
 part geometry/points, geometry/incidence, geometry/perspectives, geometry/conics
 part geometry/tangents, geometry/ratios, geometry/refusals, geometry/spread
-part geometry/root_points, geometry/root_incidence
+part geometry/root_points, geometry/root_incidence, geometry/root_tangents
 part geometry/lemmas/spread, geometry/lemmas/tangents
 
 import big { Integer }

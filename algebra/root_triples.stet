@@ -26,6 +26,11 @@ pub fn RootTriple.numbers(self) -> ([Integer; 3], [Integer; 3], Integer) {
   (@whole.numbers(), @root.numbers(), @d)
 }
 
+// Changes the sign of the root.
+pub fn RootTriple.conjugate(self) -> RootTriple {
+  RootTriple { ..self, root: @root.times(Integer.from_int(-1)) }
+}
+
 pub fn RootTriple.mapped(self, matrix: Matrix) -> RootTriple {
   RootTriple { whole: matrix.apply(@whole), root: matrix.apply(@root), d: @d }
 }

@@ -63,3 +63,6 @@ pub fn real_gradient(conic: Conic, point: [Integer]) -> List<Integer> {
     real_dot(row.map(n => n.shl(places)), point)
   })
 }
+
+// Two answers come in no promised order, so this sorts what they print.
+pub fn printed<T: Shown>(answers: [T]) -> List<Text> { answers.map(each => "{each}").sorted() }
