@@ -97,6 +97,18 @@ NoTangent is Shown {
   }
 }
 
+// The same as NoTangent, for a root point.
+pub type NoRootTangent = off_conic(RootPoint) | singular(RootPoint)
+
+NoRootTangent is Shown {
+  fn text(self) -> Text {
+    match self {
+      :off_conic(point) => "{point} isn't on the conic"
+      :singular(point) => "the conic is degenerate, and has no single tangent at {point}"
+    }
+  }
+}
+
 // There are answers, but a list of integer triples can't hold them.
 pub type NoExactAnswer = irrational | infinitely_many
 
