@@ -9,6 +9,25 @@ pub spec fn is_floor_root(root: Int, n: Int) -> Bool {
   root >= 0 and root * root <= n < (root + 1) * (root + 1)
 }
 
+// The square root, rounded down, for use in claims.
+pub spec fn root_below(n: Int) -> Int {
+  opaque
+
+  decreases n
+  claim if n >= 0 { is_floor_root(result, n) }
+
+  if n <= 0 { return 0 }
+  root = root_below(n - 1)
+  if (root + 1) * (root + 1) == n { root + 1 } else { root }
+}
+
+pub spec fn is_square(n: Int) -> Bool { root_below(n) * root_below(n) == n }
+
+pub proof fn floor_root_is_unique(root: Int, n: Int) {
+  require is_floor_root(root, n)
+  claim root == root_below(n)
+}
+
 // Returns the square root, rounded down.
 pub fn floor_root(n: Nat) -> Nat {
   claim is_floor_root(result.value(), n.value())
@@ -18,7 +37,12 @@ pub fn floor_root(n: Nat) -> Nat {
 
 // Returns the square root if it's whole.
 pub fn exact_root(n: Integer) -> Integer? {
+  proved require n.value() >= 0
+  claim (result is not none) == is_square(n.value())
+  claim if result is some(root) { root.value() == root_below(n.value()) }
+
   root = floor_root(n.magnitude).to_integer()
+  proof floor_root_is_unique(root.value(), n.value())
   if root.mul(root).compare(n) == 0 { root } else { none }
 }
 

@@ -47,7 +47,7 @@ pub proof fn solutions_need_a_square(q: Quadratic, floor: Int) {
   }
 }
 
-proof fn is_no_square(n: Int, floor: Int, top: Int, bottom: Int) {
+pub proof fn is_no_square(n: Int, floor: Int, top: Int, bottom: Int) {
   require n < 0 or (is_floor_root(floor, n) and floor * floor != n), bottom != 0
   claim top * top != n * bottom * bottom
 
