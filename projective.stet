@@ -19,7 +19,8 @@ import ./algebra/equations { equation_of, equation_of_ints }
 import ./algebra/matrices { Matrix, rows_of, rows_of_ints }
 import ./algebra/quadratics { Solution }
 import ./algebra/ratios { Four }
-import ./algebra/root_triples { RootTriple }
+import ./algebra/root_triples { RootTriple, root_vector_of }
+import ./algebra/root_vectors { RootVector, are_incident, plain }
 import ./algebra/roots { nearest_float }
 import ./algebra/rows { Rows, line_at_infinity }
 import ./algebra/spans { Span }

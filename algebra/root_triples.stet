@@ -2,27 +2,49 @@
 
 import big { Integer }
 import ./matrices { Matrix }
+import ./root_sums
+import ./root_vectors { RootVector, are_incident, plain }
 import ./roots { exact_root }
-import ./triples { Triple }
+import ./triples { Triple, vector_of }
+import ./vectors
 
 // The three numbers are whole + root × √d. The methods need a triple that's *tidy*, as `new` makes
 // it: d is positive, and isn't a square unless `root` is zero. Then a + b√d is only 0 if a and b
 // are.
 pub data RootTriple { whole: Triple, root: Triple, d: Integer }
 
+pub spec fn RootTriple.value(self) -> RootVector {
+  RootVector { whole: @whole.value(), root: @root.value(), d: @d.value() }
+}
+
+pub spec fn root_vector_of(whole: [Integer; 3], root: [Integer; 3], d: Integer) -> RootVector {
+  RootVector { whole: vector_of(whole), root: vector_of(root), d: d.value() }
+}
+
 // Works out √d if it's whole.
 pub fn RootTriple.new(whole: Triple, root: Triple, d: Integer) -> RootTriple {
+  proved require d.value() >= 0
+  claim result.value() == RootTriple { whole, root, d }.value().tidied(), result.value().is_tidy()
+
   k = exact_root(d) else return RootTriple { whole, root, d }
   RootTriple.plain(whole.add(root.times(k)))
 }
 
 pub fn RootTriple.plain(whole: Triple) -> RootTriple {
+  claim result.value() == plain(whole.value())
+
   RootTriple { whole, root: Triple.new(0, 0, 0), d: Integer.from_int(1) }
 }
 
-pub fn RootTriple.is_zero(self) -> Bool { @whole.is_zero() and @root.is_zero() }
+pub fn RootTriple.is_zero(self) -> Bool {
+  claim result == @value().is_zero()
+
+  @whole.is_zero() and @root.is_zero()
+}
 
 pub fn RootTriple.numbers(self) -> ([Integer; 3], [Integer; 3], Integer) {
+  claim root_vector_of(result.0, result.1, result.2) == @value()
+
   (@whole.numbers(), @root.numbers(), @d)
 }
 
@@ -32,12 +54,17 @@ pub fn RootTriple.conjugate(self) -> RootTriple {
 }
 
 pub fn RootTriple.mapped(self, matrix: Matrix) -> RootTriple {
+  claim result.value() == @value().mapped(matrix.value())
+
   RootTriple { whole: matrix.apply(@whole), root: matrix.apply(@root), d: @d }
 }
 
 // Returns true if the dot product is 0. With √e as the other triple's root, it has terms in 1, √d,
 // √e and √(de). The first can only cancel the last, and the middle two can only cancel each other.
 pub fn RootTriple.is_incident_to(self, other: RootTriple) -> Bool {
+  proved require @d.value() > 0, other.d.value() > 0
+  claim result == are_incident(@value(), other.value())
+
   one = Integer.from_int(1)
   cancels(@whole.dot(other.whole), one, @root.dot(other.root), @d.mul(other.d))
     and cancels(@root.dot(other.whole), @d, @whole.dot(other.root), other.d)
@@ -45,6 +72,10 @@ pub fn RootTriple.is_incident_to(self, other: RootTriple) -> Bool {
 
 // Returns true if a√m + b√n is 0.
 fn cancels(a: Integer, m: Integer, b: Integer, n: Integer) -> Bool {
+  proved require m.value() > 0, n.value() > 0
+  claim result == root_sums.cancels(a.value(), m.value(), b.value(), n.value())
+
+  proof root_sums.signed_squares_cancel(a.value(), m.value(), b.value(), n.value())
   a.mul(a.abs()).mul(m).add(b.mul(b.abs()).mul(n)).is_zero()
 }
 
@@ -82,14 +113,22 @@ fn RootTriple.cross(self, other: RootTriple) -> RootTriple {
 
 // Returns the one triple that stands for all those that are proportional to this one.
 pub fn RootTriple.reduced(self) -> RootTriple {
+  proved require @value().is_tidy(), not @value().is_zero()
+  claim @value().reduces_to(result.value())
+
   cleared = @with_whole_last()
-  if cleared.root.is_zero() { return RootTriple.plain(cleared.whole.reduced()) }
-  cleared.rescaled()
+  lowest = cleared.rescaled()
+  proof root_vectors.likeness_is_transitive(@value(), cleared.value(), lowest.value())
+  lowest
 }
 
 // Multiplies by the conjugate of the last number that isn't 0, which takes the root out of it. That
 // leaves only a fraction's worth of scale to choose.
 fn RootTriple.with_whole_last(self) -> RootTriple {
+  proved require @value().is_tidy(), not @value().is_zero()
+  claim @value().is_like(result.value()), result.value().has_whole_last()
+  claim result.value().is_tidy(), not result.value().is_zero()
+
   (a, b) = if not (@whole.w.is_zero() and @root.w.is_zero()) {
     (@whole.w, @root.w)
   } else if not (@whole.y.is_zero() and @root.y.is_zero()) {
@@ -98,11 +137,17 @@ fn RootTriple.with_whole_last(self) -> RootTriple {
     (@whole.x, @root.x)
   }
 
-  if b.is_zero() { self } else { @times(a, b.neg()) }
+  proof root_vectors.likeness_is_reflexive(@value())
+  if b.is_zero() { return self }
+
+  proof root_vectors.conjugate_clears_last(@value(), a.value(), b.value())
+  @times(a, b.neg())
 }
 
 // Multiplies by a + b√d.
 fn RootTriple.times(self, a: Integer, b: Integer) -> RootTriple {
+  claim result.value() == @value().times(a.value(), b.value())
+
   RootTriple {
     whole: @whole.times(a).add(@root.times(b.mul(@d))),
     root: @whole.times(b).add(@root.times(a)),
@@ -115,9 +160,26 @@ fn RootTriple.times(self, a: Integer, b: Integer) -> RootTriple {
 // lowest terms, and one v whose numbers share no factor. This returns m times that, which is mu +
 // v√(nm).
 fn RootTriple.rescaled(self) -> RootTriple {
-  g = Integer.from_sign_and_magnitude(@whole.ends_negative(), @whole.content())
+  proved require @value().is_tidy(), @value().has_whole_last(), not @value().is_zero()
+  claim @value().reduces_to(result.value())
+
+  (g, u) = @whole.factored()
+  if @root.is_zero() {
+    proof root_vectors.plain_multiple_is_alike(@value(), u.value(), g.value())
+    return RootTriple.plain(u)
+  }
+
   h = Integer.from_sign_and_magnitude(g.negative, @root.content())
+  proof vectors.content_divides(@root.value())
+  v = @root.divided(h)
   fraction = Triple { x: h.mul(h).mul(@d), y: Integer.from_int(0), w: g.mul(g) }.reduced()
+  proof root_vectors.rescaling_gives_lowest(
+    @value(),
+    u.value(),
+    v.value(),
+    h.value(),
+    fraction.value(),
+  )
   (n, m) = (fraction.x, fraction.w)
-  RootTriple { whole: @whole.divided(g).times(m), root: @root.divided(h), d: n.mul(m) }
+  RootTriple { whole: u.times(m), root: v, d: n.mul(m) }
 }

@@ -66,11 +66,20 @@ pub fn Triple.reduced(self) -> Triple {
   proved require not @value().is_zero()
   claim @value().reduces_to(result.value())
 
+  (_, lowest) = @factored()
+  lowest
+}
+
+// Returns what `reduced` divides by, and its result.
+pub fn Triple.factored(self) -> (Integer, Triple) {
+  proved require not @value().is_zero()
+  claim result.0.value() == @value().scale(), @value().reduces_to(result.1.value())
+
   proof vectors.content_divides(@value())
   scale = Integer.from_sign_and_magnitude(@ends_negative(), @content())
   lowest = @divided(scale)
   proof vectors.scaling(lowest.value(), scale.value())
-  lowest
+  (scale, lowest)
 }
 
 pub fn Triple.content(self) -> Nat {

@@ -3,10 +3,16 @@
 part of projective
 
 // Returns true if the point is exactly on this line, whatever root each has.
-pub fn RootLine.has(self, point: RootPoint) -> Bool { @triple.is_incident_to(point.triple) }
+pub fn RootLine.has(self, point: RootPoint) -> Bool {
+  claim result == are_incident(@value(), point.value())
+
+  @triple.is_incident_to(point.triple)
+}
 
 // Returns true if the point is exactly on this conic.
 pub fn Conic.has_root(self, point: RootPoint) -> Bool {
+  claim result == point.value().is_on(@value())
+
   point.triple.mapped(@matrix).is_incident_to(point.triple)
 }
 

@@ -5,9 +5,11 @@ part of projective
 // A point (x : y : w) whose numbers are each a + b√d, with one d for all three. Scale is ignored,
 // even a scale with a root in it.
 pub type RootPoint { triple: RootTriple }
+  claim @triple.value().is_lowest()
 
 // A line [a : b : c] whose numbers are like a RootPoint's.
 pub type RootLine { triple: RootTriple }
+  claim @triple.value().is_lowest()
 
 RootPoint is Equal
 RootLine is Equal
@@ -25,29 +27,60 @@ RootLine is Shown {
   }
 }
 
+// A point's coordinates, for use in claims.
+internal spec fn RootPoint.value(self) -> RootVector { @triple.value() }
+
+// A line's coefficients, for use in claims.
+internal spec fn RootLine.value(self) -> RootVector { @triple.value() }
+
 // Returns the point whole + root × √d. So (1 + √2, 3) is `RootPoint.new([1, 3, 1], [1, 0, 0], 2)`.
 pub fn RootPoint.new(whole: [Int; 3], root: [Int; 3], d: Int) -> RootPoint
     fails NegativeRoot | AllZero {
+  spec given = RootVector { whole: vector_of_ints(whole), root: vector_of_ints(root), d }
+
+  claim (fails NegativeRoot) == (given.d < 0)
+  claim (fails AllZero) == (given.d >= 0 and given.tidied().is_zero())
+  claim if succeeds { given.tidied().reduces_to(result.value()) }
+
   RootPoint.from_big(widened(whole), widened(root), Integer.from_int(d))
 }
 
 // The same as `new`, for numbers of any size.
 pub fn RootPoint.from_big(whole: [Integer; 3], root: [Integer; 3], d: Integer) -> RootPoint
     fails NegativeRoot | AllZero {
+  spec given = root_vector_of(whole, root, d)
+
+  claim (fails NegativeRoot) == (given.d < 0)
+  claim (fails AllZero) == (given.d >= 0 and given.tidied().is_zero())
+  claim if succeeds { given.tidied().reduces_to(result.value()) }
+
   RootPoint { triple: lowest_root_terms(whole, root, d) }
 }
 
 // Returns numbers from which `from_big` makes this point again.
-pub fn RootPoint.coordinates(self) -> ([Integer; 3], [Integer; 3], Integer) { @triple.numbers() }
+pub fn RootPoint.coordinates(self) -> ([Integer; 3], [Integer; 3], Integer) {
+  claim root_vector_of(result.0, result.1, result.2) == @value()
 
-pub fn Point.to_root(self) -> RootPoint { RootPoint { triple: RootTriple.plain(@triple) } }
+  @triple.numbers()
+}
+
+pub fn Point.to_root(self) -> RootPoint {
+  claim result.value() == plain(@value())
+
+  RootPoint { triple: RootTriple.plain(@triple) }
+}
 
 // Returns none unless the point is proportional to a triple of integers.
 pub fn RootPoint.to_ordinary(self) -> Point? {
   if @triple.root.is_zero() { Point { triple: @triple.whole } } else { none }
 }
 
-pub fn RootPoint.is_at_infinity(self) -> Bool { @triple.whole.w.is_zero() }
+pub fn RootPoint.is_at_infinity(self) -> Bool {
+  claim result == are_incident(plain(line_at_infinity()), @value())
+
+  proof root_vectors.plain_incidence(plain(line_at_infinity()), @value())
+  @triple.whole.w.is_zero()
+}
 
 // Returns the floats nearest to x/w and y/w, for drawing. Returns none if the point is at infinity,
 // or too far away for an F64.
@@ -59,31 +92,63 @@ pub fn RootPoint.to_floats(self) -> (F64, F64)? {
 // Returns the line whose coefficients are whole + root × √d.
 pub fn RootLine.new(whole: [Int; 3], root: [Int; 3], d: Int) -> RootLine
     fails NegativeRoot | AllZero {
+  spec given = RootVector { whole: vector_of_ints(whole), root: vector_of_ints(root), d }
+
+  claim (fails NegativeRoot) == (given.d < 0)
+  claim (fails AllZero) == (given.d >= 0 and given.tidied().is_zero())
+  claim if succeeds { given.tidied().reduces_to(result.value()) }
+
   RootLine.from_big(widened(whole), widened(root), Integer.from_int(d))
 }
 
 // The same as `new`, for numbers of any size.
 pub fn RootLine.from_big(whole: [Integer; 3], root: [Integer; 3], d: Integer) -> RootLine
     fails NegativeRoot | AllZero {
+  spec given = root_vector_of(whole, root, d)
+
+  claim (fails NegativeRoot) == (given.d < 0)
+  claim (fails AllZero) == (given.d >= 0 and given.tidied().is_zero())
+  claim if succeeds { given.tidied().reduces_to(result.value()) }
+
   RootLine { triple: lowest_root_terms(whole, root, d) }
 }
 
 // Returns numbers from which `from_big` makes this line again.
-pub fn RootLine.coefficients(self) -> ([Integer; 3], [Integer; 3], Integer) { @triple.numbers() }
+pub fn RootLine.coefficients(self) -> ([Integer; 3], [Integer; 3], Integer) {
+  claim root_vector_of(result.0, result.1, result.2) == @value()
 
-pub fn Line.to_root(self) -> RootLine { RootLine { triple: RootTriple.plain(@triple) } }
+  @triple.numbers()
+}
+
+pub fn Line.to_root(self) -> RootLine {
+  claim result.value() == plain(@value())
+
+  RootLine { triple: RootTriple.plain(@triple) }
+}
 
 // Returns none unless the line is proportional to a triple of integers.
 pub fn RootLine.to_ordinary(self) -> Line? {
   if @triple.root.is_zero() { Line { triple: @triple.whole } } else { none }
 }
 
+spec fn vector_of_ints(numbers: [Int; 3]) -> Vector {
+  Vector { x: numbers[0], y: numbers[1], w: numbers[2] }
+}
+
 fn widened(numbers: [Int; 3]) -> [Integer; 3] {
+  claim vector_of(result) == vector_of_ints(numbers)
+
   Triple.new(numbers[0], numbers[1], numbers[2]).numbers()
 }
 
 fn lowest_root_terms(whole: [Integer; 3], root: [Integer; 3], d: Integer) -> RootTriple
     fails NegativeRoot | AllZero {
+  spec given = root_vector_of(whole, root, d)
+
+  claim (fails NegativeRoot) == (given.d < 0)
+  claim (fails AllZero) == (given.d >= 0 and given.tidied().is_zero())
+  claim if succeeds { given.tidied().reduces_to(result.value()) }
+
   if d.negative { fail NegativeRoot {} }
   triple = RootTriple.new(Triple.of(whole), Triple.of(root), d)
   if triple.is_zero() { fail AllZero {} }
@@ -92,6 +157,8 @@ fn lowest_root_terms(whole: [Integer; 3], root: [Integer; 3], d: Integer) -> Roo
 
 // Writes each number divided by the last that isn't 0, which in lowest terms has no root.
 fn written(triple: RootTriple) -> Text {
+  proved require triple.value().is_lowest()
+
   RootTriple { whole, root, d } = triple
   last = whole.last()
   x = written_number(whole.x, root.x, d, last)
@@ -102,6 +169,8 @@ fn written(triple: RootTriple) -> Text {
 
 // Writes (a + b√d) / divisor.
 fn written_number(a: Integer, b: Integer, d: Integer, divisor: Integer) -> Text {
+  proved require divisor.value() != 0
+
   r = Ratio.from_big(a, divisor) catch _ { never }
   if b.is_zero() { return "{r}" }
 
