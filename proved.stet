@@ -3,11 +3,14 @@
 
 import big { Integer }
 import ./projective {
-  Conic, Line, Perspective, Point, cross_ratio, cross_ratio_of_lines, four_lines, four_points, meet,
+  Conic, Line, Perspective, Point, RootLine, RootPoint, cross_ratio, cross_ratio_of_lines,
+  four_lines, four_points, meet,
 }
 import ./algebra/equations { equation_of }
 import ./algebra/matrices { rows_of }
 import ./algebra/ratios
+import ./algebra/root_triples { root_vector_of }
+import ./algebra/root_vectors { RootVector }
 import ./algebra/rows
 import ./algebra/triples { vector_of }
 import ./algebra/vectors { are_proportional }
@@ -403,4 +406,61 @@ pub fn lines_have_the_ratio_of_their_crossings(lines: [Line; 4], eye: Point, cut
     of_points.value(),
   )
   of_lines == of_points
+}
+
+// The numbers whole + root × √d, as a caller gives them.
+pub data RootNumbers { whole: [Integer; 3], root: [Integer; 3], d: Integer }
+
+spec fn RootNumbers.value(self) -> RootVector { root_vector_of(@whole, @root, @d).tidied() }
+
+pub fn root_points_are_equal(a: RootNumbers, b: RootNumbers) -> Bool {
+  claim if succeeds {
+    result == root_vectors.are_proportional(a.value(), b.value())
+  }
+
+  (p, q) = (RootPoint.from_big(a.whole, a.root, a.d), RootPoint.from_big(b.whole, b.root, b.d))
+  proof root_vectors.reduce_alike(a.value(), p.value(), b.value(), q.value())
+  p == q
+}
+
+pub fn coordinates_give_the_root_point_back(point: RootPoint) -> Bool {
+  claim succeeds and result
+
+  (whole, root, d) = point.coordinates()
+  again = RootPoint.from_big(whole, root, d)
+  proof root_vectors.lowest_stays(point.value(), again.value())
+  again == point
+}
+
+pub fn a_converted_point_converts_back(point: Point) -> Bool {
+  claim result
+
+  proof root_vectors.integers_are_rational(point.value())
+  point.to_root().to_ordinary() == point
+}
+
+pub fn root_lines_are_equal(a: RootNumbers, b: RootNumbers) -> Bool {
+  claim if succeeds {
+    result == root_vectors.are_proportional(a.value(), b.value())
+  }
+
+  (l, m) = (RootLine.from_big(a.whole, a.root, a.d), RootLine.from_big(b.whole, b.root, b.d))
+  proof root_vectors.reduce_alike(a.value(), l.value(), b.value(), m.value())
+  l == m
+}
+
+pub fn coefficients_give_the_root_line_back(line: RootLine) -> Bool {
+  claim succeeds and result
+
+  (whole, root, d) = line.coefficients()
+  again = RootLine.from_big(whole, root, d)
+  proof root_vectors.lowest_stays(line.value(), again.value())
+  again == line
+}
+
+pub fn a_converted_line_converts_back(line: Line) -> Bool {
+  claim result
+
+  proof root_vectors.integers_are_rational(line.value())
+  line.to_root().to_ordinary() == line
 }

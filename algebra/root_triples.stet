@@ -183,3 +183,11 @@ fn RootTriple.rescaled(self) -> RootTriple {
   (n, m) = (fraction.x, fraction.w)
   RootTriple { whole: u.times(m), root: v, d: n.mul(m) }
 }
+
+pub proof fn equal_by_value(a: RootTriple, b: RootTriple) {
+  claim (a == b) == (a.value() == b.value())
+
+  triples.equal_by_value(a.whole, b.whole)
+  triples.equal_by_value(a.root, b.root)
+  a.d.equals_by_value(b.d)
+}

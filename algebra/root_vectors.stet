@@ -1,7 +1,7 @@
 // Vectors of three numbers a + b√d, in which the claims about roots are written. None of this is
 // ever built: root_triples.stet has the code that runs.
 
-part lemmas/root_vectors
+part lemmas/root_vectors, lemmas/root_lowest
 
 import ./gcd { absolute }
 import ./root_sums { Rewriting, Sum, cancels }
@@ -72,6 +72,12 @@ pub spec fn are_proportional(u: RootVector, v: RootVector) -> Bool {
   are_incident(u.joined_to(corner(0)), v)
     and are_incident(u.joined_to(corner(1)), v)
     and are_incident(u.joined_to(corner(2)), v)
+}
+
+// It's proportional to a triple of integers.
+pub spec fn RootVector.is_rational(self) -> Bool {
+  opaque
+  any whole: Vector { not whole.is_zero() and are_proportional(self, plain(whole)) }
 }
 
 // The two points are on the same lines, or the two lines have the same points.

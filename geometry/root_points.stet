@@ -72,7 +72,12 @@ pub fn Point.to_root(self) -> RootPoint {
 
 // Returns none unless the point is proportional to a triple of integers.
 pub fn RootPoint.to_ordinary(self) -> Point? {
-  if @triple.root.is_zero() { Point { triple: @triple.whole } } else { none }
+  claim if result is some(point) { @value() == plain(point.value()) }
+  claim if result is none { not @value().is_rational() }
+
+  if @triple.root.is_zero() { return Point { triple: @triple.whole } }
+  proof root_vectors.only_plain_is_like_integers(@value())
+  none
 }
 
 pub fn RootPoint.is_at_infinity(self) -> Bool {
@@ -128,7 +133,12 @@ pub fn Line.to_root(self) -> RootLine {
 
 // Returns none unless the line is proportional to a triple of integers.
 pub fn RootLine.to_ordinary(self) -> Line? {
-  if @triple.root.is_zero() { Line { triple: @triple.whole } } else { none }
+  claim if result is some(line) { @value() == plain(line.value()) }
+  claim if result is none { not @value().is_rational() }
+
+  if @triple.root.is_zero() { return Line { triple: @triple.whole } }
+  proof root_vectors.only_plain_is_like_integers(@value())
+  none
 }
 
 spec fn vector_of_ints(numbers: [Int; 3]) -> Vector {
@@ -149,7 +159,7 @@ fn lowest_root_terms(whole: [Integer; 3], root: [Integer; 3], d: Integer) -> Roo
   claim (fails AllZero) == (given.d >= 0 and given.tidied().is_zero())
   claim if succeeds { given.tidied().reduces_to(result.value()) }
 
-  if d.negative { fail NegativeRoot {} }
+  if d.sign() < 0 { fail NegativeRoot {} }
   triple = RootTriple.new(Triple.of(whole), Triple.of(root), d)
   if triple.is_zero() { fail AllZero {} }
   triple.reduced()
@@ -180,4 +190,19 @@ fn written_number(a: Integer, b: Integer, d: Integer, divisor: Integer) -> Text 
   }
 
   if b.negative { "{r} - sqrt({s})" } else { "{r} + sqrt({s})" }
+}
+
+// This lets a proof go from equal coordinates to equal points.
+internal proof fn root_points_are_their_values(p: RootPoint, q: RootPoint) {
+  about p.value(), q.value()
+  claim (p == q) == (p.value() == q.value())
+
+  root_triples.equal_by_value(p.triple, q.triple)
+}
+
+internal proof fn root_lines_are_their_values(l: RootLine, m: RootLine) {
+  about l.value(), m.value()
+  claim (l == m) == (l.value() == m.value())
+
+  root_triples.equal_by_value(l.triple, m.triple)
 }

@@ -31,12 +31,31 @@ proof fn sign_ignores_scale(k: Int, n: Int) {
   claim (k * n <= 0) == (n <= 0)
 }
 
-proof fn cancelling_ignores_scale(a: Int, m: Int, b: Int, n: Int, k: Int) {
+pub proof fn cancelling_ignores_scale(a: Int, m: Int, b: Int, n: Int, k: Int) {
   require k != 0
   claim cancels(k * a, m, k * b, n) == cancels(a, m, b, n)
 
   vectors.cancel(k * k, a * a * m, b * b * n)
   sign_ignores_scale(k * k, a * b)
+}
+
+pub proof fn factors_go_under(a: Int, m: Int, j: Int, b: Int, n: Int, k: Int) {
+  require j > 0, k > 0
+  claim cancels(j * a, m, k * b, n) == cancels(a, j * j * m, b, k * k * n)
+
+  sign_ignores_scale(j * k, a * b)
+}
+
+pub proof fn cancelling_terms_are_in_proportion(a: Int, b: Int, x: Int, y: Int, m: Int, n: Int) {
+  require m > 0, n > 0, cancels(a, m, b, n), cancels(x, m, y, n)
+  claim a * y == b * x
+
+  prove a * a * m == b * b * n, x * x * m == y * y * n, a * b <= 0, x * y <= 0
+  prove m * (a * y * (a * y)) == m * (b * x * (b * x))
+
+  vectors.cancel(m, a * y * (a * y), b * x * (b * x))
+  prove (a * b) * (x * y) >= 0
+  opposites(a * y, -b * x)
 }
 
 proof fn opposites(x: Int, y: Int) { claim (x * x == y * y and x * y <= 0) == (x + y == 0) }
