@@ -464,3 +464,31 @@ pub fn a_converted_line_converts_back(line: Line) -> Bool {
   proof root_vectors.integers_are_rational(line.value())
   line.to_root().to_ordinary() == line
 }
+
+pub fn maps_keep_root_points_on_lines(map: Perspective, line: RootLine, point: RootPoint) -> Bool {
+  claim result
+
+  (new_line, new_point) = (map.map_root_line(line), map.map_root_point(point))
+  proof root_vectors.incidence_is_kept(
+    map.value(),
+    line.value(),
+    new_line.value(),
+    point.value(),
+    new_point.value(),
+  )
+  new_line.has(new_point) == line.has(point)
+}
+
+pub fn maps_keep_root_points_on_conics(map: Perspective, conic: Conic, point: RootPoint) -> Bool {
+  claim result
+
+  (new_conic, new_point) = (map.map_conic(conic), map.map_root_point(point))
+  proof root_vectors.conic_is_kept(
+    map.value(),
+    conic.value(),
+    new_conic.value(),
+    point.value(),
+    new_point.value(),
+  )
+  new_conic.has_root(new_point) == conic.has_root(point)
+}

@@ -1,7 +1,7 @@
 // Vectors of three numbers a + b√d, in which the claims about roots are written. None of this is
 // ever built: root_triples.stet has the code that runs.
 
-part lemmas/root_vectors, lemmas/root_lowest
+part lemmas/root_vectors, lemmas/root_lowest, lemmas/root_maps
 
 import ./gcd { absolute }
 import ./root_sums { Rewriting, Sum, cancels }

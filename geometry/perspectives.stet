@@ -147,11 +147,18 @@ pub fn Perspective.map_line(self, line: Line) -> Line {
 }
 
 pub fn Perspective.map_root_point(self, point: RootPoint) -> RootPoint {
+  claim point.value().mapped(@value()).reduces_to(result.value())
+
+  proof root_vectors.image_is_not_zero(@value(), point.value())
   RootPoint { triple: point.triple.mapped(@matrix).reduced() }
 }
 
 // Returns the line that has the images of this line's points.
 pub fn Perspective.map_root_line(self, line: RootLine) -> RootLine {
+  claim line.value().mapped(@value().cofactors()).reduces_to(result.value())
+
+  proof rows.cofactors_are_invertible(@value())
+  proof root_vectors.image_is_not_zero(@value().cofactors(), line.value())
   RootLine { triple: line.triple.mapped(@matrix.cofactors()).reduced() }
 }
 

@@ -57,7 +57,7 @@ pub proof fn image_is_not_zero(m: Rows, v: Vector) {
   vectors.scaling_keeps_zero(v, m.determinant())
 }
 
-proof fn apply_is_linear(m: Rows, v: Vector, k: Int) {
+pub proof fn apply_is_linear(m: Rows, v: Vector, k: Int) {
   claim m.apply(v.times(k)) == m.apply(v).times(k)
   claim m.times(k).apply(v) == m.apply(v).times(k)
 }
@@ -142,7 +142,7 @@ proof fn product_is_linear(m: Rows, k: Int, n: Rows) {
   claim m.times(k).mul(n) == m.mul(n).times(k)
 }
 
-proof fn dot_is_scaled(m: Rows, line: Vector, point: Vector) {
+pub proof fn dot_is_scaled(m: Rows, line: Vector, point: Vector) {
   claim dot(m.cofactors().apply(line), m.apply(point)) == m.determinant() * dot(line, point)
 }
 

@@ -118,7 +118,7 @@ proof fn degenerate_by_tangent(conic: Rows, p: Vector, q: Vector, r: Vector) {
   determinant_by_tangent(conic, p, q, r)
 }
 
-proof fn gradient_is_mapped_as_a_line(m: Rows, conic: Rows, p: Vector) {
+pub proof fn gradient_is_mapped_as_a_line(m: Rows, conic: Rows, p: Vector) {
   require conic.is_symmetric()
   claim conic.pulled_back(m.cofactors().transposed()).apply(m.apply(p))
     == m.cofactors().apply(conic.apply(p).times(m.determinant()))
