@@ -4,7 +4,7 @@ import big { Integer }
 import ./matrices { Matrix }
 import ./root_sums
 import ./root_vectors { RootVector, are_incident, plain }
-import ./roots { exact_root }
+import ./roots { exact_root, is_square }
 import ./triples { Triple, vector_of }
 import ./vectors
 
@@ -82,28 +82,86 @@ fn cancels(a: Integer, m: Integer, b: Integer, n: Integer) -> Bool {
 // Returns the line that two points share, or the point that two lines do, in lowest terms. Returns
 // none if it can't be written with one root.
 pub fn RootTriple.common(self, other: RootTriple) -> RootTriple? {
-  if other.with_root_of(self) is some(second) { return @cross(second).reduced() }
+  spec u = @value()
+  spec v = other.value()
+
+  proved require u.is_lowest(), v.is_lowest(), u != v
+  claim if result is none { not u.shares_one_root_with(v) }
+  claim if result is some(shared) {
+    shared.value().is_lowest()
+      and are_incident(shared.value(), u)
+      and are_incident(shared.value(), v)
+  }
+
+  shared = try @unreduced_common(other)
+  lowest = shared.reduced()
+  proof root_vectors.alike_are_on_the_same(shared.value(), lowest.value(), u)
+  proof root_vectors.alike_are_on_the_same(shared.value(), lowest.value(), v)
+  lowest
+}
+
+fn RootTriple.unreduced_common(self, other: RootTriple) -> RootTriple? {
+  spec u = @value()
+  spec v = other.value()
+
+  proved require u.is_lowest(), v.is_lowest(), u != v
+  claim if result is none { not u.shares_one_root_with(v) }
+  claim if result is some(shared) { shared.value().is_tidy() and not shared.value().is_zero() }
+  claim if result is some(shared) {
+    are_incident(shared.value(), u) and are_incident(shared.value(), v)
+  }
+
   if @root.is_zero() {
-    return RootTriple { ..self, d: other.d }.cross(other).reduced()
+    first = RootTriple { ..self, d: other.d }
+    proof root_vectors.plain_takes_any_root(u, v.d)
+    proof root_vectors.likeness_is_reflexive(v)
+    proof root_vectors.cross_joins(u, first.value(), v, v)
+    return first.cross(other)
+  }
+
+  if other.with_root(@d) is some(second) {
+    proof root_vectors.likeness_is_reflexive(u)
+    proof root_vectors.cross_joins(u, u, v, second.value())
+    return @cross(second)
   }
 
   // A line's root differs from at least one of the two, so it has both parts of that point. That
   // makes it the one ordinary line through the point, and so there's just this one to try.
   carrier = RootTriple.plain(@whole.cross(@root))
-  if carrier.is_incident_to(other) { carrier.reduced() } else { none }
+  proof root_vectors.carrier_has_its_point(u)
+  if carrier.is_incident_to(other) { return carrier }
+  proof root_vectors.only_the_carrier_can_join(u, v)
+  none
 }
 
-// Returns a proportional triple that has the other's d, if there is one.
-fn RootTriple.with_root_of(self, other: RootTriple) -> RootTriple? {
-  if @root.is_zero() or @d == other.d { return RootTriple { ..self, d: other.d } }
+// Returns a proportional triple that's written with √e, if there is one.
+fn RootTriple.with_root(self, e: Integer) -> RootTriple? {
+  proved require @d.value() > 0, e.value() > 0
+  claim if result is none {
+    not @root.value().is_zero() and not is_square(e.value() * @d.value())
+  }
+
+  claim if result is some(other) {
+    @value().is_like(other.value()) and other.value().d == e.value()
+  }
+
+  if @root.is_zero() {
+    proof root_vectors.plain_takes_any_root(@value(), e.value())
+    return RootTriple { ..self, d: e }
+  }
+
+  if @d == e { return self }
 
   // If de = k², then e√d = k√e.
-  k = try exact_root(@d.mul(other.d))
-  RootTriple { whole: @whole.times(other.d), root: @root.times(k), d: other.d }
+  k = try exact_root(e.mul(@d))
+  proof root_vectors.like_root_is_rewritten(@value(), e.value(), k.value())
+  RootTriple { whole: @whole.times(e), root: @root.times(k), d: e }
 }
 
 // The cross product of two triples that have the same d.
 fn RootTriple.cross(self, other: RootTriple) -> RootTriple {
+  claim result.value() == @value().cross(other.value())
+
   RootTriple {
     whole: @whole.cross(other.whole).add(@root.cross(other.root).times(@d)),
     root: @whole.cross(other.root).add(@root.cross(other.whole)),

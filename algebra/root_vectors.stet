@@ -1,7 +1,7 @@
 // Vectors of three numbers a + b√d, in which the claims about roots are written. None of this is
 // ever built: root_triples.stet has the code that runs.
 
-part lemmas/root_vectors, lemmas/root_lowest, lemmas/root_maps
+part lemmas/root_vectors, lemmas/root_lowest, lemmas/root_maps, lemmas/root_joins
 
 import ./gcd { absolute }
 import ./root_sums { Rewriting, Sum, cancels }
@@ -43,6 +43,18 @@ pub spec fn RootVector.mapped(self, matrix: Rows) -> RootVector {
   RootVector { whole: matrix.apply(@whole), root: matrix.apply(@root), d: @d }
 }
 
+// The cross product of two vectors that have the same d.
+pub spec fn RootVector.cross(self, other: RootVector) -> RootVector {
+  RootVector {
+    whole: cross(@whole, other.whole).plus(cross(@root, other.root).times(@d)),
+    root: cross(@whole, other.root).plus(cross(@root, other.whole)),
+    d: @d,
+  }
+}
+
+// The one ordinary line through a point that has a root.
+pub spec fn RootVector.carrier(self) -> Vector { cross(@whole, @root) }
+
 pub spec fn root_dot(u: RootVector, v: RootVector) -> Sum {
   Sum {
     one: dot(u.whole, v.whole),
@@ -56,6 +68,17 @@ pub spec fn root_dot(u: RootVector, v: RootVector) -> Sum {
 pub spec fn are_incident(u: RootVector, v: RootVector) -> Bool {
   opaque
   root_dot(u, v).is_zero(u.d, v.d)
+}
+
+// Some line through both points, or some point on both lines, can be written with one root or none.
+pub spec fn RootVector.shares_one_root_with(self, other: RootVector) -> Bool {
+  opaque
+  any shared: RootVector {
+    shared.is_tidy()
+      and not shared.is_zero()
+      and are_incident(shared, self)
+      and are_incident(shared, other)
+  }
 }
 
 // The point is on the conic that has this matrix.

@@ -160,7 +160,7 @@ proof fn multiples_are_proportional(v: Vector, j: Int, k: Int) {
   claim cross(v.times(j), v.times(k)).is_zero()
 }
 
-proof fn is_along_join(p: Vector, q: Vector, l: Vector) {
+pub proof fn is_along_join(p: Vector, q: Vector, l: Vector) {
   spec n = cross(p, q)
 
   require dot(l, p) == 0, dot(l, q) == 0
