@@ -12,13 +12,14 @@ must terminate
 part geometry/points, geometry/incidence, geometry/perspectives, geometry/conics
 part geometry/tangents, geometry/ratios, geometry/refusals, geometry/spread
 part geometry/root_points, geometry/root_incidence, geometry/root_tangents
-part geometry/lemmas/spread, geometry/lemmas/tangents
+part geometry/lemmas/spread, geometry/lemmas/tangents, geometry/lemmas/root_tangents
 
 import big { Integer }
 import ./algebra/equations { equation_of, equation_of_ints }
 import ./algebra/matrices { Matrix, rows_of, rows_of_ints }
 import ./algebra/quadratics { Solution }
 import ./algebra/ratios { Four }
+import ./algebra/root_crossings
 import ./algebra/root_triples { RootTriple, root_vector_of }
 import ./algebra/root_vectors { RootVector, are_incident, plain }
 import ./algebra/roots { nearest_float }

@@ -50,6 +50,8 @@ pub fn RootTriple.numbers(self) -> ([Integer; 3], [Integer; 3], Integer) {
 
 // Changes the sign of the root.
 pub fn RootTriple.conjugate(self) -> RootTriple {
+  claim result.value() == @value().conjugate()
+
   RootTriple { ..self, root: @root.times(Integer.from_int(-1)) }
 }
 

@@ -84,6 +84,11 @@ pub spec fn RootVector.shares_one_root_with(self, other: RootVector) -> Bool {
 // The point is on the conic that has this matrix.
 pub spec fn RootVector.is_on(self, conic: Rows) -> Bool { are_incident(@mapped(conic), self) }
 
+// The point is on both the conic and the line.
+pub spec fn RootVector.crosses(self, conic: Rows, line: Vector) -> Bool {
+  @is_on(conic) and are_incident(plain(line), self)
+}
+
 // The cross product of a triple of integers with this one.
 pub spec fn RootVector.joined_to(self, point: Vector) -> RootVector {
   RootVector { whole: cross(point, @whole), root: cross(point, @root), d: @d }

@@ -30,23 +30,23 @@ pub proof fn mix_is_not_zero(span: Span, x: Proportion) {
   mixes_are_as_alike(span, x, Proportion { s: 1, t: 0 })
 }
 
-proof fn mix_is_on_line(span: Span, line: Vector, x: Proportion) {
+pub proof fn mix_is_on_line(span: Span, line: Vector, x: Proportion) {
   require span.covers(line)
   claim dot(line, span.at(x)) == 0
 }
 
-proof fn form_of_mix(span: Span, conic: Rows, x: Proportion) {
+pub proof fn form_of_mix(span: Span, conic: Rows, x: Proportion) {
   require conic.is_symmetric()
   claim conic.form(span.at(x)) == span.quadratic(conic).at(x)
 }
 
 // The mix that gives a multiple of a point on the line, by Cramer's rule.
-spec fn Span.weights(self, point: Vector) -> Proportion {
+pub spec fn Span.weights(self, point: Vector) -> Proportion {
   opaque
   Proportion { s: dot(cross(point, @q), @join()), t: dot(cross(@p, point), @join()) }
 }
 
-proof fn point_is_a_mix(span: Span, line: Vector, point: Vector) {
+pub proof fn point_is_a_mix(span: Span, line: Vector, point: Vector) {
   require span.covers(line), dot(line, point) == 0
   claim span.at(span.weights(point)) == point.times(dot(span.join(), span.join()))
   claim dot(span.join(), span.join()) > 0

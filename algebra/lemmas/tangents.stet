@@ -41,7 +41,7 @@ pub proof fn cutting_ignores_scale(conic: Rows, line: Vector, lowest: Vector) {
   }
 }
 
-proof fn pairing_is_symmetric(conic: Rows, p: Vector, q: Vector) {
+pub proof fn pairing_is_symmetric(conic: Rows, p: Vector, q: Vector) {
   require conic.is_symmetric()
   claim dot(conic.apply(p), q) == dot(conic.apply(q), p)
 }
