@@ -142,3 +142,8 @@ pub spec fn RootVector.is_lowest(self) -> Bool {
 pub spec fn RootVector.reduces_to(self, lowest: RootVector) -> Bool {
   lowest.is_lowest() and @is_like(lowest)
 }
+
+// The point is on the conic, and this line is the gradient there, which isn't 0.
+pub spec fn RootVector.is_tangent_to(self, conic: Rows, point: RootVector) -> Bool {
+  point.is_on(conic) and point.mapped(conic).reduces_to(self)
+}

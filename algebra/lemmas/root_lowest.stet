@@ -238,3 +238,15 @@ pub proof fn integers_are_rational(whole: Vector) {
 
   proportion_is_reflexive(plain(whole))
 }
+
+pub proof fn plain_reduces(whole: Vector, lowest: RootVector) {
+  require plain(whole).reduces_to(lowest)
+  claim lowest == plain(lowest.whole), whole.reduces_to(lowest.whole)
+
+  alike_are_as_zero(plain(whole), lowest)
+  proportion_is_reflexive(lowest)
+  alike_are_as_proportional(plain(whole), lowest, lowest)
+  if not lowest.root.is_zero() { root_is_not_like_integers(lowest, whole) }
+  proportional_ones_match(lowest, plain(whole))
+  vectors.proportional_reduces(whole, lowest.whole.last(), lowest.whole, whole.last())
+}

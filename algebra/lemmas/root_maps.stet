@@ -106,3 +106,35 @@ pub proof fn conic_is_kept(
   conic_ignores_scale(new_conic, pulled.scale(), point.mapped(m))
   alike_are_on_the_same_conics(new_conic, point.mapped(m), new_point)
 }
+
+proof fn adjugate_sends_back(m: Rows, v: RootVector, image: RootVector) {
+  require m.determinant() != 0, v.is_lowest(), v.mapped(m).is_like(image)
+  claim image.mapped(m.cofactors().transposed()).reduces_to(v)
+
+  (adjugate, multiple) = (m.cofactors().transposed(), v.times(m.determinant(), 0))
+  rows.adjugate_undoes(m, v.whole)
+  rows.adjugate_undoes(m, v.root)
+  prove v.mapped(m).mapped(adjugate) == multiple
+  images_are_alike(adjugate, v.mapped(m), image)
+  multiple_is_alike(v, m.determinant(), 0)
+  likeness_is_transitive(v, multiple, image.mapped(adjugate))
+  likeness_is_mutual(v, image.mapped(adjugate))
+}
+
+pub proof fn images_differ(
+  m: Rows,
+  u: RootVector,
+  new_u: RootVector,
+  v: RootVector,
+  new_v: RootVector,
+) {
+  require m.determinant() != 0, u.is_lowest(), v.is_lowest(), u != v
+  require u.mapped(m).reduces_to(new_u), v.mapped(m).reduces_to(new_v)
+  claim new_u != new_v
+
+  adjugate_sends_back(m, u, new_u)
+  adjugate_sends_back(m, v, new_v)
+  if new_u == new_v {
+    reduces_one_way(new_u.mapped(m.cofactors().transposed()), u, v)
+  }
+}

@@ -45,7 +45,7 @@ pub proof fn reduced_is_invertible(m: Rows, lowest: Rows) {
   prove lowest.times(k).determinant() == k * k * k * lowest.determinant()
 }
 
-proof fn adjugate_undoes(m: Rows, v: Vector) {
+pub proof fn adjugate_undoes(m: Rows, v: Vector) {
   claim m.cofactors().transposed().apply(m.apply(v)) == v.times(m.determinant())
 }
 

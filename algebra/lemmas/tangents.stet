@@ -110,7 +110,7 @@ pub proof fn only_degenerate_has_a_line(conic: Rows, p: Vector, q: Vector) {
   degenerate_by_tangent(conic, p, q, cross(p, q))
 }
 
-proof fn degenerate_by_tangent(conic: Rows, p: Vector, q: Vector, r: Vector) {
+pub proof fn degenerate_by_tangent(conic: Rows, p: Vector, q: Vector, r: Vector) {
   require conic.is_symmetric(), conic.form(p) == 0, dot(conic.apply(p), q) == 0
   claim (conic.determinant() == 0 or volume(p, q, r) == 0)
     == (conic.form(q) == 0 or dot(conic.apply(p), r) == 0)

@@ -1,0 +1,165 @@
+// Facts about the tangents at root points, for the package's proofs. None of this is ever built.
+
+import ./root_crossings
+import ./root_sums { Sum }
+import ./root_vectors { RootVector, are_incident, plain, root_dot }
+import ./rows { Rows }
+import ./vectors { Vector, cross, dot, volume }
+
+pub proof fn singular_is_on_conic(conic: Rows, point: RootVector) {
+  require point.d > 0, point.mapped(conic).is_zero()
+  claim point.is_on(conic)
+
+  root_vectors.plain_incidence(point.mapped(conic), point)
+}
+
+pub proof fn tangent_has_its_point(conic: Rows, line: RootVector, point: RootVector) {
+  require point.d > 0, line.is_tangent_to(conic, point)
+  claim are_incident(line, point)
+
+  root_vectors.alike_are_on_the_same(point.mapped(conic), line, point)
+}
+
+// La Hire's theorem: `point` is on the polar of `end` exactly when `end` is on its polar.
+pub proof fn polars_are_mutual(
+  conic: Rows,
+  point: Vector,
+  polar: Vector,
+  end: RootVector,
+  line: RootVector,
+) {
+  require conic.is_symmetric(),
+    conic.sends(point, polar),
+    end.d > 0,
+    end.mapped(conic).is_like(line)
+  claim are_incident(line, plain(point)) == are_incident(plain(polar), end)
+
+  root_vectors.alike_are_on_the_same(end.mapped(conic), line, plain(point))
+  root_vectors.plain_incidence(plain(point), end.mapped(conic))
+  root_vectors.plain_incidence(plain(polar), end)
+  rows.pairing_is_symmetric(conic, point, end.whole)
+  rows.pairing_is_symmetric(conic, point, end.root)
+  vectors.dot_ignores_scale(polar, conic.apply(point).scale(), end.whole)
+  vectors.dot_ignores_scale(polar, conic.apply(point).scale(), end.root)
+}
+
+pub proof fn plain_tangent(conic: Rows, line: Vector, point: Vector) {
+  require conic.is_symmetric(), conic.has_tangent(line, point)
+  claim plain(line).is_tangent_to(conic, plain(point))
+
+  root_crossings.plain_crossing(conic, line, point)
+  root_vectors.plain_multiple_is_alike(plain(point).mapped(conic), line, conic.apply(point).scale())
+}
+
+pub proof fn tangent_at_plain_point(conic: Rows, line: RootVector, point: Vector) {
+  require conic.is_symmetric(), line.is_tangent_to(conic, plain(point))
+  claim line == plain(line.whole), conic.has_tangent(line.whole, point)
+
+  root_crossings.plain_crossing(conic, point, point)
+  prove plain(point).mapped(conic) == plain(conic.apply(point))
+  root_vectors.plain_reduces(conic.apply(point), line)
+}
+
+// A tangent through a point of the conic is that point's own.
+pub proof fn tangent_is_shared(
+  conic: Rows,
+  point: Vector,
+  own: Vector,
+  end: RootVector,
+  line: RootVector,
+) {
+  require conic.is_symmetric(), point.is_lowest(), conic.has_tangent(own, point), end.is_lowest()
+  require line.is_tangent_to(conic, end), are_incident(line, plain(point))
+  claim line == plain(own)
+
+  if end.root.is_zero() {
+    prove end == plain(end.whole)
+    tangent_at_plain_point(conic, line, end.whole)
+    root_vectors.plain_incidence(line, plain(point))
+    rows.tangent_is_shared(conic, point, own, end.whole, line.whole)
+  } else {
+    polars_are_mutual(conic, point, own, end, line)
+    rows.tangent_has_its_point(conic, point, own)
+    prove conic.meets(own, point)
+    if not conic.contains(own) {
+      root_crossings.root_crossing_has_no_plain_one(conic, own, end)
+    }
+
+    own_line_is_the_tangent(conic, own, end, line)
+  }
+}
+
+proof fn own_line_is_the_tangent(conic: Rows, own: Vector, end: RootVector, line: RootVector) {
+  require conic.is_symmetric(), own.is_lowest(), conic.contains(own), end.is_lowest()
+  require not end.root.is_zero(), are_incident(plain(own), end), line.is_tangent_to(conic, end)
+  claim line == plain(own)
+
+  (gradient, carrier) = (end.mapped(conic), plain(end.carrier()))
+  root_crossings.crossing_by_parts(conic, own, end)
+  root_vectors.carrier_has_its_point(end)
+  root_vectors.alike_are_as_zero(gradient, line)
+  prove conic.form(end.whole) == 0, conic.form(end.root) == 0
+  rows.pairing_is_symmetric(conic, end.whole, end.root)
+  root_vectors.line_is_the_carrier(gradient, end)
+  root_vectors.line_is_the_carrier(plain(own), end)
+  root_vectors.likeness_is_mutual(plain(own), carrier)
+  root_vectors.likeness_is_transitive(gradient, carrier, plain(own))
+  root_vectors.reduces_one_way(gradient, line, plain(own))
+}
+
+// This is the determinant of the three points' pairings, of which only their own aren't 0.
+proof fn determinant_by_forms(conic: Rows, p: Vector, q: Vector, r: Vector) {
+  require conic.is_symmetric()
+  require dot(conic.apply(p), q) == 0, dot(conic.apply(r), p) == 0, dot(conic.apply(r), q) == 0
+  claim conic.determinant() * volume(p, q, r) * volume(p, q, r)
+    == conic.form(p) * conic.form(q) * conic.form(r)
+
+  points = Rows { x: p, y: q, w: r }
+  (at_p, at_q, at_r) = (conic.apply(p), conic.apply(q), conic.apply(r))
+  rows.volume_is_scaled(conic, p, q, r)
+  rows.volume_is_scaled(points, at_p, at_q, at_r)
+  rows.pairing_is_symmetric(conic, p, q)
+  rows.pairing_is_symmetric(conic, p, r)
+  rows.pairing_is_symmetric(conic, q, r)
+  diagonal(points.apply(at_p), points.apply(at_q), points.apply(at_r))
+}
+
+proof fn diagonal(a: Vector, b: Vector, c: Vector) {
+  require a.y == 0, a.w == 0, b.w == 0
+  claim volume(a, b, c) == a.x * b.y * c.w
+}
+
+proof fn both_forms_are_zero(p: Int, q: Int, r: Int, d: Int) {
+  require d > 0, r != 0, p + q * d == 0, p * q * r == 0
+  claim p == 0 and q == 0
+}
+
+proof fn singular_by_tangent(conic: Rows, p: Vector, off: Vector) {
+  require conic.is_symmetric(), conic.determinant() == 0, conic.form(off) != 0
+  require conic.form(p) == 0, dot(conic.apply(p), off) == 0
+  claim conic.apply(p).is_zero()
+
+  rows.degenerate_by_tangent(conic, p, off, conic.apply(p))
+  vectors.positive_square(conic.apply(p))
+}
+
+pub proof fn no_tangent_leaves(conic: Rows, off: Vector, end: RootVector, line: RootVector) {
+  require conic.is_symmetric(), conic.determinant() == 0, conic.form(off) != 0
+  require end.d > 0, line.is_tangent_to(conic, end)
+  claim not are_incident(line, plain(off))
+
+  (p, q, gradient) = (end.whole, end.root, end.mapped(conic))
+  root_vectors.alike_are_on_the_same(gradient, line, plain(off))
+  root_vectors.alike_are_as_zero(gradient, line)
+  root_vectors.plain_incidence(plain(off), gradient)
+  if are_incident(line, plain(off)) {
+    root_crossings.crossing_by_parts(conic, off, end)
+    rows.pairing_is_symmetric(conic, p, q)
+    rows.pairing_is_symmetric(conic, p, off)
+    rows.pairing_is_symmetric(conic, q, off)
+    determinant_by_forms(conic, p, q, off)
+    both_forms_are_zero(conic.form(p), conic.form(q), conic.form(off), end.d)
+    singular_by_tangent(conic, p, off)
+    singular_by_tangent(conic, q, off)
+  }
+}
