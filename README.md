@@ -2,10 +2,10 @@
 Exact points, lines, conics and perspective maps, as a Stet package. Points and lines are triples of
 integers of any size, with scale ignored. Parallel lines meet at infinity, so joining and crossing
 have no special cases. Nothing is rounded and nothing overflows, so you can compare results with
-`==`, and use them as keys.
+`==`, and use them as keys. Crossings and tangents that need a square root are exact too.
 
 Add it to a program with `stet add PATH/TO/THIS/FOLDER geometry/projective`. The first time, that
-takes about 20 s on four cores, since Stet proves on your machine that the package can't panic.
+takes about 25 s on four cores, since Stet proves on your machine that the package can't panic.
 
 ```stet
 import geometry/projective { Conic, Perspective, Point, cross_ratio, join, meet }
@@ -27,6 +27,14 @@ fn main() {
   Console.print("{circle.tangent_at(rim[1])}")  // [-3 : -4 : 25]
   Console.print("{camera.map_conic(circle).has(camera.map_point(rim[1]))}")  // true
 
+  // From most points, a tangent needs a square root.
+  tangent = circle.root_tangents_from(Point.at(6, 0))[0]
+  Console.print("{tangent.line}")  // [-1/6 : -sqrt(11/900) : 1]
+  Console.print("{tangent.point}")  // (25/6 : sqrt(275/36) : 1)
+  if tangent.point.to_floats() is some((x, y)) {
+    Console.print("{x}, {y}")  // 4.166666666666667, 2.7638539919628333
+  }
+
   row = [Point.at(0, 0), Point.at(1, 1), Point.at(2, 2), Point.at(3, 3)]
   Console.print("{cross_ratio(row)}")  // 4/3
 
@@ -45,12 +53,20 @@ demo/main.stet draws a tiled floor, a pond and its tangents in perspective. To s
 |-|-|-|
 | `Point` (x : y : w) is at (x/w, y/w), or at infinity if w is 0 | `at`, `new`, `meet` | `coordinates`, `is_at_infinity`, `to_floats`, `are_collinear` |
 | `Line` [a : b : c] is ax + by + c = 0 | `new`, `at_infinity`, `join` | `coefficients`, `has`, `are_concurrent` |
-| `Perspective` | `between` four pairs, `new` from a matrix, `identity` | `map_point`, `map_line`, `map_conic`, `then`, `inverse`, `rows` |
-| `Conic` | `through` five points, `new` from an equation | `has`, `kind`, `tangent_at`, `tangents_from`, `polar`, `crossings`, `coefficients` |
+| `RootPoint`, whose numbers are each a + b√d | `new`, `Point.to_root`, `meet_roots` | `coordinates`, `is_at_infinity`, `to_floats`, `to_ordinary` |
+| `RootLine`, likewise | `new`, `Line.to_root`, `join_roots` | `coefficients`, `has`, `to_ordinary` |
+| `Perspective` | `between` four pairs, `new` from a matrix, `identity` | `map_point`, `map_line`, `map_conic`, `map_root_point`, `map_root_line`, `then`, `inverse`, `rows` |
+| `Conic` | `through` five points, `new` from an equation | `has`, `kind`, `tangent_at`, `tangents_from`, `polar`, `crossings`, `coefficients`, and for roots `has_root`, `root_tangent_at`, `root_tangents_from`, `root_crossings` |
 | `Ratio`, which may be infinite | `cross_ratio`, `cross_ratio_of_lines`, `new` | `numerator`, `denominator`, `to_float` |
 
 Each `new` takes Ints, and has a `from_big` beside it that takes `big.Integer`s. For a fraction, use
 w: (1/2, 3/2) is `Point.new(1, 3, 2)`.
+
+A root point or line is made from its three a's, its three b's and the d that they share, so
+(1 + √2, 3) is `RootPoint.new([1, 3, 1], [1, 0, 0], 2)`. Scale is ignored, even a scale with a root
+in it. `to_ordinary` returns none unless it's proportional to integers. If it is, it prints as the
+ordinary one does, and otherwise it's printed divided by its last number that isn't 0. Cross-ratios,
+four pairs and five points take only ordinary points.
 
 Exact numbers grow, so each map in a long chain costs more than the last. With coordinates the size
 of pixels a call takes up to about 10 µs, and with 1,000 digits up to 60 ms. Ten times the digits
@@ -63,12 +79,17 @@ the point or line that they share.
 | Call | Fails with | When |
 |-|-|-|
 | `new`, `from_big` | `AllZero`, or for a map `SingularMatrix` | All the numbers are 0, or the matrix has no inverse |
+| Those of a `RootPoint` or a `RootLine` | `NegativeRoot`, `AllZero` | d is negative, or else all three numbers come to 0 |
 | `join`, `meet` | `Degenerate` | The two coincide |
+| `join_roots`, `meet_roots` | `RootDegenerate`, `TwoRoots` | The two coincide, or the answer needs two different square roots |
 | `Perspective.between` | `DegeneratePairs` | Two sources or two targets coincide, or three line up |
 | `Conic.through` | `Degenerate` | Two points coincide, or four line up. Three in line give a pair of lines |
 | `cross_ratio`, `cross_ratio_of_lines` | `Degenerate`, `NotCollinear`, `NotConcurrent` | Three coincide, or the four don't share a line or a point |
 | `tangent_at` | `NoTangent` | The point is off the conic, or is *singular*: it's where a pair of lines meet, or it's on a conic that's just one line or one point |
 | `crossings`, `tangents_from` | `NoExactAnswer` | The answers are irrational, or the line is part of the conic. `tangents_from` also fails as `tangent_at` does at a singular point |
+| `root_tangent_at` | `NoRootTangent` | The point is off the conic, or is singular |
+| `root_crossings` | `NoExactAnswer` | The line is part of the conic |
+| `root_tangents_from` | `NoTangent` | The point is singular |
 
 ## What's proved
 These hold for numbers of any size. proved.stet has the laws that take several calls, and the rest
@@ -101,6 +122,19 @@ are claims on the functions in geometry/. The proofs assume the claims of Stet's
 - A cross-ratio is (AC × BD) / (BC × AD). Four points or lines and their images under a map get the
   same one, or else both are refused. So do four lines through a point, and the points where they
   cross any line that misses it.
+- Two root triples give equal points, or equal lines, exactly when they're proportional, whatever d
+  each was given. The numbers that one gives back make it again. It converts back exactly when it's
+  proportional to integers, and an ordinary one converts there and back unchanged.
+- A map multiplies a root point by its matrix. A root point is on a root line or a conic after both
+  are mapped exactly when it was before.
+- `join_roots` has both its points, and `meet_roots` is on both its lines. They say `TwoRoots` only
+  if no triple with one root or none would do.
+- `root_crossings` returns every root point that's on both the line and the conic, once, and no
+  other. There are two exactly when the line cuts the conic.
+- `root_tangent_at` returns the conic's gradient at the point, which is a line through it.
+  `root_tangents_from` returns every such tangent that passes through its point, once, with a point
+  of the conic where it's the gradient, and no other line. There are two exactly when the point is
+  outside the conic.
 - Each call is refused exactly when the table says. The points or lines that a refusal names really
   do coincide, line up or make a triangle, as it says. Of several faults, it reports one in the
   sources before one in the targets. Within one list, it reports inputs that coincide first.
@@ -109,8 +143,14 @@ The proofs use integers alone, so they speak of real points by signs. A line *cu
 equation's left side is positive at one of its points and negative at another. A conic has *no real
 point* if that side is always positive, or always negative. A point is *outside* a conic that isn't
 degenerate if its polar cuts it. A point is *singular* if the left side's gradient is 0 there.
+A sum p + q√d + r√e + s√(de) with irrational √d and √e *is 0* if its first and last terms cancel and
+so do the other two, which two terms do if they have the same square and opposite signs. That's what
+"on" and "proportional" mean for roots.
 
 ## What's only tested
 - That five points or four pairs that are refused really have no unique answer.
 - That the singular points are the ones that the table describes.
+- That this rule for a sum of roots agrees with real numbers, worked out to 400 binary places.
+- That the calls with roots give the same figures as the ordinary ones, wherever those answer.
+- That a call with roots takes under two seconds on 1,000 digits.
 - That equal values are one key in a Set, conversion to floats, and printing.

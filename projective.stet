@@ -1,7 +1,8 @@
 // Exact points, lines, conics and perspective maps in the projective plane.
 //
 // Points and lines are triples of integers of any size, with scale ignored. Nothing is rounded and
-// nothing overflows, so `==` says whether two values are the same figure.
+// nothing overflows, so `==` says whether two values are the same figure. Root points and root
+// lines also hold the crossings and tangents that need a square root.
 
 pub module
 
