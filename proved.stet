@@ -435,7 +435,6 @@ pub fn coordinates_give_the_root_point_back(point: RootPoint) -> Bool {
 pub fn a_converted_point_converts_back(point: Point) -> Bool {
   claim result
 
-  proof root_vectors.integers_are_rational(point.value())
   point.to_root().to_ordinary() == point
 }
 
@@ -461,7 +460,6 @@ pub fn coefficients_give_the_root_line_back(line: RootLine) -> Bool {
 pub fn a_converted_line_converts_back(line: Line) -> Bool {
   claim result
 
-  proof root_vectors.integers_are_rational(line.value())
   line.to_root().to_ordinary() == line
 }
 

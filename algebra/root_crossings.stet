@@ -18,7 +18,6 @@ pub proof fn crossing_by_parts(conic: Rows, line: Vector, v: RootVector) {
   claim are_incident(plain(line), v) == (dot(line, v.whole) == 0 and dot(line, v.root) == 0)
 
   root_vectors.incidence_with_one_root(v.mapped(conic), v)
-  rows.pairing_is_symmetric(conic, v.whole, v.root)
   root_vectors.plain_incidence(plain(line), v)
 }
 
@@ -57,7 +56,6 @@ proof fn formula_crosses(span: Span, conic: Rows, line: Vector) {
   spans.mix_is_on_line(span, line, x)
   spans.form_of_mix(span, conic, x)
   pairing_of_mixes(span, conic, x, Proportion { s: 1, t: 0 })
-  prove span.at(Proportion { s: 1, t: 0 }) == span.p
 }
 
 proof fn square_gives_a_solution(q: Quadratic, root: Int) {
@@ -85,23 +83,12 @@ pub proof fn formula_gives_a_crossing(span: Span, conic: Rows, line: Vector) {
     spans.mix_is_not_zero(span, x)
     spans.mix_is_on_line(span, line, x)
     spans.form_of_mix(span, conic, x)
-    prove conic.meets(line, span.at(x))
   }
-}
-
-pub proof fn alike_cross_alike(conic: Rows, line: Vector, u: RootVector, v: RootVector) {
-  require u.d > 0, v.d > 0, u.is_like(v)
-  claim u.crosses(conic, line) == v.crosses(conic, line)
-
-  root_vectors.alike_are_on_the_same(u, v, plain(line))
-  root_vectors.alike_are_on_the_same_conics(conic, u, v)
 }
 
 pub proof fn conjugate_is_lowest(v: RootVector) {
   require v.is_lowest()
   claim v.conjugate().is_lowest()
-
-  vectors.scaling(v.root, -1)
 }
 
 pub proof fn conjugate_crosses(conic: Rows, line: Vector, v: RootVector) {
@@ -134,7 +121,6 @@ proof fn parts_cover_the_line(conic: Rows, line: Vector, v: RootVector) {
   claim parts(v).quadratic(conic) == Quadratic { a: -v.d * f, b: 0, c: f }
 
   crossing_by_parts(conic, line, v)
-  root_vectors.carrier_has_its_point(v)
   spans.quadratic_describes_line(parts(v), conic, line)
 }
 
@@ -142,7 +128,6 @@ proof fn no_fraction_is_the_root(d: Int, f: Int, x: Proportion) {
   require d > 0, not is_square(d), f != 0
   claim not Quadratic { a: -d * f, b: 0, c: f }.is_solved_by(x)
 
-  vectors.cancel(f, x.t * x.t, d * x.s * x.s)
   if x.t * x.t == d * x.s * x.s { root_sums.only_zero_is_a_root(d, x.t, x.s) }
 }
 
@@ -169,17 +154,14 @@ proof fn weights_have_a_sign(d: Int, e: Int, x: Proportion, y: Proportion) {
     or Sum { one: x.t, first: x.s, second: y.t, both: y.s }.is_zero(d, e)
 
   gap = x.t * x.t - d * e * y.s * y.s
-  prove gap == d * x.s * x.s - e * y.t * y.t
-  prove x.t * y.t * (x.t * y.t) == d * x.s * y.s * (d * x.s * y.s)
   prove gap * (y.t * y.t - d * y.s * y.s) == 0
   if y.t * y.t == d * y.s * y.s {
     root_sums.only_zero_is_a_root(d, y.t, y.s)
     root_sums.only_zero_is_a_root(d, x.t, x.s)
   }
 
-  prove gap == 0
-  prove (x.t * y.s) * (x.s * y.t) == d * ((x.s * y.s) * (x.s * y.s))
-  prove (x.t * y.s) * (x.s * y.t) >= 0
+  // Each pair of terms has equal squares, and the same sign makes both pairs cancel.
+  prove gap == 0, (x.t * y.s) * (x.s * y.t) >= 0
   prove (x.t * y.s >= 0 and x.s * y.t >= 0) or (x.t * y.s <= 0 and x.s * y.t <= 0)
 }
 
@@ -196,17 +178,14 @@ proof fn mix_is_in_line(point: Vector, v: RootVector, x: Proportion, y: Proporti
 
   k = volume(point, v.whole, v.root)
   prove root_dot(v.joined_to(point), mix(v, x, y, e)) == sum.times(k)
-  if k != 0 {
-    root_sums.zero_ignores_scale(sum, v.d, e, k)
-  } else {
-    root_sums.zero_with_one_root(sum.times(k), v.d, e)
-  }
+  if k != 0 { root_sums.zero_ignores_scale(sum, v.d, e, k) }
 }
 
 proof fn mix_is_proportional(v: RootVector, x: Proportion, y: Proportion, e: Int) {
   require v.d > 0, e > 0, Sum { one: x.t, first: -x.s, second: y.t, both: -y.s }.is_zero(v.d, e)
   claim are_proportional(v, mix(v, x, y, e))
 
+  // One for each number of the cross product.
   mix_is_in_line(corner(0), v, x, y, e)
   mix_is_in_line(corner(1), v, x, y, e)
   mix_is_in_line(corner(2), v, x, y, e)
@@ -231,10 +210,10 @@ proof fn mix_is_one_of_two(
   mix_solves_quadratic(conic, v, x, y, e, f)
   weights_have_a_sign(v.d, e, x, y)
   if Sum { one: x.t, first: -x.s, second: y.t, both: -y.s }.is_zero(v.d, e) {
+    // t is s√d, which gives the crossing itself.
     mix_is_proportional(v, x, y, e)
   } else {
     (other_x, other_y) = (Proportion { s: x.s, t: -x.t }, Proportion { s: y.s, t: -y.t })
-    root_sums.zero_ignores_scale(Sum { one: x.t, first: x.s, second: y.t, both: y.s }, v.d, e, -1)
     mix_is_proportional(v.conjugate(), other_x, other_y, e)
     prove mix(v.conjugate(), other_x, other_y, e) == mixed
   }
@@ -295,12 +274,9 @@ proof fn multiple_is_one_of_two(
   claim other == v or other == v.conjugate()
 
   root_vectors.multiple_is_alike(other, k, 0)
-  prove other.times(k, 0) == mixed
   root_vectors.alike_are_on_the_same_conics(conic, other, mixed)
   mix_is_one_of_two(conic, line, v, x, y, other.d)
   conjugate_is_lowest(v)
-  root_vectors.alike_are_as_proportional(other, mixed, v)
-  root_vectors.alike_are_as_proportional(other, mixed, v.conjugate())
   root_vectors.proportional_is_equal(v, other)
   root_vectors.proportional_is_equal(v.conjugate(), other)
 }

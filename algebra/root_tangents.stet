@@ -9,8 +9,6 @@ import ./vectors { Vector, cross, dot, volume }
 pub proof fn singular_is_on_conic(conic: Rows, point: RootVector) {
   require point.d > 0, point.mapped(conic).is_zero()
   claim point.is_on(conic)
-
-  root_vectors.plain_incidence(point.mapped(conic), point)
 }
 
 pub proof fn tangent_has_its_point(conic: Rows, line: RootVector, point: RootVector) {
@@ -56,7 +54,6 @@ pub proof fn tangent_at_plain_point(conic: Rows, line: RootVector, point: Vector
   claim line == plain(line.whole), conic.has_tangent(line.whole, point)
 
   root_crossings.plain_crossing(conic, point, point)
-  prove plain(point).mapped(conic) == plain(conic.apply(point))
   root_vectors.plain_reduces(conic.apply(point), line)
 }
 
@@ -73,14 +70,12 @@ pub proof fn tangent_is_shared(
   claim line == plain(own)
 
   if end.root.is_zero() {
-    prove end == plain(end.whole)
     tangent_at_plain_point(conic, line, end.whole)
     root_vectors.plain_incidence(line, plain(point))
     rows.tangent_is_shared(conic, point, own, end.whole, line.whole)
   } else {
     polars_are_mutual(conic, point, own, end, line)
     rows.tangent_has_its_point(conic, point, own)
-    prove conic.meets(own, point)
     if not conic.contains(own) {
       root_crossings.root_crossing_has_no_plain_one(conic, own, end)
     }
@@ -94,7 +89,7 @@ proof fn own_line_is_the_tangent(conic: Rows, own: Vector, end: RootVector, line
   require not end.root.is_zero(), are_incident(plain(own), end), line.is_tangent_to(conic, end)
   claim line == plain(own)
 
-  (gradient, carrier) = (end.mapped(conic), plain(end.carrier()))
+  gradient = end.mapped(conic)
   root_crossings.crossing_by_parts(conic, own, end)
   root_vectors.carrier_has_its_point(end)
   root_vectors.alike_are_as_zero(gradient, line)
@@ -102,8 +97,6 @@ proof fn own_line_is_the_tangent(conic: Rows, own: Vector, end: RootVector, line
   rows.pairing_is_symmetric(conic, end.whole, end.root)
   root_vectors.line_is_the_carrier(gradient, end)
   root_vectors.line_is_the_carrier(plain(own), end)
-  root_vectors.likeness_is_mutual(plain(own), carrier)
-  root_vectors.likeness_is_transitive(gradient, carrier, plain(own))
   root_vectors.reduces_one_way(gradient, line, plain(own))
 }
 
@@ -118,7 +111,6 @@ proof fn determinant_by_forms(conic: Rows, p: Vector, q: Vector, r: Vector) {
   (at_p, at_q, at_r) = (conic.apply(p), conic.apply(q), conic.apply(r))
   rows.volume_is_scaled(conic, p, q, r)
   rows.volume_is_scaled(points, at_p, at_q, at_r)
-  rows.pairing_is_symmetric(conic, p, q)
   rows.pairing_is_symmetric(conic, p, r)
   rows.pairing_is_symmetric(conic, q, r)
   diagonal(points.apply(at_p), points.apply(at_q), points.apply(at_r))
@@ -140,7 +132,6 @@ proof fn singular_by_tangent(conic: Rows, p: Vector, off: Vector) {
   claim conic.apply(p).is_zero()
 
   rows.degenerate_by_tangent(conic, p, off, conic.apply(p))
-  vectors.positive_square(conic.apply(p))
 }
 
 pub proof fn no_tangent_leaves(conic: Rows, off: Vector, end: RootVector, line: RootVector) {
@@ -155,7 +146,6 @@ pub proof fn no_tangent_leaves(conic: Rows, off: Vector, end: RootVector, line: 
   if are_incident(line, plain(off)) {
     root_crossings.crossing_by_parts(conic, off, end)
     rows.pairing_is_symmetric(conic, p, q)
-    rows.pairing_is_symmetric(conic, p, off)
     rows.pairing_is_symmetric(conic, q, off)
     determinant_by_forms(conic, p, q, off)
     both_forms_are_zero(conic.form(p), conic.form(q), conic.form(off), end.d)

@@ -116,13 +116,11 @@ fn RootTriple.unreduced_common(self, other: RootTriple) -> RootTriple? {
   if @root.is_zero() {
     first = RootTriple { ..self, d: other.d }
     proof root_vectors.plain_takes_any_root(u, v.d)
-    proof root_vectors.likeness_is_reflexive(v)
     proof root_vectors.cross_joins(u, first.value(), v, v)
     return first.cross(other)
   }
 
   if other.with_root(@d) is some(second) {
-    proof root_vectors.likeness_is_reflexive(u)
     proof root_vectors.cross_joins(u, u, v, second.value())
     return @cross(second)
   }
@@ -176,10 +174,7 @@ pub fn RootTriple.reduced(self) -> RootTriple {
   proved require @value().is_tidy(), not @value().is_zero()
   claim @value().reduces_to(result.value())
 
-  cleared = @with_whole_last()
-  lowest = cleared.rescaled()
-  proof root_vectors.likeness_is_transitive(@value(), cleared.value(), lowest.value())
-  lowest
+  @with_whole_last().rescaled()
 }
 
 // Multiplies by the conjugate of the last number that isn't 0, which takes the root out of it. That
@@ -197,7 +192,6 @@ fn RootTriple.with_whole_last(self) -> RootTriple {
     (@whole.x, @root.x)
   }
 
-  proof root_vectors.likeness_is_reflexive(@value())
   if b.is_zero() { return self }
 
   proof root_vectors.conjugate_clears_last(@value(), a.value(), b.value())
@@ -217,8 +211,8 @@ fn RootTriple.times(self, a: Integer, b: Integer) -> RootTriple {
 
 // Taking the square factors out of d would mean factoring it, which is far too slow. So factors go
 // under the root instead. The triple is proportional to u + v√(n/m) for just one u and n/m in
-// lowest terms, and one v whose numbers share no factor. This returns m times that, which is mu +
-// v√(nm).
+// lowest terms, and one v whose numbers share no factor. This returns m times that, which is
+// mu + v√(nm).
 fn RootTriple.rescaled(self) -> RootTriple {
   proved require @value().is_tidy(), @value().has_whole_last(), not @value().is_zero()
   claim @value().reduces_to(result.value())

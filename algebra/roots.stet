@@ -23,11 +23,6 @@ pub spec fn root_below(n: Int) -> Int {
 
 pub spec fn is_square(n: Int) -> Bool { root_below(n) * root_below(n) == n }
 
-pub proof fn floor_root_is_unique(root: Int, n: Int) {
-  require is_floor_root(root, n)
-  claim root == root_below(n)
-}
-
 // Returns the square root, rounded down.
 pub fn floor_root(n: Nat) -> Nat {
   claim is_floor_root(result.value(), n.value())
@@ -42,7 +37,6 @@ pub fn exact_root(n: Integer) -> Integer? {
   claim if result is some(root) { root.value() == root_below(n.value()) }
 
   root = floor_root(n.magnitude).to_integer()
-  proof floor_root_is_unique(root.value(), n.value())
   if root.mul(root).compare(n) == 0 { root } else { none }
 }
 

@@ -44,7 +44,6 @@ fn Conic.irrational_crossings(self, line: Line) -> List<RootPoint> {
   prove found.value() == root_crossings.formula(span, conic)
   proof root_crossings.formula_gives_a_crossing(span, conic, line.value())
   first = RootPoint { triple: found.reduced() }
-  proof root_crossings.alike_cross_alike(conic, line.value(), found.value(), first.value())
   proof root_crossings.conjugate_is_lowest(first.value())
   second = RootPoint { triple: first.triple.conjugate() }
   proof conjugates_are_all(self, line, first, second)

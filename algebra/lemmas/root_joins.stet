@@ -10,17 +10,11 @@ pub proof fn incidence_with_one_root(u: RootVector, v: RootVector) {
   claim are_incident(u, v) == (sum.one + sum.both * u.d == 0 and sum.first + sum.second == 0)
 
   root_sums.zero_with_like_roots(sum, u.d, u.d, u.d)
-  vectors.cancel(u.d, sum.first, -sum.second)
 }
 
 pub proof fn plain_takes_any_root(v: RootVector, d: Int) {
   require v.d > 0, d > 0, v.root.is_zero()
   claim v.is_like(RootVector { ..v, d })
-
-  plain_multiple_is_alike(v, v.whole, 1)
-  plain_multiple_is_alike(RootVector { ..v, d }, v.whole, 1)
-  likeness_is_mutual(RootVector { ..v, d }, plain(v.whole))
-  likeness_is_transitive(v, plain(v.whole), RootVector { ..v, d })
 }
 
 pub proof fn like_root_is_rewritten(v: RootVector, e: Int, k: Int) {
@@ -31,7 +25,6 @@ pub proof fn like_root_is_rewritten(v: RootVector, e: Int, k: Int) {
   claim v.is_like(rewritten)
 
   rewritten_is_alike(v.whole, v.root, Rewriting { g: e, h: k, e, m: 1, f: v.d })
-  likeness_is_mutual(rewritten, v)
 }
 
 proof fn cross_has_both(u: RootVector, v: RootVector) {
@@ -39,7 +32,6 @@ proof fn cross_has_both(u: RootVector, v: RootVector) {
   claim are_incident(u.cross(v), u), are_incident(u.cross(v), v)
 
   incidence_with_one_root(u.cross(v), u)
-  incidence_with_one_root(u.cross(v), v)
 }
 
 proof fn zero_cross_is_proportional(u: RootVector, v: RootVector) {
@@ -58,18 +50,13 @@ pub proof fn cross_joins(u: RootVector, a: RootVector, v: RootVector, b: RootVec
 
   proportional_is_equal(u, v)
   alike_are_as_proportional(u, a, v)
-  alike_are_as_proportional(v, b, a)
   if a.cross(b).is_zero() { zero_cross_is_proportional(a, b) }
   cross_has_both(a, b)
-  alike_are_on_the_same(u, a, a.cross(b))
-  alike_are_on_the_same(v, b, a.cross(b))
 }
 
 pub proof fn carrier_has_its_point(v: RootVector) {
   require v.is_lowest(), not v.root.is_zero()
   claim not v.carrier().is_zero(), are_incident(plain(v.carrier()), v)
-
-  plain_incidence(plain(v.carrier()), v)
 }
 
 // A line is ordinary if both its parts have both of a point's parts.
@@ -81,7 +68,6 @@ pub proof fn line_is_the_carrier(line: RootVector, v: RootVector) {
   n = v.carrier()
   vectors.is_along_join(v.whole, v.root, line.whole)
   vectors.is_along_join(v.whole, v.root, line.root)
-  vectors.positive_square(n)
   parallel_parts_are_plain(line, dot(n, n), n, dot(n, line.whole), dot(n, line.root))
 }
 
@@ -91,17 +77,14 @@ proof fn parallel_parts_are_plain(line: RootVector, k: Int, n: Vector, a: Int, b
   claim line.is_like(plain(n))
 
   base = RootVector { ..plain(n), d: line.d }
-  vectors.scaling_keeps_zero(line.whole, k)
   vectors.scaling_keeps_zero(line.root, k)
-  if b != 0 { vectors.scaling_keeps_zero(n, b) }
   if b != 0 and a * a == line.d * b * b { root_sums.only_zero_is_a_root(line.d, a, b) }
   multiple_is_alike(line, k, 0)
   multiple_is_alike(base, a, b)
+
+  // k times the line is a + b√d times n.
   prove base.times(a, b) == line.times(k, 0)
-  likeness_is_mutual(base, line.times(k, 0))
-  likeness_is_transitive(line, line.times(k, 0), base)
   plain_multiple_is_alike(base, n, 1)
-  likeness_is_transitive(line, base, plain(n))
 }
 
 proof fn root_is_unlike_one(t: Int, d: Int, e: Int) {
@@ -139,13 +122,13 @@ pub proof fn only_the_carrier_can_join(u: RootVector, v: RootVector) {
   claim not u.shares_one_root_with(v)
 
   carrier_has_its_point(u)
-  carrier_has_its_point(v)
   prove every line: RootVector {
     if line.is_tidy() and not line.is_zero() and are_incident(line, u) { not are_incident(line, v) }
   } by {
     root_is_unlike_one(line.d, u.d, v.d)
     if are_incident(line, v) {
       if is_square(line.d * u.d) {
+        // The line's root is like u's, so it's unlike v's.
         unlike_root_needs_the_carrier(line, v, u)
         carriers_are_shared(u, v)
       } else {

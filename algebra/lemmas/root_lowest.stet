@@ -5,6 +5,7 @@ part of root_vectors
 pub proof fn proportion_is_mutual(u: RootVector, v: RootVector) {
   claim are_proportional(u, v) == are_proportional(v, u)
 
+  // One for each number of the cross product.
   ends_trade_places(corner(0), u, v)
   ends_trade_places(corner(1), u, v)
   ends_trade_places(corner(2), u, v)
@@ -15,8 +16,6 @@ proof fn ends_trade_places(point: Vector, u: RootVector, v: RootVector) {
 
   sum = root_dot(u.joined_to(point), v)
   prove root_dot(v.joined_to(point), u) == sum.swapped().times(-1)
-  root_sums.zero_either_way(sum, u.d, v.d)
-  root_sums.zero_ignores_scale(sum.swapped(), v.d, u.d, -1)
 }
 
 proof fn join_has_its_end(point: Vector, v: RootVector) {
@@ -30,6 +29,7 @@ pub proof fn proportion_is_reflexive(v: RootVector) {
   require v.d > 0
   claim are_proportional(v, v)
 
+  // One for each number of the cross product.
   join_has_its_end(corner(0), v)
   join_has_its_end(corner(1), v)
   join_has_its_end(corner(2), v)
@@ -40,19 +40,13 @@ pub proof fn alike_are_as_proportional(u: RootVector, v: RootVector, other: Root
   claim are_proportional(other, u) == are_proportional(other, v)
   claim are_proportional(u, other) == are_proportional(v, other)
 
-  alike_are_on_the_same(u, v, other.joined_to(corner(0)))
-  alike_are_on_the_same(u, v, other.joined_to(corner(1)))
-  alike_are_on_the_same(u, v, other.joined_to(corner(2)))
   proportion_is_mutual(other, u)
-  proportion_is_mutual(other, v)
 }
 
 // One number of u × v, where the other number of each vector is whole: (a + b√d)k - j(c + f√e).
 proof fn parts_match(sum: Sum, d: Int, e: Int) {
   require d > 0, e > 0, sum.is_zero(d, e), sum.both == 0
   claim sum.one == 0, cancels(sum.first, d, sum.second, e)
-
-  root_sums.lone_term(sum.one, 1, d * e)
 }
 
 // With whole last numbers j and k, u/j and v/k have the same whole parts and the same roots.
@@ -90,7 +84,6 @@ proof fn match_by_y(u: RootVector, v: RootVector) {
 
   parts_match(root_dot(u.joined_to(corner(2)), v), u.d, v.d)
   prove (u.whole.y == 0) == (v.whole.y == 0)
-  root_sums.lone_term(0, u.d, v.d)
 }
 
 // If u√m and v√n are the same vector, and neither u nor v has a common factor, they're equal.
@@ -106,8 +99,6 @@ proof fn equal_roots(u: Vector, m: Int, v: Vector, n: Int) {
   vectors.scaling(u, b)
   vectors.scaling(v, a)
   prove a == b
-  vectors.cancel_scale(a, u, v)
-  vectors.cancel(a * a, m, n)
 }
 
 proof fn equal_fractions(d: Int, m: Int, e: Int, n: Int) {
@@ -120,17 +111,11 @@ proof fn equal_fractions(d: Int, m: Int, e: Int, n: Int) {
 
   vectors.scaling(left, n * n)
   vectors.scaling(right, m * m)
-  prove left.times(n * n) == right.times(m * m)
-  vectors.cancel(m * n, m, n)
 }
 
 proof fn squares_keep_proportion(j: Int, k: Int, m: Int, n: Int, d: Int, e: Int) {
   require j > 0, k * m == j * n, k * k * d == j * j * e
   claim n * n * d == m * m * e
-
-  prove j * j * (n * n * d) == k * k * d * m * m
-
-  vectors.cancel(j * j, n * n * d, m * m * e)
 }
 
 proof fn matching_roots(u: RootVector, j: Int, v: RootVector, k: Int) {
@@ -138,13 +123,6 @@ proof fn matching_roots(u: RootVector, j: Int, v: RootVector, k: Int) {
   claim cancels(u.root.x, k * k * u.d, -v.root.x, j * j * v.d)
   claim cancels(u.root.y, k * k * u.d, -v.root.y, j * j * v.d)
   claim u.root.is_zero() == v.root.is_zero()
-
-  root_sums.factors_go_under(u.root.x, u.d, k, -v.root.x, v.d, j)
-  root_sums.factors_go_under(u.root.y, u.d, k, -v.root.y, v.d, j)
-  root_sums.lone_term(u.root.x, k * k * u.d, j * j * v.d)
-  root_sums.lone_term(u.root.y, k * k * u.d, j * j * v.d)
-  root_sums.lone_term(-v.root.x, k * k * u.d, j * j * v.d)
-  root_sums.lone_term(-v.root.y, k * k * u.d, j * j * v.d)
 }
 
 pub proof fn proportional_is_equal(u: RootVector, v: RootVector) {
@@ -190,7 +168,6 @@ pub proof fn reduce_alike(
   claim (lowest_u == lowest_v) == are_proportional(u, v)
 
   alike_are_as_proportional(u, lowest_u, v)
-  alike_are_as_proportional(v, lowest_v, lowest_u)
   proportional_is_equal(lowest_u, lowest_v)
 }
 
@@ -198,7 +175,6 @@ pub proof fn reduces_one_way(v: RootVector, a: RootVector, b: RootVector) {
   require v.d > 0, v.reduces_to(a), v.reduces_to(b)
   claim a == b
 
-  proportion_is_reflexive(v)
   reduce_alike(v, a, v, b)
 }
 
@@ -206,9 +182,6 @@ pub proof fn lowest_stays(v: RootVector, again: RootVector) {
   require v.is_lowest(), v.tidied().reduces_to(again)
   claim again == v
 
-  prove v.tidied() == v
-
-  likeness_is_reflexive(v)
   reduces_one_way(v, v, again)
 }
 
@@ -232,20 +205,12 @@ proof fn root_is_not_like_integers(v: RootVector, whole: Vector) {
   }
 }
 
-pub proof fn integers_are_rational(whole: Vector) {
-  require not whole.is_zero()
-  claim plain(whole).is_rational()
-
-  proportion_is_reflexive(plain(whole))
-}
-
 pub proof fn plain_reduces(whole: Vector, lowest: RootVector) {
   require plain(whole).reduces_to(lowest)
   claim lowest == plain(lowest.whole), whole.reduces_to(lowest.whole)
 
   alike_are_as_zero(plain(whole), lowest)
   proportion_is_reflexive(lowest)
-  alike_are_as_proportional(plain(whole), lowest, lowest)
   if not lowest.root.is_zero() { root_is_not_like_integers(lowest, whole) }
   proportional_ones_match(lowest, plain(whole))
   vectors.proportional_reduces(whole, lowest.whole.last(), lowest.whole, whole.last())

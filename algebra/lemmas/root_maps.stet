@@ -4,8 +4,6 @@ part of root_vectors
 
 proof fn transpose_changes_sides(m: Rows, u: RootVector, v: RootVector) {
   claim are_incident(u, v.mapped(m)) == are_incident(u.mapped(m.transposed()), v)
-
-  prove root_dot(u, v.mapped(m)) == root_dot(u.mapped(m.transposed()), v)
 }
 
 pub proof fn images_are_alike(m: Rows, u: RootVector, v: RootVector) {
@@ -19,7 +17,6 @@ pub proof fn images_are_alike(m: Rows, u: RootVector, v: RootVector) {
   } by {
     transpose_changes_sides(m, tried, u)
     transpose_changes_sides(m, tried, v)
-    alike_are_on_the_same(u, v, tried.mapped(m.transposed()))
   }
 }
 
@@ -62,7 +59,6 @@ pub proof fn alike_are_on_the_same_conics(conic: Rows, u: RootVector, v: RootVec
   claim u.is_on(conic) == v.is_on(conic)
 
   images_are_alike(conic, u, v)
-  alike_are_on_the_same(u, v, u.mapped(conic))
   alike_are_on_the_same(u.mapped(conic), v.mapped(conic), v)
 }
 
@@ -76,7 +72,6 @@ proof fn map_keeps_conic(m: Rows, conic: Rows, pulled: Rows, point: RootVector) 
   rows.gradient_is_mapped_as_a_line(m, conic, point.root)
   rows.apply_is_linear(conic, point.whole, m.determinant())
   rows.apply_is_linear(conic, point.root, m.determinant())
-  prove point.mapped(m).mapped(pulled) == gradient.mapped(m.cofactors())
   map_keeps_incidence(m, gradient, point)
   conic_ignores_scale(conic, m.determinant(), point)
 }
@@ -114,11 +109,8 @@ proof fn adjugate_sends_back(m: Rows, v: RootVector, image: RootVector) {
   (adjugate, multiple) = (m.cofactors().transposed(), v.times(m.determinant(), 0))
   rows.adjugate_undoes(m, v.whole)
   rows.adjugate_undoes(m, v.root)
-  prove v.mapped(m).mapped(adjugate) == multiple
   images_are_alike(adjugate, v.mapped(m), image)
   multiple_is_alike(v, m.determinant(), 0)
-  likeness_is_transitive(v, multiple, image.mapped(adjugate))
-  likeness_is_mutual(v, image.mapped(adjugate))
 }
 
 pub proof fn images_differ(
@@ -133,7 +125,6 @@ pub proof fn images_differ(
   claim new_u != new_v
 
   adjugate_sends_back(m, u, new_u)
-  adjugate_sends_back(m, v, new_v)
   if new_u == new_v {
     reduces_one_way(new_u.mapped(m.cofactors().transposed()), u, v)
   }

@@ -12,9 +12,6 @@ pub proof fn only_zero_is_a_root(d: Int, top: Int, bottom: Int) {
 pub proof fn signed_squares_cancel(a: Int, m: Int, b: Int, n: Int) {
   require m > 0, n > 0
   claim cancels(a, m, b, n) == (a * absolute(a) * m + b * absolute(b) * n == 0)
-
-  prove a * a * m >= 0, b * b * n >= 0
-  prove (a * a * m == 0) == (a == 0), (b * b * n == 0) == (b == 0)
 }
 
 pub proof fn lone_term(a: Int, m: Int, n: Int) {
@@ -22,28 +19,9 @@ pub proof fn lone_term(a: Int, m: Int, n: Int) {
   claim cancels(a, m, 0, n) == (a == 0), cancels(0, m, a, n) == (a == 0)
 }
 
-proof fn order_is_ignored(a: Int, m: Int, b: Int, n: Int) {
-  claim cancels(a, m, b, n) == cancels(b, n, a, m)
-}
-
-proof fn sign_ignores_scale(k: Int, n: Int) {
-  require k > 0
-  claim (k * n <= 0) == (n <= 0)
-}
-
 pub proof fn cancelling_ignores_scale(a: Int, m: Int, b: Int, n: Int, k: Int) {
   require k != 0
   claim cancels(k * a, m, k * b, n) == cancels(a, m, b, n)
-
-  vectors.cancel(k * k, a * a * m, b * b * n)
-  sign_ignores_scale(k * k, a * b)
-}
-
-pub proof fn factors_go_under(a: Int, m: Int, j: Int, b: Int, n: Int, k: Int) {
-  require j > 0, k > 0
-  claim cancels(j * a, m, k * b, n) == cancels(a, j * j * m, b, k * k * n)
-
-  sign_ignores_scale(j * k, a * b)
 }
 
 pub proof fn cancelling_terms_are_in_proportion(a: Int, b: Int, x: Int, y: Int, m: Int, n: Int) {
@@ -54,7 +32,6 @@ pub proof fn cancelling_terms_are_in_proportion(a: Int, b: Int, x: Int, y: Int, 
   prove m * (a * y * (a * y)) == m * (b * x * (b * x))
 
   vectors.cancel(m, a * y * (a * y), b * x * (b * x))
-  prove (a * b) * (x * y) >= 0
   opposites(a * y, -b * x)
 }
 
@@ -64,9 +41,6 @@ proof fn like_roots_cancel(a: Int, m: Int, b: Int, n: Int, k: Int) {
   require m > 0, k > 0, m * n == k * k
   claim cancels(a, m, b, n) == (a * m + b * k == 0)
 
-  vectors.cancel(m, a * a * m, b * b * n)
-  prove m * (b * b * n) == (b * k) * (b * k)
-  sign_ignores_scale(m * k, a * b)
   opposites(a * m, b * k)
 }
 
@@ -84,7 +58,6 @@ pub proof fn zero_with_like_roots(sum: Sum, d: Int, e: Int, k: Int) {
 
   like_roots_cancel(sum.one, 1, sum.both, d * e, k)
   like_roots_cancel(sum.second, e, sum.first, d, k)
-  order_is_ignored(sum.first, d, sum.second, e)
 }
 
 pub proof fn zero_with_unlike_roots(sum: Sum, d: Int, e: Int) {
@@ -95,21 +68,6 @@ pub proof fn zero_with_unlike_roots(sum: Sum, d: Int, e: Int) {
   unlike_roots_stay(sum.first, d, sum.second, e)
 }
 
-pub proof fn zero_with_one_root(sum: Sum, d: Int, e: Int) {
-  require d > 0, e > 0, sum.both == 0, sum.first == 0 or sum.second == 0
-  claim sum.is_zero(d, e) == (sum == Sum { one: 0, first: 0, second: 0, both: 0 })
-
-  lone_term(sum.one, 1, d * e)
-  lone_term(sum.first, d, e)
-  lone_term(sum.second, d, e)
-}
-
-pub proof fn zero_either_way(sum: Sum, d: Int, e: Int) {
-  claim sum.swapped().is_zero(e, d) == sum.is_zero(d, e)
-
-  order_is_ignored(sum.first, d, sum.second, e)
-}
-
 pub proof fn zero_ignores_scale(sum: Sum, d: Int, e: Int, k: Int) {
   require k != 0
   claim sum.times(k).is_zero(d, e) == sum.is_zero(d, e)
@@ -118,15 +76,15 @@ pub proof fn zero_ignores_scale(sum: Sum, d: Int, e: Int, k: Int) {
   cancelling_ignores_scale(sum.first, d, sum.second, e, k)
 }
 
-// Multiplying by the conjugate as well would multiply by a² - eb².
 pub proof fn product_is_zero(x: Int, y: Int, a: Int, b: Int, e: Int) {
   require a * a != e * b * b
   claim (a * x + b * e * y == 0 and b * x + a * y == 0) == (x == 0 and y == 0)
 
   (norm, whole, root) = (a * a - e * b * b, a * x + b * e * y, b * x + a * y)
+
+  // Multiplying by the conjugate as well would multiply by a² - eb².
   prove norm * x == a * whole - b * e * root, norm * y == a * root - b * whole
   vectors.cancel(norm, x, 0)
-  vectors.cancel(norm, y, 0)
 }
 
 pub proof fn zero_ignores_root_scale(sum: Sum, d: Int, e: Int, a: Int, b: Int) {
@@ -138,8 +96,6 @@ pub proof fn zero_ignores_root_scale(sum: Sum, d: Int, e: Int, a: Int, b: Int) {
     zero_with_like_roots(sum, d, e, k)
     zero_with_like_roots(scaled, d, e, k)
     (x, y) = (sum.one + sum.both * k, sum.second * e + sum.first * k)
-    prove scaled.one + scaled.both * k == b * y + a * x
-    prove scaled.second * e + scaled.first * k == a * y + b * e * x
     product_is_zero(y, x, a, b, e)
   } else {
     zero_with_unlike_roots(sum, d, e)
@@ -161,11 +117,8 @@ proof fn cancelling_is_rewritten(a: Int, i: Int, b: Int, j: Int, way: Rewriting)
   claim cancels(way.g * a, i, way.h * b, j * way.e) == cancels(way.m * a, i, b, j * way.f)
 
   Rewriting { g, h, e, m, f } = way
-  prove m * m * (h * b * (h * b) * (j * e)) == g * g * (b * b * (j * f))
   vectors.cancel(m * m, g * a * (g * a) * i, h * b * (h * b) * (j * e))
   vectors.cancel(g * g, m * a * (m * a) * i, b * b * (j * f))
-  sign_ignores_scale(g * h, a * b)
-  sign_ignores_scale(m, a * b)
 }
 
 pub proof fn zero_is_rewritten(sum: Sum, d: Int, way: Rewriting) {

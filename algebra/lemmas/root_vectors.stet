@@ -2,38 +2,17 @@
 
 part of root_vectors
 
-pub proof fn incidence_is_mutual(u: RootVector, v: RootVector) {
-  claim are_incident(u, v) == are_incident(v, u)
-
-  root_sums.zero_either_way(root_dot(u, v), u.d, v.d)
-}
-
 // With no root on one side, the other side's two parts each have to be incident to it.
 pub proof fn plain_incidence(u: RootVector, v: RootVector) {
   require u.d > 0, v.d > 0, u.root.is_zero()
   claim are_incident(u, v) == (dot(u.whole, v.whole) == 0 and dot(u.whole, v.root) == 0)
   claim are_incident(v, u) == are_incident(u, v)
-
-  root_sums.zero_with_one_root(root_dot(u, v), u.d, v.d)
-  incidence_is_mutual(u, v)
 }
 
 pub proof fn alike_are_on_the_same(u: RootVector, v: RootVector, tried: RootVector) {
   require u.is_like(v), tried.d > 0
   claim are_incident(tried, u) == are_incident(tried, v)
   claim are_incident(u, tried) == are_incident(v, tried)
-
-  incidence_is_mutual(tried, u)
-  incidence_is_mutual(tried, v)
-}
-
-pub proof fn likeness_is_reflexive(v: RootVector) { claim v.is_like(v) }
-
-pub proof fn likeness_is_mutual(u: RootVector, v: RootVector) { claim u.is_like(v) == v.is_like(u) }
-
-pub proof fn likeness_is_transitive(u: RootVector, v: RootVector, w: RootVector) {
-  require u.is_like(v), v.is_like(w)
-  claim u.is_like(w)
 }
 
 proof fn dot_of_multiple(u: RootVector, v: RootVector, a: Int, b: Int) {
@@ -60,7 +39,6 @@ pub proof fn plain_multiple_is_alike(v: RootVector, lowest: Vector, k: Int) {
     if tried.d > 0 { are_incident(tried, v) == are_incident(tried, plain(lowest)) }
   } by {
     plain_incidence(v, tried)
-    plain_incidence(plain(lowest), tried)
     vectors.dot_ignores_scale(lowest, k, tried.whole)
     vectors.dot_ignores_scale(lowest, k, tried.root)
   }
@@ -114,7 +92,6 @@ pub proof fn alike_have_the_same_lines(u: RootVector, v: RootVector, line: Vecto
   claim (dot(line, u.whole) == 0 and dot(line, u.root) == 0)
     == (dot(line, v.whole) == 0 and dot(line, v.root) == 0)
 
-  alike_are_on_the_same(u, v, plain(line))
   plain_incidence(plain(line), u)
   plain_incidence(plain(line), v)
 }
@@ -141,8 +118,6 @@ proof fn rewritten_root_is_irrational(way: Rewriting) {
   claim way.f > 0, not is_square(way.f)
 
   Rewriting { g, h, e, m, f } = way
-  prove h * m != 0
-  prove g * g * f == e * (h * m) * (h * m)
   if is_square(f) { root_sums.only_zero_is_a_root(e, g * root_below(f), h * m) }
 }
 
@@ -163,21 +138,13 @@ pub proof fn rescaling_gives_lowest(
 
   claim v.reduces_to(lowest)
 
-  (n, m, k) = (fraction.x, fraction.w, Vector { x: h * h * v.d, y: 0, w: g * g }.scale())
+  (n, m) = (fraction.x, fraction.w)
   way = Rewriting { g, h, e: v.d, m, f: n * m }
   prove h != 0, fraction.y == 0, m > 0
-  fraction_rewrites(g, h, v.d, n, m, k)
   rewritten_is_alike(whole, root, way)
   rewritten_root_is_irrational(way)
   vectors.scaling(root, h)
-  prove root.content() == 1
-  prove RootVector { whole, root, d: 1 }.has_whole_last()
   parts_are_lowest(whole, root, fraction)
-}
-
-proof fn fraction_rewrites(g: Int, h: Int, e: Int, n: Int, m: Int, k: Int) {
-  require g != 0, h != 0, (h < 0) == (g < 0), m > 0, h * h * e == k * n, g * g == k * m
-  claim Rewriting { g, h, e, m, f: n * m }.is_true()
 }
 
 proof fn parts_are_lowest(whole: Vector, root: Vector, fraction: Vector) {
@@ -191,6 +158,4 @@ proof fn parts_are_lowest(whole: Vector, root: Vector, fraction: Vector) {
   m = fraction.w
   vectors.scaling(whole, m)
   vectors.scaling(fraction, m)
-  prove lowest.whole.content() == m, Vector { x: lowest.d, y: 0, w: m * m } == fraction.times(m)
-  prove lowest.has_whole_last()
 }

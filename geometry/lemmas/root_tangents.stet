@@ -49,7 +49,6 @@ proof fn conjugates_are_all(conic: Conic, line: Line, first: RootPoint, second: 
 
   (l, v) = (line.value(), first.value())
   root_crossings.plain_crossing(m, l, v.whole)
-  prove not m.meets(l, v.whole), not v.root.is_zero()
   root_crossings.conjugate_crosses(m, l, v)
   prove every point: RootPoint {
     if point.value().crosses(m, l) { point == first or point == second }
@@ -70,7 +69,6 @@ proof fn own_root_tangent_is_alone(conic: Conic, point: Point, own: Line, found:
     if tangent.is_true_of(conic, point) { tangent.line == found.line }
   } by {
     root_tangents.tangent_is_shared(m, p, own.value(), tangent.point.value(), tangent.line.value())
-    root_lines_are_their_values(tangent.line, found.line)
   }
 }
 
@@ -104,7 +102,6 @@ proof fn ends_give_the_root_tangents(
   claim every tangent in found { tangent.is_true_of(conic, point) }
   claim conic.has_no_other_tangent(point, found)
   claim if ends.size == 2 and ends[0] != ends[1] { found[0].line != found[1].line } by {
-    root_points_are_their_values(ends[0], ends[1])
     root_vectors.images_differ(
       m,
       ends[0].value(),
@@ -116,8 +113,9 @@ proof fn ends_give_the_root_tangents(
 
   (p, l) = (point.value(), polar.value())
   prove every at, tangent in found { tangent.is_true_of(conic, point) } by {
-    prove ends.has(ends[at])
     root_tangents.tangent_has_its_point(m, tangent.line.value(), ends[at].value())
+
+    // The end is on the point's polar, so the point is on the end's.
     root_tangents.polars_are_mutual(m, p, l, ends[at].value(), tangent.line.value())
   }
 
@@ -129,13 +127,11 @@ proof fn ends_give_the_root_tangents(
     // A tangent through the point touches the conic on that point's polar.
     end = tangent.point
     root_tangents.polars_are_mutual(m, p, l, end.value(), tangent.line.value())
-    prove ends.has(end)
     at = ends.find_where(each => each == end) else never
     root_vectors.reduces_one_way(
       end.value().mapped(m),
       tangent.line.value(),
       found[at].line.value(),
     )
-    root_lines_are_their_values(found[at].line, tangent.line)
   }
 }
