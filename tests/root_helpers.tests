@@ -1,10 +1,9 @@
 // Generated root triples, and a model that works with their real values. It knows nothing of
 // conjugates or lowest terms: it just takes square roots to 400 binary places.
 
-import arrays
 import big { Integer }
 import projective { Conic, Line, Point, RootLine, RootPoint }
-import ./helpers { Small }
+import ./helpers { Small, map_array }
 
 // These have 0, squares, different roots, and the same root in disguise, as √2 and √8 are.
 pub type Radicand = Int where 0 <= it <= 12
@@ -29,8 +28,8 @@ pub type Numbers = ([Integer; 3], [Integer; 3], Integer)
 
 pub fn Given.numbers(self) -> Numbers {
   (
-    arrays.map(@whole, n => Integer.from_int(n)),
-    arrays.map(@root, n => Integer.from_int(n)),
+    map_array(@whole, n => Integer.from_int(n)),
+    map_array(@root, n => Integer.from_int(n)),
     Integer.from_int(@d),
   )
 }

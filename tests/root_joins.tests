@@ -1,9 +1,8 @@
-import arrays
 import big { Integer }
 import projective {
   Line, RootDegenerate, RootLine, RootPoint, TwoRoots, join, join_roots, meet_roots,
 }
-import ./helpers { Far, Grid, perspective, point, refusal }
+import ./helpers { Far, Grid, map_array, perspective, point, refusal }
 import ./root_helpers { Given, is_nothing, real_cross, reals, root_line, root_point }
 
 fn across(d: Int) -> RootPoint { RootPoint.new([0, 0, 1], [1, 0, 0], d) }
@@ -38,7 +37,7 @@ test "two that coincide are named" {
 
 test "different roots are told apart in any perspective" (matrix: Grid) {
   map = perspective(matrix)
-  [p, q, r, s] = arrays.map([across(2), across(3), up(3), up(8)], each => map.map_root_point(each))
+  [p, q, r, s] = map_array([across(2), across(3), up(3), up(8)], each => map.map_root_point(each))
   expect join_roots(p, q) == map.map_line(Line.new(0, 1, 0)).to_root()
   expect join_roots(p, r) fails TwoRoots {}
   expect join_roots(p, s) == map.map_root_line(join_roots(across(2), up(8)))
@@ -56,7 +55,7 @@ fn are_alike(u: [Integer], v: [Integer]) -> Bool { real_cross(u, v).all(real => 
 fn real_join(p: RootPoint, p_sign: Int, q: RootPoint, q_sign: Int) -> List<Integer> {
   ends = [(p, p_sign), (q, q_sign)].map(((end, sign)) => {
     (whole, root, d) = end.coordinates()
-    reals((whole, arrays.map(root, n => n.mul_int(sign)), d))
+    reals((whole, map_array(root, n => n.mul_int(sign)), d))
   })
 
   real_cross(ends[0], ends[1])

@@ -1,7 +1,6 @@
-import arrays
 import big { Integer }
 import projective { AllZero, Line, NegativeRoot, Point, RootLine, RootPoint }
-import ./helpers { Far, Small, line, point, refusal }
+import ./helpers { Far, Small, line, map_array, point, refusal }
 import ./root_helpers { Given, Numbers, are_proportional, is_nothing, reals, root_line, root_point }
 
 test "scale is ignored, even with a root in it" {
@@ -67,8 +66,8 @@ test "two are equal just if their real values are proportional" (list: List<Give
 fn disguised(numbers: Numbers, a: Integer, b: Integer, k: Integer) -> Numbers {
   (whole, root, d) = numbers
   (
-    arrays.map([0, 1, 2], i => whole[i].mul(a).add(root[i].mul(b).mul(d)).mul(k)),
-    arrays.map([0, 1, 2], i => whole[i].mul(b).add(root[i].mul(a))),
+    map_array([0, 1, 2], i => whole[i].mul(a).add(root[i].mul(b).mul(d)).mul(k)),
+    map_array([0, 1, 2], i => whole[i].mul(b).add(root[i].mul(a))),
     d.mul(k).mul(k),
   )
 }
