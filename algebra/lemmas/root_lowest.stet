@@ -61,10 +61,16 @@ proof fn proportional_ones_match(u: RootVector, v: RootVector) {
   require not u.whole.is_zero(), not v.whole.is_zero()
   claim u.matches(u.whole.last(), v, v.whole.last())
 
-  parts_match(root_dot(u.joined_to(corner(0)), v), u.d, v.d)
-  parts_match(root_dot(u.joined_to(corner(1)), v), u.d, v.d)
-  prove (u.whole.w == 0) == (v.whole.w == 0)
-  if u.whole.w != 0 { match_by_w(u, v) } else { match_by_y(u, v) }
+  // Their whole parts are in proportion, so their last numbers are in the same place.
+  match_by_w(u, v)
+  same_last_place(u.whole, v.whole)
+  if u.whole.w == 0 { match_by_y(u, v) }
+}
+
+// This has its own lemma, since among the other facts the search only just succeeds.
+proof fn same_last_place(u: Vector, v: Vector) {
+  require not u.is_zero(), not v.is_zero(), u.times(v.w) == v.times(u.w)
+  claim (u.w == 0) == (v.w == 0)
 }
 
 proof fn match_by_w(u: RootVector, v: RootVector) {
