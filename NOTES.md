@@ -1,7 +1,14 @@
 # Notes
 
 ## Open questions
-None.
+The ticket for `root_crossings_in_order` doesn't mention infinity. Are these the answers you want?
+- Which way is "from A toward B" if one of them is at infinity? (1 : 0 : 0) and (-1 : 0 : 0) are one
+  point, so it lies both ways, and any choice would make the crossings jump as it's dragged. SPEC.md
+  refuses input with no unique answer, so this is refused, but only if the order depends on the way:
+  that is, if there are two crossings, and neither is an A or a B that's at infinity.
+- Where does a crossing at infinity come, as on a parabola's axis? It's at both ends of the walk. It
+  comes last, unless it's A, which comes first. So swapping an A and a B that aren't at infinity
+  doesn't move it.
 
 ## Rules that must always hold
 1. Proportional triples are equal values, and no others are. The same goes for maps' matrices,
@@ -22,6 +29,8 @@ None.
    all those through it. The calls that give roots return every real one, exactly: a crossing is on
    both figures, and a tangent passes through its point and touches where it says.
 10. No input makes a call panic or run forever.
+11. The crossings from A toward B are those of the line AB, in the order that one passes them when
+    walking the whole line that way. The order is exact, however close they are.
 
 ## Other rules
 - Points, lines and maps are stored and printed in lowest terms, with the last number that isn't 0
@@ -29,7 +38,7 @@ None.
 - A refusal reports one fault. Of two that are alike, such as two pairs that coincide, it may name
   either.
 - The cross-ratio of A, B, C and D is (AC × BD) / (BC × AD). There's one infinity, with no sign.
-- Two crossings or tangents come in no promised order.
+- Two crossings or tangents come in no promised order, except from `root_crossings_in_order`.
 - A conic prints as its equation for ordinary points. So if one of its lines is at infinity, only the
   other shows, as in "x = 0", and if both are, it prints as "1 = 0".
 - An equation with no real points, such as x² + y² + 1 = 0, is accepted, and its kind is `empty`.
