@@ -12,7 +12,7 @@ must terminate
 
 part geometry/points, geometry/incidence, geometry/perspectives, geometry/conics
 part geometry/tangents, geometry/ratios, geometry/refusals, geometry/spread
-part geometry/root_points, geometry/root_incidence, geometry/root_tangents
+part geometry/root_points, geometry/root_incidence, geometry/root_tangents, geometry/root_order
 part geometry/lemmas/spread, geometry/lemmas/tangents, geometry/lemmas/root_tangents
 
 import big { Integer }

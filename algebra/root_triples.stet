@@ -81,6 +81,17 @@ fn cancels(a: Integer, m: Integer, b: Integer, n: Integer) -> Bool {
   a.mul(a.abs()).mul(m).add(b.mul(b.abs()).mul(n)).is_zero()
 }
 
+// Returns true if the other point is further in this direction. The two have to share their d, and
+// each one's w has to be positive and have no root.
+pub fn RootTriple.is_behind(self, other: RootTriple, direction: Triple) -> Bool {
+  // How much further it is, apart from a positive scale, is a + b√d.
+  a = direction.dot(@whole.step_to(other.whole))
+  b = direction.dot(other.root).mul(@whole.w).sub(direction.dot(@root).mul(other.whole.w))
+
+  // Squaring each term but keeping its sign leaves the same one larger.
+  a.mul(a.abs()).add(b.mul(b.abs()).mul(@d)).compare(Integer.from_int(0)) > 0
+}
+
 // Returns the line that two points share, or the point that two lines do, in lowest terms. Returns
 // none if it can't be written with one root.
 pub fn RootTriple.common(self, other: RootTriple) -> RootTriple? {

@@ -121,6 +121,16 @@ NoExactAnswer is Shown {
   }
 }
 
+// The order of two crossings depends on which way their line is walked, and the input at this
+// position doesn't say, since a point at infinity is at both ends of its line.
+pub data NoDirection { position: Size, point: Point }
+
+NoDirection is Shown {
+  fn text(self) -> Text {
+    "point {@position} is at infinity, at {@point}, so the line could be walked either way"
+  }
+}
+
 // Writes positions as "0, 1 and 3".
 fn listed(positions: [Size]) -> Text {
   var text = ""
