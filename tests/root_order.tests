@@ -1,6 +1,7 @@
 import big { Integer }
-import projective { Conic, NoDirection, Point }
-import ./helpers { circle, refusal }
+import projective { Conic, NoDirection, Point, RootPoint, join }
+import ./helpers { Near, Small, circle, conic, map_array, point, refusal }
+import ./root_helpers { is_nothing, reals }
 
 // What the crossings print as, in the order given.
 fn walked(given: Conic, from: Point, toward: Point) -> List<Text> {
@@ -94,4 +95,69 @@ test "along the line at infinity, only the two points can settle the order" {
   expect walked(axes(), up, slant) == ["(0 : 1 : 0)", "(1 : 0 : 0)"]
   expect walked(axes(), slant, up) == ["(1 : 0 : 0)", "(0 : 1 : 0)"]
   expect axes().root_crossings_in_order(slant, Point.new(1, 2, 0)) fails NoDirection { .. }
+}
+
+test "no crossing jumps while one point is dragged around the other" {
+  rim = Conic.new([1, 0, 1, 0, 0, -22_500])
+  (x, y) = each((0, 0), (30, -20), (-90, 100))
+
+  // The path is a square, which is 100 pixels from its center at the nearest.
+  var right = 100, up = 100, before = List<(F64, F64)>()
+  for (step_right, step_up) in [(-1, 0), (0, -1), (1, 0), (0, 1), (-1, 0)] {
+    for _ in 0..200 {
+      right += step_right
+      up += step_up
+      ends = rim.root_crossings_in_order(Point.at(x, y), Point.at(x + right, y + up))
+      now = ends.filter_map(end => end.to_floats())
+      expect now.size == 2
+      for at, (old_x, old_y) in before { expect (now[at].0 - old_x).hypot(now[at].1 - old_y) < 4.0 }
+      before = now
+    }
+  }
+}
+
+// One real coordinate of a point that isn't at infinity, to about 400 binary places.
+fn real_coordinate(place: RootPoint, axis: Size) -> Integer {
+  values = reals(place.coordinates())
+  values[axis].shl(400).div_rounded(values[2], :half_even) else panic("it's at infinity")
+}
+
+// The signs of the changes in x and y from one point to another.
+fn heading(from: RootPoint, to: RootPoint) -> List<Int> {
+  [0, 1].map(axis => {
+    change = real_coordinate(to, axis).sub(real_coordinate(from, axis))
+    if is_nothing(change) { 0 } else { change.sign() }
+  })
+}
+
+test "in real numbers, the second crossing lies from the first as B does from A" (
+  k: [Small; 6],
+  a: Near,
+  b: Near,
+) {
+  (given, from, toward) = (conic(map_array(k, n => Int(n))), point(a), point(b))
+  said = refusal(() => given.root_crossings_in_order(from, toward))
+  unordered = given.root_crossings(join(from, toward)) catch e {
+    expect said == "{e}"
+    return
+  }
+
+  infinite = [from, toward].filter(end => end.is_at_infinity())
+  if unordered.size == 2 and not infinite.is_empty() and not infinite.any(end => given.has(end)) {
+    expect given.root_crossings_in_order(from, toward) fails NoDirection { .. }
+    return
+  }
+
+  found = given.root_crossings_in_order(from, toward)
+  expect found == unordered or found == unordered.reversed()
+  [first, second] = found else return
+  if from.is_at_infinity() and given.has(from) {
+    expect first == from.to_root()
+  } else if toward.is_at_infinity() {
+    expect second == toward.to_root()
+  } else if found.any(end => end.is_at_infinity()) {
+    expect not first.is_at_infinity()
+  } else {
+    expect heading(first, second) == heading(from.to_root(), toward.to_root())
+  }
 }
