@@ -40,6 +40,7 @@ fn main() {
   map = Perspective.from_big([triple(edit rng), triple(edit rng), triple(edit rng)])
   time_triples(edit rng, map)
   time_conics(edit rng, map)
+  time_order(edit rng)
 }
 
 fn time_triples(edit rng: random.Rng, map: Perspective) {
@@ -85,4 +86,17 @@ fn time_conics(edit rng: random.Rng, map: Perspective) {
   }
 
   fail Wrong { call: "crossings or tangents" }
+}
+
+fn time_order(edit rng: random.Rng) {
+  ([a, b, c], [d, e, f]) = (triple(edit rng), triple(edit rng))
+  conic = Conic.from_big([a.abs(), b, c.abs().neg(), d, e, f])
+  for _ in 0..100 {
+    (from, toward) = (Point.from_big(triple(edit rng)), Point.from_big(triple(edit rng)))
+    [p, q] = timed("in order", () => conic.root_crossings_in_order(from, toward)) else continue
+    check("in the other order", () => conic.root_crossings_in_order(toward, from) == [q, p])
+    return
+  }
+
+  fail Wrong { call: "in order" }
 }
