@@ -14,6 +14,7 @@ part geometry/points, geometry/incidence, geometry/perspectives, geometry/conics
 part geometry/tangents, geometry/ratios, geometry/refusals, geometry/spread
 part geometry/root_points, geometry/root_incidence, geometry/root_tangents, geometry/root_order
 part geometry/lemmas/spread, geometry/lemmas/tangents, geometry/lemmas/root_tangents
+part geometry/lemmas/root_order
 
 import big { Integer }
 import ./algebra/equations { equation_of, equation_of_ints }
@@ -21,6 +22,7 @@ import ./algebra/matrices { Matrix, rows_of, rows_of_ints }
 import ./algebra/quadratics { Solution }
 import ./algebra/ratios { Four }
 import ./algebra/root_crossings
+import ./algebra/root_order { are_comparable, is_behind }
 import ./algebra/root_tangents
 import ./algebra/root_triples { RootTriple, root_vector_of }
 import ./algebra/root_vectors { RootVector, are_incident, plain }
@@ -28,4 +30,4 @@ import ./algebra/roots { nearest_float }
 import ./algebra/rows { Rows, line_at_infinity }
 import ./algebra/spans { Span }
 import ./algebra/triples { Triple, vector_of }
-import ./algebra/vectors { Vector, cross, dot, volume }
+import ./algebra/vectors { Vector, cross, dot, step, volume }

@@ -2,6 +2,7 @@
 
 import big { Integer }
 import ./matrices { Matrix }
+import ./root_order
 import ./root_sums
 import ./root_vectors { RootVector, are_incident, plain }
 import ./roots { exact_root, is_square }
@@ -81,15 +82,24 @@ fn cancels(a: Integer, m: Integer, b: Integer, n: Integer) -> Bool {
   a.mul(a.abs()).mul(m).add(b.mul(b.abs()).mul(n)).is_zero()
 }
 
-// Returns true if the other point is further in this direction. The two have to share their d, and
-// each one's w has to be positive and have no root.
+// Returns true if the other point is further in this direction.
 pub fn RootTriple.is_behind(self, other: RootTriple, direction: Triple) -> Bool {
-  // How much further it is, apart from a positive scale, is a + b√d.
-  a = direction.dot(@whole.step_to(other.whole))
-  b = direction.dot(other.root).mul(@whole.w).sub(direction.dot(@root).mul(other.whole.w))
+  proved require root_order.are_comparable(@value(), other.value())
+  claim result == root_order.is_behind(@value(), other.value(), direction.value())
 
-  // Squaring each term but keeping its sign leaves the same one larger.
-  a.mul(a.abs()).add(b.mul(b.abs()).mul(@d)).compare(Integer.from_int(0)) > 0
+  whole = @whole.step_to(other.whole)
+  root = Triple { ..@root, w: @whole.w }.step_to(Triple { ..other.root, w: other.whole.w })
+  is_positive(direction.dot(whole), direction.dot(root), @d)
+}
+
+// Returns true if a + b√d is positive. Squaring each term but keeping its sign leaves the same one
+// larger.
+fn is_positive(a: Integer, b: Integer, d: Integer) -> Bool {
+  proved require d.value() > 0
+  claim result == root_order.is_positive(a.value(), b.value(), d.value())
+
+  proof root_order.signed_squares_give_the_sign(a.value(), b.value(), d.value())
+  a.mul(a.abs()).add(b.mul(b.abs()).mul(d)).sign() > 0
 }
 
 // Returns the line that two points share, or the point that two lines do, in lowest terms. Returns

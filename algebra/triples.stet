@@ -61,7 +61,11 @@ pub fn Triple.cross(self, other: Triple) -> Triple {
 }
 
 // Returns the step from this point to another, times both their w's.
-pub fn Triple.step_to(self, other: Triple) -> Triple { other.times(@w).add(@times(other.w.neg())) }
+pub fn Triple.step_to(self, other: Triple) -> Triple {
+  claim result.value() == vectors.step(@value(), other.value())
+
+  other.times(@w).add(@times(other.w.neg()))
+}
 
 // Returns the proportional triple whose numbers share no factor, and whose last one that isn't 0
 // is positive.

@@ -50,3 +50,8 @@ pub spec fn cross(u: Vector, v: Vector) -> Vector {
 
 // The determinant. It's 0 exactly when three points line up, or three lines pass through a point.
 pub spec fn volume(a: Vector, b: Vector, c: Vector) -> Int { dot(cross(a, b), c) }
+
+// The step from one point to another, times both their w's.
+pub spec fn step(from: Vector, to: Vector) -> Vector {
+  Vector { x: to.x * from.w - from.x * to.w, y: to.y * from.w - from.y * to.w, w: 0 }
+}

@@ -7,16 +7,78 @@ part of projective
 // count too. A crossing at infinity comes last, unless it's `from`.
 pub fn Conic.root_crossings_in_order(self, from: Point, toward: Point) -> List<RootPoint>
     fails Degenerate | NoExactAnswer | NoDirection {
-  crossings = @root_crossings(join(from, toward))
+  claim (fails Degenerate) == (from == toward)
+  claim if fails Degenerate(cause) { cause is :points_coincide([0, 1], named) and named == from }
+  claim if fails NoExactAnswer(cause) { cause == :infinitely_many }
+  claim if fails NoDirection(cause) { cause.is_true_of(from, toward) }
+  claim if from != toward {
+    line = join(from, toward)
+    (fails NoExactAnswer) == @value().contains(line.value())
+      and (fails NoDirection)
+        == (@value().is_cut_by(line.value()) and @needs_direction(from, toward))
+  }
+
+  claim if succeeds { @has_just_the_crossings(join(from, toward), result) }
+  claim if succeeds {
+    result.size < 2
+      or (result.size == 2
+        and result[0] != result[1]
+        and are_in_order(result[0], result[1], from, toward))
+  }
+
+  line = join(from, toward)
+  crossings = @root_crossings(line)
   [p, q] = crossings else return crossings
+  proof crossings_have_an_order(self, line, p, q, from, toward)
   if comes_first(p, q, from, toward) { [p, q] } else { [q, p] }
+}
+
+// The walk passes `first` before `second`.
+internal spec fn are_in_order(
+  first: RootPoint,
+  second: RootPoint,
+  from: Point,
+  toward: Point,
+) -> Bool {
+  if from.value().w == 0 or toward.value().w == 0 {
+    from.is_infinite_and(first) or toward.is_infinite_and(second)
+  } else {
+    first.value().whole.w != 0
+      and (second.value().whole.w == 0
+        or is_behind(first.value(), second.value(), step(from.value(), toward.value())))
+  }
+}
+
+spec fn Point.is_infinite_and(self, other: RootPoint) -> Bool {
+  @value().w == 0 and other.value() == plain(@value())
+}
+
+// One of the two is at infinity, and none that's there is on this conic.
+spec fn Conic.needs_direction(self, from: Point, toward: Point) -> Bool {
+  (a, b) = (from.value(), toward.value())
+  (a.w == 0 or b.w == 0)
+    and (a.w != 0 or @value().form(a) != 0)
+    and (b.w != 0 or @value().form(b) != 0)
+}
+
+spec fn NoDirection.is_true_of(self, from: Point, toward: Point) -> Bool {
+  @point.value().w == 0
+    and ((@position == 0 and @point == from) or (@position == 1 and @point == toward))
 }
 
 // Returns true if the walk passes the crossing p before the crossing q.
 fn comes_first(p: RootPoint, q: RootPoint, from: Point, toward: Point) -> Bool fails NoDirection {
+  proved require can_be_ordered(p, q, from, toward)
+  claim fails == not (are_in_order(p, q, from, toward) or are_in_order(q, p, from, toward))
+  claim if fails cause { cause.is_true_of(from, toward) }
+  claim if succeeds {
+    if result { are_in_order(p, q, from, toward) } else { are_in_order(q, p, from, toward) }
+  }
+
   // Whichever way it goes, a walk from infinity starts there, and a walk toward it ends there.
-  if from.is_at_infinity() and [p, q].has(from.to_root()) { return p == from.to_root() }
-  if toward.is_at_infinity() and [p, q].has(toward.to_root()) { return q == toward.to_root() }
+  (start, end) = (from.to_root(), toward.to_root())
+  if from.is_at_infinity() and (p == start or q == start) { return p == start }
+  if toward.is_at_infinity() and (p == end or q == end) { return q == end }
 
   if from.is_at_infinity() { fail NoDirection { position: 0, point: from } }
   if toward.is_at_infinity() { fail NoDirection { position: 1, point: toward } }

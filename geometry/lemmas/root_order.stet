@@ -1,0 +1,58 @@
+// Why two crossings come in one order.
+
+part of projective
+
+// Unless `from` or `toward` is at infinity, the walk passes one of p and q before the other.
+spec fn can_be_ordered(p: RootPoint, q: RootPoint, from: Point, toward: Point) -> Bool {
+  (u, v, direction) = (p.value(), q.value(), step(from.value(), toward.value()))
+  if from.value().w == 0 or toward.value().w == 0 { return true }
+  if u.whole.w == 0 or v.whole.w == 0 { return u.whole.w != v.whole.w }
+  are_comparable(u, v) and is_behind(u, v, direction) != is_behind(v, u, direction)
+}
+
+proof fn crossings_have_an_order(
+  conic: Conic,
+  line: Line,
+  p: RootPoint,
+  q: RootPoint,
+  from: Point,
+  toward: Point,
+) {
+  require from != toward,
+    dot(line.value(), from.value()) == 0,
+    dot(line.value(), toward.value()) == 0
+  require p != q,
+    not conic.value().contains(line.value()),
+    conic.has_just_the_crossings(line, [p, q])
+  claim can_be_ordered(p, q, from, toward), conic.has_just_the_crossings(line, [q, p])
+  claim conic.needs_direction(from, toward)
+    == not (are_in_order(p, q, from, toward) or are_in_order(q, p, from, toward))
+
+  (m, l, u, v) = (conic.value(), line.value(), p.value(), q.value())
+  prove [p, q].has(p), [p, q].has(q)
+  is_one_of_two_if_on_conic(conic, line, p, q, from)
+  is_one_of_two_if_on_conic(conic, line, p, q, toward)
+  if from.value().w != 0 and toward.value().w != 0 {
+    root_order.step_is_along_the_line(l, from.value(), toward.value())
+    if u.whole.w == 0 and v.whole.w == 0 { root_order.one_point_is_at_infinity(l, u, v) }
+    if u.whole.w != 0 and v.whole.w != 0 {
+      root_order.one_crossing_is_behind(m, l, u, v, step(from.value(), toward.value()))
+    }
+  }
+}
+
+proof fn is_one_of_two_if_on_conic(
+  conic: Conic,
+  line: Line,
+  p: RootPoint,
+  q: RootPoint,
+  point: Point,
+) {
+  require dot(line.value(), point.value()) == 0, conic.has_just_the_crossings(line, [p, q])
+  claim (conic.value().form(point.value()) == 0)
+    == (p.value() == plain(point.value()) or q.value() == plain(point.value()))
+
+  converted = point.to_root()
+  root_crossings.plain_crossing(conic.value(), line.value(), point.value())
+  prove [p, q].has(converted) == converted.value().crosses(conic.value(), line.value())
+}
