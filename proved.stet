@@ -3,12 +3,14 @@
 
 import big { Integer }
 import ./projective {
-  Conic, Line, Perspective, Point, RootLine, RootPoint, cross_ratio, cross_ratio_of_lines,
-  four_lines, four_points, meet,
+  Conic, Line, NoExactAnswer, Perspective, Point, RootLine, RootPoint, cross_ratio,
+  cross_ratio_of_lines, four_lines, four_points, join, meet,
 }
 import ./algebra/equations { equation_of }
 import ./algebra/matrices { rows_of }
 import ./algebra/ratios
+import ./algebra/root_crossings
+import ./algebra/root_order
 import ./algebra/root_triples { root_vector_of }
 import ./algebra/root_vectors { RootVector }
 import ./algebra/rows
@@ -489,4 +491,35 @@ pub fn maps_keep_root_points_on_conics(map: Perspective, conic: Conic, point: Ro
     new_point.value(),
   )
   new_conic.has_root(new_point) == conic.has_root(point)
+}
+
+// If nothing is at infinity, swapping the two points reverses their crossings.
+pub fn walking_back_reverses_the_order(conic: Conic, a: Point, b: Point) -> Bool {
+  claim succeeds and result
+
+  if a.is_at_infinity() or b.is_at_infinity() { return true }
+  there = conic.root_crossings_in_order(a, b) catch _ { return true }
+  [p, q] = there else return true
+  if p.is_at_infinity() or q.is_at_infinity() { return true }
+
+  (forward, backward) = (join(a, b), join(b, a))
+  proof projective.joins_are_mutual(a, b, forward, backward)
+  back = conic.root_crossings_in_order(b, a) catch _ { return false }
+  prove there.has(p), there.has(q), back.has(p), back.has(q)
+  proof root_order.order_follows_the_walk(p.value(), q.value(), a.value(), b.value())
+  back.size == 2 and back[0] == q and back[1] == p
+}
+
+// A walk from one point of a conic to another passes them in that order, even at infinity.
+pub fn a_chord_gives_its_ends_in_order(conic: Conic, a: Point, b: Point) -> Bool {
+  claim result
+
+  if a == b or not (conic.has(a) and conic.has(b)) { return true }
+  ends = conic.root_crossings_in_order(a, b) catch e { return e is NoExactAnswer(_) }
+  (first, second) = (a.to_root(), b.to_root())
+  proof root_crossings.plain_crossing(conic.value(), join(a, b).value(), a.value())
+  proof root_crossings.plain_crossing(conic.value(), join(a, b).value(), b.value())
+  prove ends.has(first), ends.has(second)
+  proof root_order.no_walk_starts_ahead(a.value(), b.value())
+  ends.size == 2 and ends[0] == first and ends[1] == second
 }

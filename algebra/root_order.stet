@@ -148,3 +148,20 @@ pub proof fn one_point_is_at_infinity(line: Vector, p: RootVector, q: RootVector
   steps_are_parallel(line, p.whole, q.whole)
   vectors.proportional_is_equal(p.whole, q.whole)
 }
+
+pub proof fn order_follows_the_walk(p: RootVector, q: RootVector, a: Vector, b: Vector) {
+  require is_behind(p, q, step(a, b))
+  claim not is_behind(p, q, step(b, a))
+
+  gap = root_step(p, q)
+  prove dot(step(b, a), gap.whole) == -dot(step(a, b), gap.whole)
+  prove dot(step(b, a), gap.root) == -dot(step(a, b), gap.root)
+}
+
+pub proof fn no_walk_starts_ahead(a: Vector, b: Vector) {
+  claim not is_behind(plain(b), plain(a), step(a, b))
+
+  prove dot(step(a, b), step(b, a)) == -dot(step(a, b), step(a, b))
+
+  vectors.positive_square(step(a, b))
+}

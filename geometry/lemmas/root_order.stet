@@ -56,3 +56,13 @@ proof fn is_one_of_two_if_on_conic(
   root_crossings.plain_crossing(conic.value(), line.value(), point.value())
   prove [p, q].has(converted) == converted.value().crosses(conic.value(), line.value())
 }
+
+internal proof fn joins_are_mutual(a: Point, b: Point, l: Line, m: Line) {
+  require a != b, dot(l.value(), a.value()) == 0, dot(l.value(), b.value()) == 0
+  require dot(m.value(), a.value()) == 0, dot(m.value(), b.value()) == 0
+  claim l == m
+
+  vectors.proportional_is_equal(a.value(), b.value())
+  vectors.join_is_unique(a.value(), b.value(), l.value(), m.value())
+  vectors.proportional_is_equal(l.value(), m.value())
+}
