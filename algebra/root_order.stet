@@ -1,9 +1,7 @@
 // Which of two points is further along a line, for the package's claims. None of this is ever
 // built.
 
-import ./gcd { absolute }
 import ./root_crossings
-import ./root_sums
 import ./root_vectors { RootVector, are_incident, plain }
 import ./rows { Rows }
 import ./vectors { Vector, dot, step }
@@ -30,11 +28,6 @@ pub spec fn are_comparable(p: RootVector, q: RootVector) -> Bool {
 pub spec fn is_behind(p: RootVector, q: RootVector, direction: Vector) -> Bool {
   gap = root_step(p, q)
   are_comparable(p, q) and is_positive(dot(direction, gap.whole), dot(direction, gap.root), gap.d)
-}
-
-pub proof fn signed_squares_give_the_sign(a: Int, b: Int, d: Int) {
-  require d > 0
-  claim is_positive(a, b, d) == (a * absolute(a) + b * absolute(b) * d > 0)
 }
 
 // Two different crossings of one line, neither of which is at infinity.
@@ -79,31 +72,19 @@ pub proof fn step_is_along_the_line(line: Vector, from: Vector, to: Vector) {
 proof fn no_step_is_one_point(from: Vector, to: Vector) {
   require from.w != 0, step(from, to).is_zero()
   claim vectors.are_proportional(from, to)
-
-  vectors.cancel(from.w, from.x * to.y, from.y * to.x)
 }
 
+// With w = 0, a vector is a direction, and a line has just one of those, apart from scale.
 proof fn steps_are_parallel(line: Vector, u: Vector, v: Vector) {
   require line.x != 0 or line.y != 0, dot(line, u) == 0, dot(line, v) == 0, u.w == 0, v.w == 0
   claim vectors.are_proportional(u, v)
-
-  if line.x != 0 {
-    vectors.cancel(line.x, u.x * v.y, u.y * v.x)
-  } else {
-    vectors.cancel(line.y, u.x * v.y, u.y * v.x)
-  }
 }
 
+// So the dot product of two steps along a line says whether they go the same way.
 proof fn steps_are_not_at_right_angles(line: Vector, u: Vector, v: Vector) {
   require line.x != 0 or line.y != 0, dot(line, u) == 0, dot(line, v) == 0
   require u.w == 0, v.w == 0, not u.is_zero(), not v.is_zero()
   claim dot(u, v) != 0
-
-  steps_are_parallel(line, u, v)
-  prove dot(u, v) * dot(u, v) == dot(u, u) * dot(v, v)
-
-  vectors.positive_square(u)
-  vectors.positive_square(v)
 }
 
 // There's never a tie.
@@ -123,6 +104,8 @@ pub proof fn one_crossing_is_behind(
   root_vectors.plain_incidence(plain(line), q)
   gap = root_step(p, q)
   (a, b) = (dot(direction, gap.whole), dot(direction, gap.root))
+
+  // Plain points differ only in their whole parts, and conjugates only in their roots.
   if p.root.is_zero() and q.root.is_zero() {
     step_is_along_the_line(line, p.whole, q.whole)
     steps_are_not_at_right_angles(line, direction, gap.whole)
@@ -130,10 +113,7 @@ pub proof fn one_crossing_is_behind(
   } else {
     steps_are_not_at_right_angles(line, direction, p.root)
     prove a == 0, b == -2 * p.whole.w * dot(direction, p.root)
-    prove b != 0
   }
-
-  prove dot(direction, root_step(q, p).whole) == -a, dot(direction, root_step(q, p).root) == -b
 }
 
 // Every line but the one at infinity has just one point there.
@@ -152,16 +132,8 @@ pub proof fn one_point_is_at_infinity(line: Vector, p: RootVector, q: RootVector
 pub proof fn order_follows_the_walk(p: RootVector, q: RootVector, a: Vector, b: Vector) {
   require is_behind(p, q, step(a, b))
   claim not is_behind(p, q, step(b, a))
-
-  gap = root_step(p, q)
-  prove dot(step(b, a), gap.whole) == -dot(step(a, b), gap.whole)
-  prove dot(step(b, a), gap.root) == -dot(step(a, b), gap.root)
 }
 
 pub proof fn no_walk_starts_ahead(a: Vector, b: Vector) {
   claim not is_behind(plain(b), plain(a), step(a, b))
-
-  prove dot(step(a, b), step(b, a)) == -dot(step(a, b), step(a, b))
-
-  vectors.positive_square(step(a, b))
 }

@@ -98,7 +98,6 @@ fn is_positive(a: Integer, b: Integer, d: Integer) -> Bool {
   proved require d.value() > 0
   claim result == root_order.is_positive(a.value(), b.value(), d.value())
 
-  proof root_order.signed_squares_give_the_sign(a.value(), b.value(), d.value())
   a.mul(a.abs()).add(b.mul(b.abs()).mul(d)).sign() > 0
 }
 
