@@ -35,6 +35,10 @@ fn main() {
     Console.print("{x}, {y}")  // 4.166666666666667, 2.7638539919628333
   }
 
+  // Walking down the line x = 1, you pass the circle's top crossing first.
+  ends = circle.root_crossings_in_order(Point.at(1, 10), Point.at(1, 9))
+  Console.print("{ends[0]}, {ends[1]}")  // (1 : sqrt(24) : 1), (1 : -sqrt(24) : 1)
+
   row = [Point.at(0, 0), Point.at(1, 1), Point.at(2, 2), Point.at(3, 3)]
   Console.print("{cross_ratio(row)}")  // 4/3
 
@@ -56,7 +60,7 @@ demo/main.stet draws a tiled floor, a pond and its tangents in perspective. To s
 | `RootPoint`, whose numbers are each a + b√d | `new`, `Point.to_root`, `meet_roots` | `coordinates`, `is_at_infinity`, `to_floats`, `to_ordinary` |
 | `RootLine`, likewise | `new`, `Line.to_root`, `join_roots` | `coefficients`, `has`, `to_ordinary` |
 | `Perspective` | `between` four pairs, `new` from a matrix, `identity` | `map_point`, `map_line`, `map_conic`, `map_root_point`, `map_root_line`, `then`, `inverse`, `rows` |
-| `Conic` | `through` five points, `new` from an equation | `has`, `kind`, `tangent_at`, `tangents_from`, `polar`, `crossings`, `coefficients`, and for roots `has_root`, `root_tangent_at`, `root_tangents_from`, `root_crossings` |
+| `Conic` | `through` five points, `new` from an equation | `has`, `kind`, `tangent_at`, `tangents_from`, `polar`, `crossings`, `coefficients`, and for roots `has_root`, `root_tangent_at`, `root_tangents_from`, `root_crossings`, `root_crossings_in_order` |
 | `Ratio`, which may be infinite | `cross_ratio`, `cross_ratio_of_lines`, `new` | `numerator`, `denominator`, `to_float` |
 
 Each `new` takes Ints, and has a `from_big` beside it that takes `big.Integer`s. For a fraction, use
@@ -67,6 +71,12 @@ A root point or line is made from its three a's, its three b's and the d that th
 in it. `to_ordinary` returns none unless it's proportional to integers. If it is, it prints as the
 ordinary one does, and otherwise it's printed divided by its last number that isn't 0. Cross-ratios,
 four pairs and five points take only ordinary points.
+
+To build on one crossing while its line is dragged, use `root_crossings_in_order(a, b)`. It gives the
+crossings of the line through a and b in the order that one passes them when walking the whole line
+in the direction from a to b, so those behind a count too. A crossing at infinity comes last, unless
+it's a, which comes first. If a or b is at infinity, the line could be walked either way, so two
+crossings are refused unless that point is one of them.
 
 Exact numbers grow, so each map in a long chain costs more than the last. With coordinates the size
 of pixels a call takes up to about 10 µs, and with 1,000 digits up to 60 ms. Ten times the digits
@@ -89,6 +99,7 @@ the point or line that they share.
 | `crossings`, `tangents_from` | `NoExactAnswer` | The answers are irrational, or the line is part of the conic. `tangents_from` also fails as `tangent_at` does at a singular point |
 | `root_tangent_at` | `NoRootTangent` | The point is off the conic, or is singular |
 | `root_crossings` | `NoExactAnswer` | The line is part of the conic |
+| `root_crossings_in_order` | `Degenerate`, `NoExactAnswer`, `NoDirection` | The two points coincide, or their line is part of the conic, or one is at infinity and there are two crossings, neither of which is a given point at infinity |
 | `root_tangents_from` | `NoTangent` | The point is singular |
 
 ## What's proved
@@ -131,6 +142,10 @@ are claims on the functions in geometry/. The proofs assume the claims of Stet's
   if no triple with one root or none would do.
 - `root_crossings` returns every root point that's on both the line and the conic, once, and no
   other. There are two exactly when the line cuts the conic.
+- `root_crossings_in_order` returns those same points for the join of a and b. If nothing is at
+  infinity, the step from the first to the second has a positive dot product with the step from a to
+  b, however close they are, and swapping a and b reverses them. If just one crossing is at
+  infinity, it comes last, unless it's a. If a and b are the two crossings, they come in that order.
 - `root_tangent_at` returns the conic's gradient at the point, which is a line through it.
   `root_tangents_from` returns every such tangent that passes through its point, once, with a point
   of the conic where it's the gradient, and no other line. There are two exactly when the point is
@@ -145,12 +160,14 @@ point* if that side is always positive, or always negative. A point is *outside*
 degenerate if its polar cuts it. A point is *singular* if the left side's gradient is 0 there.
 A sum p + q√d + r√e + s√(de) with irrational √d and √e *is 0* if its first and last terms cancel and
 so do the other two, which two terms do if they have the same square and opposite signs. That's what
-"on" and "proportional" mean for roots.
+"on" and "proportional" mean for roots. A number p + q√d *is positive* if one term is, and the other
+isn't negative or has a smaller square.
 
 ## What's only tested
 - That five points or four pairs that are refused really have no unique answer.
 - That the singular points are the ones that the table describes.
-- That this rule for a sum of roots agrees with real numbers, worked out to 400 binary places.
+- That these rules for roots agree with real numbers, worked out to 400 binary places.
+- That a circle's crossings in order don't jump while b is dragged around an a that's inside it.
 - That the calls with roots give the same figures as the ordinary ones, wherever those answer.
 - That a call with roots takes under two seconds on 1,000 digits.
 - That equal values are one key in a Set, conversion to floats, and printing.
