@@ -5,7 +5,7 @@ have no special cases. Nothing is rounded and nothing overflows, so you can comp
 `==`, and use them as keys. Crossings and tangents that need a square root are exact too.
 
 Add it to a program with `stet add PATH/TO/THIS/FOLDER geometry/projective`. The first time, that
-takes about 25 s on four cores, since Stet proves on your machine that the package can't panic.
+takes about 30 s on four cores, since Stet proves on your machine that the package can't panic.
 
 ```stet
 import geometry/projective { Conic, Perspective, Point, cross_ratio, join, meet }
@@ -72,11 +72,11 @@ in it. `to_ordinary` returns none unless it's proportional to integers. If it is
 ordinary one does, and otherwise it's printed divided by its last number that isn't 0. Cross-ratios,
 four pairs and five points take only ordinary points.
 
-To build on one crossing while its line is dragged, use `root_crossings_in_order(a, b)`. It gives the
-crossings of the line through a and b in the order that one passes them when walking the whole line
-in the direction from a to b, so those behind a count too. A crossing at infinity comes last, unless
-it's a, which comes first. If a or b is at infinity, the line could be walked either way, so two
-crossings are refused unless that point is one of them.
+To build on one crossing while its line is dragged, use `root_crossings_in_order(a, b)`. It gives
+the crossings of the line through a and b in the order that one passes them when walking the whole
+line in the direction from a to b, so those behind a count too. A crossing at infinity comes last,
+unless it's a, which comes first. If a or b is at infinity, the line could be walked either way, so
+two crossings are refused unless that point is one of them.
 
 Exact numbers grow, so each map in a long chain costs more than the last. With coordinates the size
 of pixels a call takes up to about 10 µs, and with 1,000 digits up to 60 ms. Ten times the digits
