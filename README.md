@@ -78,6 +78,10 @@ line in the direction from a to b, so those behind a count too. A crossing at in
 unless it's a, which comes first. If a or b is at infinity, the line could be walked either way, so
 two crossings are refused unless that point is one of them.
 
+Two crossings can still trade places in a drag, when one of them goes to infinity. That happens as
+the line turns past the direction of a hyperbola's asymptote, and can happen while it's exactly
+parallel to a parabola's axis.
+
 Exact numbers grow, so each map in a long chain costs more than the last. With coordinates the size
 of pixels a call takes up to about 10 µs, and with 1,000 digits up to 60 ms. Ten times the digits
 take up to a hundred times as long, so limit the size of numbers that come from outside.
@@ -106,68 +110,81 @@ the point or line that they share.
 These hold for numbers of any size. proved.stet has the laws that take several calls, and the rest
 are claims on the functions in geometry/. The proofs assume the claims of Stet's `big` and std.
 
+**Every call**
 - No call panics or runs forever, though one can run out of memory.
-- Two triples give equal points, or equal lines, exactly when they're proportional. So do two
-  matrices for maps, and two equations for conics. Every value is in lowest terms, whichever call
-  made it.
-- A map multiplies points by the matrix that it was given, and a conic has just the points that
-  solve its equation. `rows` and `coefficients` return lowest terms that make the same map or conic
-  again.
-- A join has both its points, and a meet is on both its lines.
-- A point is on a line or a conic after both are mapped exactly when it was before.
-- A map from four pairs sends each point to its partner, and no other map does.
-- On points, lines and conics, a composed map does what its parts do in turn, and the identity
-  moves nothing. A map and then its inverse equal the identity, so an inverse undoes its map.
-  Composing is associative.
-- The conic through five points has all five, and no other conic does.
-- `kind` is `degenerate` exactly when the conic's determinant is 0. Otherwise it's a hyperbola if
-  the line at infinity cuts the conic, a parabola if it touches it, `empty` if the conic has no real
-  point, and an ellipse if it has some but that line misses it.
-- `crossings` returns every point that's on both the line and the conic, once, and no other. It says
-  `irrational` exactly when the line cuts the conic but no triple of integers is on both.
-- `tangent_at` returns a line through the point, which has no other point of the conic unless that's
-  degenerate. `tangents_from` returns every such tangent that passes through its point, once, and no
-  other line. It says `irrational` exactly when the point is outside the conic but no tangent
-  through it touches at a triple of integers.
-- A degenerate conic's tangents are its own lines. A tangent or a polar is still one after a map.
-- A cross-ratio is (AC × BD) / (BC × AD). Four points or lines and their images under a map get the
-  same one, or else both are refused. So do four lines through a point, and the points where they
-  cross any line that misses it.
-- Two root triples give equal points, or equal lines, exactly when they're proportional, whatever d
-  each was given. The numbers that one gives back make it again. It converts back exactly when it's
-  proportional to integers, and an ordinary one converts there and back unchanged.
-- A map multiplies a root point by its matrix. A root point is on a root line or a conic after both
-  are mapped exactly when it was before.
-- `join_roots` has both its points, and `meet_roots` is on both its lines. They say `TwoRoots` only
-  if no triple with one root or none would do.
-- `root_crossings` returns every root point that's on both the line and the conic, once, and no
-  other. There are two exactly when the line cuts the conic.
-- `root_crossings_in_order` returns those same points for the join of a and b. If nothing is at
-  infinity, the step from the first to the second has a positive dot product with the step from a to
-  b, however close they are, and swapping a and b reverses them. If just one crossing is at
-  infinity, it comes last, unless it's a. If a and b are the two crossings, they come in that order.
-- `root_tangent_at` returns the conic's gradient at the point, which is a line through it.
-  `root_tangents_from` returns every such tangent that passes through its point, once, with a point
-  of the conic where it's the gradient, and no other line. There are two exactly when the point is
-  outside the conic.
-- Each call is refused exactly when the table says. The points or lines that a refusal names really
-  do coincide, line up or make a triangle, as it says. Of several faults, it reports one in the
-  sources before one in the targets. Within one list, it reports inputs that coincide first.
+- A call is refused exactly when the table above says. The points or lines that a refusal names
+  really do have the fault that it reports.
+- Of several faults, one in the sources is reported before one in the targets. Within one list,
+  coinciding is reported before any other fault.
 
-The proofs use integers alone, so they speak of real points by signs. A line *cuts* a conic if the
-equation's left side is positive at one of its points and negative at another. A conic has *no real
-point* if that side is always positive, or always negative. A point is *outside* a conic that isn't
-degenerate if its polar cuts it. A point is *singular* if the left side's gradient is 0 there.
-A sum p + q√d + r√e + s√(de) with irrational √d and √e *is 0* if its first and last terms cancel and
-so do the other two, which two terms do if they have the same square and opposite signs. That's what
-"on" and "proportional" mean for roots. A number p + q√d *is positive* if one term is, and the other
-isn't negative or has a smaller square.
+**Equality**
+- Two points, lines, maps or conics are equal exactly when the numbers that made them are
+  proportional. So are two root points or root lines, whatever d each was given.
+- Every value is kept in lowest terms. The numbers that it gives back make the same value again.
+- `to_ordinary` answers exactly when a root point or line is proportional to integers, and it undoes
+  `to_root`.
+
+**Joins and meets**
+- A join passes through both its points, and a meet is on both its lines, with or without roots.
+- They fail with `TwoRoots` only if the answer can't be written with one root or none.
+
+**Maps and cross-ratios**
+- A map multiplies points and root points by the matrix that it was given.
+- A point on a line or a conic stays on it when both are mapped, and a point off it stays off. The
+  same goes for root points and root lines.
+- A map from four pairs sends each point to its partner, and no other map does.
+- On ordinary points, lines and conics, `f.then(g)` does f and then g, an inverse undoes its map,
+  and the identity moves nothing. `f.then(g).then(h)` equals `f.then(g.then(h))`.
+- The cross-ratio of A, B, C and D is (AC × BD) / (BC × AD), in signed distances. Mapping four
+  points or lines changes neither their cross-ratio nor whether they have one.
+- Four lines through a point have the same cross-ratio as the points where they cross a fifth line
+  that misses that point, or else both are refused.
+
+**Conics and crossings**
+- A conic has just the points that solve its equation.
+- The conic through five points has all five, and no other conic does.
+- `kind` is `degenerate` exactly when the conic's determinant is 0. Otherwise it's `empty` if the
+  conic has no real point. Any other is a hyperbola if the line at infinity cuts it, a parabola if
+  that line touches it, and an ellipse if that line misses it.
+- `crossings` and `root_crossings` return every point that's on both the line and the conic, once,
+  and no other. There are two exactly when the line cuts the conic. `crossings` fails with
+  `irrational` exactly when there are two, and integers can't write them.
+- `root_crossings_in_order(a, b)` returns those same points for the line through a and b.
+  - If nothing is at infinity, the second lies from the first in the direction that b lies from a,
+    however close they are. Swapping a and b then reverses them.
+  - If just one crossing is at infinity, it comes last, unless it's a.
+  - If a and b are the two crossings, they come in that order.
+
+**Tangents**
+- `tangent_at` and `root_tangent_at` return the tangent at the point, and it passes through it.
+- `tangents_from` and `root_tangents_from` return every tangent through the point, once, and no
+  other line. There are two exactly when the point is outside the conic. `tangents_from` fails with
+  `irrational` exactly when there are two, and integers can't write where they touch.
+- Each tangent from `root_tangents_from` touches the conic where it says.
+- The tangent at an ordinary point has no other point of the conic, unless the conic is degenerate.
+  Then the whole tangent is part of the conic.
+- An ordinary point's tangent or polar is still its tangent or polar after a map.
+
+### What those words mean
+The proofs use integers alone, so they rest on these definitions. A conic's *value* at a point is
+the left side of its equation there.
+- A line *cuts* a conic if the value is positive at one of its points and negative at another.
+- A conic has *no real point* if the value is always positive, or always negative.
+- A point's *polar* is the line whose three numbers are the value's gradient there. At a point of
+  the conic, that's the *tangent*. If all three are 0, the point is *singular*.
+- A point is *outside* a conic if the conic isn't degenerate, and the point's polar cuts it.
+- Two terms with roots *cancel* if they have the same square and opposite signs. With irrational √d
+  and √e, the sum p + q√d + r√e + s√(de) *is 0* if its outer two terms cancel and so do its inner
+  two. That decides "on" and "proportional" for roots.
+- A number p + q√d *is positive* if one term is, and the other isn't negative or has a smaller
+  square. That decides the order of crossings.
 
 ## What's only tested
 - That five points or four pairs that are refused really have no unique answer.
 - That the singular points are the ones that the table describes.
-- That these rules for roots agree with real numbers, worked out to 400 binary places.
+- That the definitions for roots agree with real numbers, worked out to 400 binary places.
 - That a circle's crossings in order don't jump while b is dragged around an a that's inside it.
 - That the calls with roots give the same figures as the ordinary ones, wherever those answer.
 - That a call with roots takes under two seconds on 1,000 digits.
-- That equal values are one key in a Set, conversion to floats, and printing.
+- That equal values are one key in a Set.
+- Conversion to floats, and printing, which includes the words of a refusal.
