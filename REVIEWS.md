@@ -45,3 +45,48 @@ All calls came from a separate program, which got the package by `stet add`.
 No slip was found that would break one of README.md's proved rules and leave the claims true. Two
 rules are only claimed for ordinary points, and it now says so: that a degenerate conic's tangent
 lies along it, and that maps keep tangents. It also warns of the two jumps above.
+
+## 2027-01-08, at eb05882
+No bug found. This review looked where the one above didn't.
+
+### For the owner to decide
+README.md warns that crossings can trade places when one goes to infinity. In cases 1 to 3 they do
+so though neither goes there. Each is the order that the ticket asks for.
+
+1. **Is walking order enough when A is on the conic?** Take x² + y² = 25 and A = (0, 5), and drag B
+   past the tangent. The crossing that isn't A is first for B = (100, 6), and second for
+   B = (100, 4). So a tool that builds on the first has the chord's far end for half a turn, and A
+   itself for the other half.
+2. **Is it enough for a pair of lines?** Take xy = 0 and A = (10, 10), and drag the line across the
+   origin. The first crossing is on y = 0 for B = (110, 109), and on x = 0 for B = (110, 111). A
+   pair also jumps as a hyperbola does, though README.md doesn't name it: the first crossing is
+   (0, 10.1) for B = (110, 9), and (-990, 0) for B = (110, 11).
+3. **Should README.md say that a map can reverse the order?** Take the same circle, A = (0, 0), and
+   the map with the rows [10, 0, 0], [0, 10, 0] and [-1, 0, 10]. Map the circle and both points, and
+   ask in the picture. The first crossing is (-10/3, 0) for B = (9, 0), but (10, 0) for B = (11, 0),
+   which is behind the camera. Asking first, and then mapping the answers, gives (-10/3, 0) for both.
+4. **Should README.md say that its times are for native code?** It gives about 10 µs on pixels, and
+   up to 60 ms on 1,000 digits. These are typical times from a caller released as JavaScript or
+   Wasm, and include making the inputs. No call timed on 1,000 digits took over two seconds.
+
+   | Call | JavaScript, pixels | JavaScript, 1,000 digits | Wasm, 1,000 digits |
+   |-|-|-|-|
+   | `root_crossings_in_order` | 0.2 ms, or about 1 ms with the floats | 240 ms | 14 ms |
+   | `root_tangents_from` | 0.2 ms | 660 ms | 37 ms |
+   | `Perspective.between` | 0.2 ms | 1,100 ms | 58 ms |
+
+### What was tried
+All calls came from separate programs, which got the package by `stet add`.
+- 2,538 constructions of up to 150 steps, in which calls build on earlier answers. Their 380,332
+  answers and refusals were compared with a new exact model in Python, by their text, a point's
+  floats bit for bit, and which earlier value each equals. None differed.
+- All of those as native code, as JavaScript and as Wasm.
+- The numbers for those were tiny, or beside powers of two such as 2^32, 2^53 and 2^61, or long runs
+  of ones and zeros of up to 4,160 bits, which strain carries, division and square roots.
+- A walk of 200 chords of one circle, each tangent to another, and then back. Its numbers grew to
+  about 30,000 digits, and it ended exactly where it began, in 38 s.
+- Memory, which was the same after 2,000,000 rounds of answers and refusals as after 10,000.
+- Conics and tangents as a caller's constants, 16 tasks using one conic, and a refusal that reaches
+  `main`. Each did what it should, and `stet release` passes.
+- Two things that the compiler refuses, so they do no harm: putting a `Point` in a JSON record, and
+  printing a `RootTangent` whole. A caller has to use their parts.
