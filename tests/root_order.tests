@@ -68,12 +68,45 @@ test "a walk along the conic is refused, and so are two points that coincide" {
     == "points 0 and 1 coincide at (1 : 2 : 1)"
 }
 
-test "a crossing at infinity comes last, unless the walk is from there" {
-  (parabola, up) = (Conic.new([1, 0, 0, 0, -1, 0]), Point.new(0, 1, 0))
-  expect walked(parabola, Point.at(2, 0), Point.at(2, 1)) == ["(2 : 4 : 1)", "(0 : 1 : 0)"]
-  expect walked(parabola, Point.at(2, 1), Point.at(2, 0)) == ["(2 : 4 : 1)", "(0 : 1 : 0)"]
-  expect walked(parabola, Point.at(2, 0), up) == ["(2 : 4 : 1)", "(0 : 1 : 0)"]
-  expect walked(parabola, up, Point.at(2, 0)) == ["(0 : 1 : 0)", "(2 : 4 : 1)"]
+// The parabola y = x².
+fn bowl() -> Conic { Conic.new([1, 0, 0, 0, -1, 0]) }
+
+test "a parabola's crossing at infinity is at the end toward which it opens" {
+  expect walked(bowl(), Point.at(0, 1), Point.at(0, -99)) == ["(0 : 1 : 0)", "(0 : 0 : 1)"]
+  expect walked(bowl(), Point.at(0, 1), Point.at(0, 101)) == ["(0 : 0 : 1)", "(0 : 1 : 0)"]
+  expect walked(bowl(), Point.at(2, 0), Point.at(2, 1)) == ["(2 : 4 : 1)", "(0 : 1 : 0)"]
+  expect walked(bowl(), Point.at(2, 1), Point.at(2, 0)) == ["(0 : 1 : 0)", "(2 : 4 : 1)"]
+}
+
+test "a parabola may open downward, sideways or at a slant" {
+  down = Conic.new([1, 0, 0, 0, 1, -4])  // y = 4 - x²
+  expect walked(down, Point.at(1, 0), Point.at(1, 1)) == ["(0 : 1 : 0)", "(1 : 3 : 1)"]
+  expect walked(down, Point.at(1, 1), Point.at(1, 0)) == ["(1 : 3 : 1)", "(0 : 1 : 0)"]
+
+  left = Conic.new([0, 0, 1, 1, 0, 0])  // x = -y²
+  expect walked(left, Point.at(0, 2), Point.at(1, 2)) == ["(1 : 0 : 0)", "(-4 : 2 : 1)"]
+
+  up_right = Conic.new([1, -2, 1, -1, -1, 0])  // (x - y)² = x + y
+  expect walked(up_right, Point.at(3, 1), Point.at(2, 0)) == ["(1 : 1 : 0)", "(3 : 1 : 1)"]
+
+  down_right = Conic.new([1, 2, 1, -1, 1, 0])  // (x + y)² = x - y
+  (a, b) = (Point.new(1, 1, 2), Point.new(3, -1, 2))
+  expect walked(down_right, a, b) == ["(1 : 0 : 1)", "(-1 : 1 : 0)"]
+  expect walked(down_right, b, a) == ["(-1 : 1 : 0)", "(1 : 0 : 1)"]
+}
+
+test "a walk from a crossing at infinity starts there, and a walk toward it ends there" {
+  up = Point.new(0, 1, 0)
+  expect walked(bowl(), Point.at(2, 0), up) == ["(2 : 4 : 1)", "(0 : 1 : 0)"]
+  expect walked(bowl(), up, Point.at(2, 0)) == ["(0 : 1 : 0)", "(2 : 4 : 1)"]
+}
+
+test "any other conic's crossing at infinity comes last, whichever way one walks" {
+  hyperbola = Conic.new([1, 0, -1, 0, 0, -1])
+  expect walked(hyperbola, Point.at(2, 0), Point.at(102, 100)) == ["(5 : -3 : 4)", "(1 : 1 : 0)"]
+  expect walked(hyperbola, Point.at(102, 100), Point.at(2, 0)) == ["(5 : -3 : 4)", "(1 : 1 : 0)"]
+  expect walked(axes(), Point.at(10, 10), Point.at(110, 10)) == ["(0 : 10 : 1)", "(1 : 0 : 0)"]
+  expect walked(axes(), Point.at(110, 10), Point.at(10, 10)) == ["(0 : 10 : 1)", "(1 : 0 : 0)"]
 }
 
 test "a point at infinity is refused only if the order needs a direction" {
