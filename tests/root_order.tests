@@ -1,5 +1,5 @@
 import big { Integer }
-import projective { Conic, NoDirection, Point, RootPoint, join }
+import projective { Conic, NoDirection, Perspective, Point, RootPoint, join }
 import ./helpers { Near, Small, circle, conic, map_array, point, refusal }
 import ./root_helpers { is_nothing, reals }
 
@@ -163,6 +163,15 @@ fn heading(from: RootPoint, to: RootPoint) -> List<Int> {
   })
 }
 
+// A point of the walk that's further back than any finite crossing that such small numbers can
+// give.
+fn far_behind(from: Point, toward: Point) -> Point {
+  (a, b) = (from.coordinates(), toward.coordinates())
+  Point.from_big(map_array([0, 1, 2], i => {
+    a[i].mul(b[2]).mul_int(1_000_001).sub(b[i].mul(a[2]).mul_int(1_000_000))
+  }))
+}
+
 test "in real numbers, the second crossing lies from the first as B does from A" (
   k: [Small; 6],
   a: Near,
@@ -189,8 +198,37 @@ test "in real numbers, the second crossing lies from the first as B does from A"
   } else if toward.is_at_infinity() {
     expect second == toward.to_root()
   } else if found.any(end => end.is_at_infinity()) {
-    expect not first.is_at_infinity()
+    starts_inside =
+      given.kind() == :parabola and given.root_tangents_from(far_behind(from, toward)).is_empty()
+    expect first.is_at_infinity() == starts_inside
   } else {
     expect heading(first, second) == heading(from.to_root(), toward.to_root())
+  }
+}
+
+// A map that leaves the line at infinity where it is. These make every parabola out of y = x², and
+// keep the order of the points on a line. A singular one stands for the identity.
+fn affine(rows: [[Small; 3]; 2], w: Int) -> Perspective {
+  [x, y] = map_array(rows, row => map_array(row, n => Int(n)))
+  Perspective.new([x, y, [0, 0, w]]) catch _ { Perspective.identity() }
+}
+
+test "a parabola's near crossing keeps its place as the line turns through the axis" (
+  rows: [[Small; 3]; 2],
+  x: Small,
+  y: Small,
+) {
+  (map, rise) = (affine(rows, each(1, -3)), each(1_000_000, -1_000_000))
+  (parabola, from) = (map.map_conic(bowl()), map.map_point(Point.at(x, y)))
+  (near_x, near_y) = map.map_point(Point.at(x, x * x)).to_floats() else panic("it's finite")
+  for turn in [-1, 0, 1] {
+    toward = map.map_point(Point.at(x + turn, y + rise))
+    ends = parabola.root_crossings_in_order(from, toward)
+    expect ends.size == 2
+    expect parabola.root_crossings_in_order(toward, from) == ends.reversed()
+
+    (near, far) = if rise > 0 { (ends[0], ends[1]) } else { (ends[1], ends[0]) }
+    expect far.is_at_infinity() == (turn == 0)
+    expect near.to_floats() is some((at_x, at_y)) and (at_x - near_x).hypot(at_y - near_y) < 0.001
   }
 }
