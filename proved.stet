@@ -8,6 +8,7 @@ import ./projective {
 }
 import ./algebra/equations { equation_of }
 import ./algebra/matrices { rows_of }
+import ./algebra/parabolas { enters_at, leaves_at }
 import ./algebra/ratios
 import ./algebra/root_crossings
 import ./algebra/root_order
@@ -15,7 +16,7 @@ import ./algebra/root_triples { root_vector_of }
 import ./algebra/root_vectors { RootVector }
 import ./algebra/rows
 import ./algebra/triples { vector_of }
-import ./algebra/vectors { are_proportional }
+import ./algebra/vectors { are_proportional, step }
 
 pub fn points_are_equal(a: [Integer; 3], b: [Integer; 3]) -> Bool {
   claim if succeeds { result == are_proportional(vector_of(a), vector_of(b)) }
@@ -493,21 +494,54 @@ pub fn maps_keep_root_points_on_conics(map: Perspective, conic: Conic, point: Ro
   new_conic.has_root(new_point) == conic.has_root(point)
 }
 
-// If nothing is at infinity, swapping the two points reverses their crossings.
+// Swapping two points that aren't at infinity reverses their crossings. On a parabola, that's so
+// even if a crossing is at infinity.
 pub fn walking_back_reverses_the_order(conic: Conic, a: Point, b: Point) -> Bool {
   claim succeeds and result
 
   if a.is_at_infinity() or b.is_at_infinity() { return true }
   there = conic.root_crossings_in_order(a, b) catch _ { return true }
   [p, q] = there else return true
-  if p.is_at_infinity() or q.is_at_infinity() { return true }
+  if conic.kind() != :parabola and (p.is_at_infinity() or q.is_at_infinity()) { return true }
 
   (forward, backward) = (join(a, b), join(b, a))
   proof projective.joins_are_mutual(a, b, forward, backward)
   back = conic.root_crossings_in_order(b, a) catch _ { return false }
   prove there.has(p), there.has(q), back.has(p), back.has(q)
-  proof root_order.order_follows_the_walk(p.value(), q.value(), a.value(), b.value())
+  proof if p.value().whole.w != 0 and q.value().whole.w != 0 {
+    root_order.order_follows_the_walk(p.value(), q.value(), a.value(), b.value())
+  }
+
+  spec direction = step(a.value(), b.value())
+  prove step(b.value(), a.value()) == direction.times(-1),
+    direction.times(-1).times(-1) == direction
+  proof parabolas.no_walk_enters_where_it_leaves(conic.value(), p.value(), direction)
+  proof parabolas.no_walk_enters_where_it_leaves(conic.value(), q.value(), direction)
   back.size == 2 and back[0] == q and back[1] == p
+}
+
+// A walk goes into a parabola at the first crossing and comes out at the second, apart from one
+// that's at infinity. This holds for every line, so one that's parallel to the axis is no special
+// case, and its near crossing has the same place as on the lines beside it.
+pub fn a_parabola_is_entered_and_then_left(conic: Conic, a: Point, b: Point) -> List<RootPoint> {
+  spec direction = step(a.value(), b.value())
+
+  proved require conic.kind() == :parabola, not a.is_at_infinity(), not b.is_at_infinity(), a != b
+  claim if succeeds and result is [p, q] {
+    (p.is_at_infinity() or enters_at(conic.value(), p.value(), direction))
+      and (q.is_at_infinity() or leaves_at(conic.value(), q.value(), direction))
+  }
+
+  line = join(a, b)
+  ends = conic.root_crossings_in_order(a, b)
+  [p, q] = ends else return ends
+  prove ends.has(p), ends.has(q)
+  proof root_order.step_is_along_the_line(line.value(), a.value(), b.value())
+  proof if p.value().whole.w != 0 and q.value().whole.w != 0 {
+    parabolas.walk_along_a_chord(conic.value(), line.value(), p.value(), q.value(), direction)
+  }
+
+  ends
 }
 
 // A walk from one point of a conic to another passes them in that order, even at infinity.

@@ -44,7 +44,12 @@ pub spec fn are_two_crossings(conic: Rows, line: Vector, p: RootVector, q: RootV
     and q.whole.w != 0
 }
 
-proof fn crossings_are_plain_or_conjugate(conic: Rows, line: Vector, p: RootVector, q: RootVector) {
+pub proof fn crossings_are_plain_or_conjugate(
+  conic: Rows,
+  line: Vector,
+  p: RootVector,
+  q: RootVector,
+) {
   require are_two_crossings(conic, line, p, q)
   claim (p.root.is_zero() and q.root.is_zero()) or q == p.conjugate()
   claim are_comparable(p, q)
@@ -75,7 +80,7 @@ proof fn no_step_is_one_point(from: Vector, to: Vector) {
 }
 
 // With w = 0, a vector is a direction, and a line has just one of those, apart from scale.
-proof fn steps_are_parallel(line: Vector, u: Vector, v: Vector) {
+pub proof fn steps_are_parallel(line: Vector, u: Vector, v: Vector) {
   require line.x != 0 or line.y != 0, dot(line, u) == 0, dot(line, v) == 0, u.w == 0, v.w == 0
   claim vectors.are_proportional(u, v)
 }

@@ -136,6 +136,7 @@ pub fn Conic.has(self, point: Point) -> Bool {
 
 pub fn Conic.kind(self) -> ConicKind {
   claim (result == :degenerate) == (@value().determinant() == 0)
+  claim (result == :parabola) == is_parabola(@value())
 
   // No conic fits two of these, so they settle the answer.
   claim match result {

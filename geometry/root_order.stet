@@ -4,7 +4,8 @@ part of projective
 
 // Returns the crossings of the line through two points, in the order that one passes them when
 // walking the whole line in the direction from the first to the second. So those behind `from`
-// count too. A crossing at infinity comes last, unless it's `from`.
+// count too. If neither point is at infinity, a parabola's crossing there is at the end toward
+// which it opens. Any other crossing at infinity comes last, unless it's `from`.
 pub fn Conic.root_crossings_in_order(self, from: Point, toward: Point) -> List<RootPoint>
     fails Degenerate | NoExactAnswer | NoDirection {
   claim (fails Degenerate) == (from == toward)
@@ -23,29 +24,33 @@ pub fn Conic.root_crossings_in_order(self, from: Point, toward: Point) -> List<R
     result.size < 2
       or (result.size == 2
         and result[0] != result[1]
-        and are_in_order(result[0], result[1], from, toward))
+        and @are_in_order(result[0], result[1], from, toward))
   }
 
   line = join(from, toward)
   crossings = @root_crossings(line)
   [p, q] = crossings else return crossings
   proof crossings_have_an_order(self, line, p, q, from, toward)
-  if comes_first(p, q, from, toward) { [p, q] } else { [q, p] }
+  if @comes_first(p, q, from, toward) { [p, q] } else { [q, p] }
 }
 
 // The walk passes `first` before `second`.
-internal spec fn are_in_order(
+internal spec fn Conic.are_in_order(
+  self,
   first: RootPoint,
   second: RootPoint,
   from: Point,
   toward: Point,
 ) -> Bool {
+  (conic, direction) = (@value(), step(from.value(), toward.value()))
   if from.value().w == 0 or toward.value().w == 0 {
     from.is_infinite_and(first) or toward.is_infinite_and(second)
+  } else if first.value().whole.w == 0 {
+    is_parabola(conic) and leaves_at(conic, second.value(), direction)
+  } else if second.value().whole.w == 0 {
+    not is_parabola(conic) or enters_at(conic, first.value(), direction)
   } else {
-    first.value().whole.w != 0
-      and (second.value().whole.w == 0
-        or is_behind(first.value(), second.value(), step(from.value(), toward.value())))
+    is_behind(first.value(), second.value(), direction)
   }
 }
 
@@ -67,12 +72,13 @@ spec fn NoDirection.is_true_of(self, from: Point, toward: Point) -> Bool {
 }
 
 // Returns true if the walk passes the crossing p before the crossing q.
-fn comes_first(p: RootPoint, q: RootPoint, from: Point, toward: Point) -> Bool fails NoDirection {
-  proved require can_be_ordered(p, q, from, toward)
-  claim fails == not (are_in_order(p, q, from, toward) or are_in_order(q, p, from, toward))
+fn Conic.comes_first(self, p: RootPoint, q: RootPoint, from: Point, toward: Point) -> Bool
+    fails NoDirection {
+  proved require can_be_ordered(self, p, q, from, toward)
+  claim fails == not (@are_in_order(p, q, from, toward) or @are_in_order(q, p, from, toward))
   claim if fails cause { cause.is_true_of(from, toward) }
   claim if succeeds {
-    if result { are_in_order(p, q, from, toward) } else { are_in_order(q, p, from, toward) }
+    if result { @are_in_order(p, q, from, toward) } else { @are_in_order(q, p, from, toward) }
   }
 
   // Whichever way it goes, a walk from infinity starts there, and a walk toward it ends there.

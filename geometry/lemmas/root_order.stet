@@ -3,11 +3,28 @@
 part of projective
 
 // Unless `from` or `toward` is at infinity, the walk passes one of p and q before the other.
-spec fn can_be_ordered(p: RootPoint, q: RootPoint, from: Point, toward: Point) -> Bool {
+spec fn can_be_ordered(
+  conic: Conic,
+  p: RootPoint,
+  q: RootPoint,
+  from: Point,
+  toward: Point,
+) -> Bool {
   (u, v, direction) = (p.value(), q.value(), step(from.value(), toward.value()))
   if from.value().w == 0 or toward.value().w == 0 { return true }
-  if u.whole.w == 0 or v.whole.w == 0 { return u.whole.w != v.whole.w }
+  if u.whole.w == 0 {
+    return v.whole.w != 0 and follows_the_opening(conic.value(), v, direction)
+  }
+
+  if v.whole.w == 0 { return follows_the_opening(conic.value(), u, direction) }
   are_comparable(u, v) and is_behind(u, v, direction) != is_behind(v, u, direction)
+}
+
+// On a parabola, a walk against the way that it opens comes out here, and any other goes in.
+spec fn follows_the_opening(conic: Rows, near: RootVector, direction: Vector) -> Bool {
+  if not is_parabola(conic) { return true }
+  leaves_at(conic, near, direction) == (dot(center(conic), direction) < 0)
+    and enters_at(conic, near, direction) != leaves_at(conic, near, direction)
 }
 
 proof fn crossings_have_an_order(
@@ -24,9 +41,9 @@ proof fn crossings_have_an_order(
   require p != q,
     not conic.value().contains(line.value()),
     conic.has_just_the_crossings(line, [p, q])
-  claim can_be_ordered(p, q, from, toward), conic.has_just_the_crossings(line, [q, p])
+  claim can_be_ordered(conic, p, q, from, toward), conic.has_just_the_crossings(line, [q, p])
   claim conic.needs_direction(from, toward)
-    == not (are_in_order(p, q, from, toward) or are_in_order(q, p, from, toward))
+    == not (conic.are_in_order(p, q, from, toward) or conic.are_in_order(q, p, from, toward))
 
   (m, l, u, v) = (conic.value(), line.value(), p.value(), q.value())
   prove [p, q].has(p), [p, q].has(q)
@@ -34,9 +51,14 @@ proof fn crossings_have_an_order(
   is_one_of_two_if_on_conic(conic, line, p, q, toward)
   if from.value().w != 0 and toward.value().w != 0 {
     root_order.step_is_along_the_line(l, from.value(), toward.value())
-    if u.whole.w == 0 and v.whole.w == 0 { root_order.one_point_is_at_infinity(l, u, v) }
-    if u.whole.w != 0 and v.whole.w != 0 {
-      root_order.one_crossing_is_behind(m, l, u, v, step(from.value(), toward.value()))
+    direction = step(from.value(), toward.value())
+    if u.whole.w == 0 and v.whole.w == 0 {
+      root_order.one_point_is_at_infinity(l, u, v)
+    } else if u.whole.w != 0 and v.whole.w != 0 {
+      root_order.one_crossing_is_behind(m, l, u, v, direction)
+    } else if is_parabola(m) {
+      (near, far) = if u.whole.w == 0 { (v, u) } else { (u, v) }
+      parabolas.walk_along_the_axis(m, l, near, far, direction)
     }
   }
 }
