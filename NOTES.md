@@ -1,14 +1,7 @@
 # Notes
 
 ## Open questions
-The ticket for `root_crossings_in_order` doesn't mention infinity. Are these the answers you want?
-- Which way is "from A toward B" if one of them is at infinity? (1 : 0 : 0) and (-1 : 0 : 0) are one
-  point, so it lies both ways, and any choice would make the crossings jump as it's dragged. SPEC.md
-  refuses input with no unique answer, so this is refused, but only if the order depends on the way:
-  that is, if there are two crossings, and neither is an A or a B that's at infinity.
-- Where does a crossing at infinity come, as on a parabola's axis? It's at both ends of the walk. It
-  comes last, unless it's A, which comes first. So swapping an A and a B that aren't at infinity
-  doesn't move it.
+None.
 
 ## Rules that must always hold
 1. Proportional triples are equal values, and no others are. The same goes for maps' matrices,
@@ -31,6 +24,10 @@ The ticket for `root_crossings_in_order` doesn't mention infinity. Are these the
 10. No input makes a call panic or run forever.
 11. The crossings from A toward B are those of the line AB, in the order that one passes them when
     walking the whole line that way. The order is exact, however close they are.
+12. On a parabola, with neither A nor B at infinity, swapping A and B reverses the crossings, even if
+    one of those is at infinity.
+13. With neither A nor B at infinity, a line parallel to a parabola's axis has its near crossing in
+    the same place in the order as it has when turned very slightly either way.
 
 ## Other rules
 - Points, lines and maps are stored and printed in lowest terms, with the last number that isn't 0

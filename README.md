@@ -74,13 +74,15 @@ four pairs and five points take only ordinary points.
 
 To build on one crossing while its line is dragged, use `root_crossings_in_order(a, b)`. It gives
 the crossings of the line through a and b in the order that one passes them when walking the whole
-line in the direction from a to b, so those behind a count too. A crossing at infinity comes last,
-unless it's a, which comes first. If a or b is at infinity, the line could be walked either way, so
-two crossings are refused unless that point is one of them.
+line in the direction from a to b, so those behind a count too.
+
+If neither a nor b is at infinity, a parabola's crossing at infinity is at the end toward which it
+opens. So it comes last if you walk that way, and first if you walk the other. Any other crossing at
+infinity comes last, unless it's a, which comes first. If a or b is at infinity, the line could be
+walked either way, so two crossings are refused unless that point is one of them.
 
 Two crossings can still trade places in a drag, when one of them goes to infinity. That happens as
-the line turns past the direction of a hyperbola's asymptote, and can happen while it's exactly
-parallel to a parabola's axis.
+the line turns past the direction of a hyperbola's asymptote.
 
 Exact numbers grow, so each map in a long chain costs more than the last. With coordinates the size
 of pixels a call takes up to about 10 µs, and with 1,000 digits up to 60 ms. Ten times the digits
@@ -152,7 +154,10 @@ are claims on the functions in geometry/. The proofs assume the claims of Stet's
 - `root_crossings_in_order(a, b)` returns those same points for the line through a and b.
   - If nothing is at infinity, the second lies from the first in the direction that b lies from a,
     however close they are. Swapping a and b then reverses them.
-  - If just one crossing is at infinity, it comes last, unless it's a.
+  - On a parabola, with neither a nor b at infinity, the walk goes in at the first crossing and
+    comes out at the second, apart from one that's at infinity. Swapping a and b reverses them, even
+    if one is there.
+  - Otherwise, if just one crossing is at infinity, it comes last, unless it's a.
   - If a and b are the two crossings, they come in that order.
 
 **Tangents**
@@ -173,6 +178,8 @@ the left side of its equation there.
 - A point's *polar* is the line whose three numbers are the value's gradient there. At a point of
   the conic, that's the *tangent*. If all three are 0, the point is *singular*.
 - A point is *outside* a conic if the conic isn't degenerate, and the point's polar cuts it.
+- A walk *goes in* at a crossing if the value's slope there has the sign of the conic's determinant.
+  It *comes out* where a walk the other way goes in.
 - Two terms with roots *cancel* if they have the same square and opposite signs. With irrational √d
   and √e, the sum p + q√d + r√e + s√(de) *is 0* if its outer two terms cancel and so do its inner
   two. That decides "on" and "proportional" for roots.
@@ -184,6 +191,8 @@ the left side of its equation there.
 - That the singular points are the ones that the table describes.
 - That the definitions for roots agree with real numbers, worked out to 400 binary places.
 - That a circle's crossings in order don't jump while b is dragged around an a that's inside it.
+- That a walk along a parabola's axis goes in if it heads the way that the parabola opens, and that
+  the near crossing keeps its place when that line is turned slightly.
 - That the calls with roots give the same figures as the ordinary ones, wherever those answer.
 - That a call with roots takes under two seconds on 1,000 digits.
 - That equal values are one key in a Set.

@@ -89,6 +89,16 @@ fn Conic.comes_first(self, p: RootPoint, q: RootPoint, from: Point, toward: Poin
   if from.is_at_infinity() { fail NoDirection { position: 0, point: from } }
   if toward.is_at_infinity() { fail NoDirection { position: 1, point: toward } }
 
-  if p.is_at_infinity() or q.is_at_infinity() { return q.is_at_infinity() }
-  p.triple.is_behind(q.triple, from.triple.step_to(toward.triple))
+  direction = from.triple.step_to(toward.triple)
+  if p.is_at_infinity() { return @opens_against(direction) }
+  if q.is_at_infinity() { return not @opens_against(direction) }
+  p.triple.is_behind(q.triple, direction)
+}
+
+// Returns true if this is a parabola, and the direction goes against the way that it opens. That
+// way is the cross product of the first two rows, whichever sign the matrix has.
+fn Conic.opens_against(self, direction: Triple) -> Bool {
+  claim result == (is_parabola(@value()) and dot(center(@value()), direction.value()) < 0)
+
+  @kind() == :parabola and @matrix.x.cross(@matrix.y).dot(direction).sign() < 0
 }
