@@ -81,8 +81,14 @@ opens. So it comes last if you walk that way, and first if you walk the other. A
 infinity comes last, unless it's a, which comes first. If a or b is at infinity, the line could be
 walked either way, so two crossings are refused unless that point is one of them.
 
-Two crossings can still trade places in a drag, when one of them goes to infinity. That happens as
-the line turns past the direction of a hyperbola's asymptote.
+Two crossings can still trade places, even if neither goes to infinity:
+- On a hyperbola, they do as the line turns past the direction of an asymptote.
+- If a or b is on the conic, they do as the line turns past the tangent there. That point is first
+  on one side of the tangent, and second on the other.
+- On a pair of lines, they do as the line is dragged across the point where the two meet, or turns
+  past the direction of either.
+- A map can reverse the order, so mapping and then asking may give the opposite of asking and then
+  mapping. That can happen if it sends to infinity a point between a and b, or between the crossings.
 
 Exact numbers grow, so each map in a long chain costs more than the last. With coordinates the size
 of pixels a call takes up to about 10 µs, and with 1,000 digits up to 60 ms. Ten times the digits
@@ -191,6 +197,7 @@ the left side of its equation there.
 - That the singular points are the ones that the table describes.
 - That the definitions for roots agree with real numbers, worked out to 400 binary places.
 - That a circle's crossings in order don't jump while b is dragged around an a that's inside it.
+- That crossings trade places in the ways listed above.
 - That a walk along a parabola's axis goes in if it heads the way that the parabola opens, and that
   the near crossing keeps its place when that line is turned slightly.
 - That the calls with roots give the same figures as the ordinary ones, wherever those answer.

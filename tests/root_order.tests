@@ -149,6 +149,40 @@ test "no crossing jumps while one point is dragged around the other" {
   }
 }
 
+test "a hyperbola's crossings trade places as the line turns past an asymptote" {
+  (hyperbola, from) = (Conic.new([1, 0, -1, 0, 0, -1]), Point.at(2, 0))
+  (rise, near) = each((99, 1), (101, 0))
+  ends = hyperbola.root_crossings_in_order(from, Point.at(102, rise))
+  expect ends[near].to_floats() is some((x, y)) and (x - 1.25).hypot(y + 0.75) < 0.01
+}
+
+test "a point of the conic changes its place as the line turns past its tangent" {
+  top = Point.at(0, 5)
+  expect walked(circle(), top, Point.at(100, 6))[1] == "{top}"
+  expect walked(circle(), top, Point.at(100, 4))[0] == "{top}"
+  expect walked(circle(), Point.at(100, 6), top)[0] == "{top}"
+  expect walked(circle(), Point.at(100, 4), top)[1] == "{top}"
+}
+
+test "a pair of lines' crossings trade places past where they meet, and past one's direction" {
+  from = Point.at(10, 10)
+  expect walked(axes(), from, Point.at(110, 109)) == ["(-10 : 0 : 99)", "(0 : 1 : 10)"]
+  expect walked(axes(), from, Point.at(110, 111)) == ["(0 : -1 : 10)", "(10 : 0 : 101)"]
+  expect walked(axes(), from, Point.at(110, 9)) == ["(0 : 101 : 10)", "(1010 : 0 : 1)"]
+  expect walked(axes(), from, Point.at(110, 11)) == ["(-990 : 0 : 1)", "(0 : 99 : 10)"]
+}
+
+test "a map reverses the order if infinity parts the two points, or else the two crossings" {
+  // These send x = 10 and x = 2 to infinity.
+  (slant, reach) = each((-1, 11), (-5, 1))
+  map = Perspective.new([[10, 0, 0], [0, 10, 0], [slant, 0, 10]])
+  (from, toward) = (Point.at(0, 0), Point.at(reach, 0))
+  asked_first = circle().root_crossings_in_order(from, toward).map(end => map.map_root_point(end))
+  expect asked_first.size == 2
+  expect map.map_conic(circle()).root_crossings_in_order(map.map_point(from), map.map_point(toward))
+    == asked_first.reversed()
+}
+
 // One real coordinate of a point that isn't at infinity, to about 400 binary places.
 fn real_coordinate(place: RootPoint, axis: Size) -> Integer {
   values = reals(place.coordinates())
