@@ -41,6 +41,7 @@ fn main() {
   time_triples(edit rng, map)
   time_conics(edit rng, map)
   time_order(edit rng)
+  time_axis(edit rng)
 }
 
 fn time_triples(edit rng: random.Rng, map: Perspective) {
@@ -99,4 +100,14 @@ fn time_order(edit rng: random.Rng) {
   }
 
   fail Wrong { call: "in order" }
+}
+
+// This map keeps infinity where it is, so it makes another parabola of y = x².
+fn time_axis(edit rng: random.Rng) {
+  zero = Integer.from_int(0)
+  map = Perspective.from_big([triple(edit rng), triple(edit rng), [zero, zero, number(edit rng)]])
+  parabola = map.map_conic(Conic.new([1, 0, 0, 0, -1, 0]))
+  (inside, near) = (map.map_point(Point.at(2, 9)), map.map_point(Point.at(2, 4)))
+  ends: List<RootPoint> = [map.map_point(Point.new(0, 1, 0)).to_root(), near.to_root()]
+  check("along an axis", () => parabola.root_crossings_in_order(inside, near) == ends)
 }
