@@ -235,8 +235,27 @@ proof fn mix_solves_quadratic(
   spans.form_of_mix(parts(v), conic, x)
   spans.form_of_mix(parts(v), conic, y)
   pairing_of_mixes(parts(v), conic, x, y)
-  vectors.cancel(f, x.t * x.t + e * y.t * y.t, v.d * (x.s * x.s + e * y.s * y.s))
+  squares_balance(v.d, e, f, x, y, conic.form(parts(v).at(x)), conic.form(parts(v).at(y)))
   vectors.cancel(f, x.t * y.t, v.d * x.s * y.s)
+}
+
+// This has its own lemma, since among the facts about the conic a caller's release can't prove it.
+proof fn squares_balance(
+  d: Int,
+  e: Int,
+  f: Int,
+  x: Proportion,
+  y: Proportion,
+  at_x: Int,
+  at_y: Int,
+) {
+  spec q = Quadratic { a: -d * f, b: 0, c: f }
+
+  require f != 0, at_x == q.at(x), at_y == q.at(y), at_x + at_y * e == 0
+
+  claim x.t * x.t + e * y.t * y.t == d * (x.s * x.s + e * y.s * y.s)
+
+  vectors.cancel(f, x.t * x.t + e * y.t * y.t, d * (x.s * x.s + e * y.s * y.s))
 }
 
 pub proof fn only_the_conjugate_crosses_too(
