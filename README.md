@@ -5,7 +5,7 @@ have no special cases. Nothing is rounded and nothing overflows, so you can comp
 `==`, and use them as keys. Crossings and tangents that need a square root are exact too.
 
 Add it to a program with `stet add PATH/TO/THIS/FOLDER geometry/projective`. The first time, that
-takes about 30 s on four cores, since Stet proves on your machine that the package can't panic.
+takes about a minute on four cores, since Stet proves on your machine that the package can't panic.
 
 ```stet
 import geometry/projective { Conic, Perspective, Point, cross_ratio, join, meet }
@@ -81,18 +81,21 @@ opens. So it comes last if you walk that way, and first if you walk the other. A
 infinity comes last, unless it's a, which comes first. If a or b is at infinity, the line could be
 walked either way, so two crossings are refused unless that point is one of them.
 
-Two crossings can still trade places, even if neither goes to infinity:
+Two crossings can still trade places, and not only when one goes to infinity:
 - On a hyperbola, they do as the line turns past the direction of an asymptote.
 - If a or b is on the conic, they do as the line turns past the tangent there. That point is first
   on one side of the tangent, and second on the other.
 - On a pair of lines, they do as the line is dragged across the point where the two meet, or turns
   past the direction of either.
 - A map can reverse the order, so mapping and then asking may give the opposite of asking and then
-  mapping. That can happen if it sends to infinity a point between a and b, or between the crossings.
+  mapping. That can happen if it sends to infinity a point between a and b, or between the two
+  crossings.
 
-Exact numbers grow, so each map in a long chain costs more than the last. With coordinates the size
-of pixels a call takes up to about 10 µs, and with 1,000 digits up to 60 ms. Ten times the digits
-take up to a hundred times as long, so limit the size of numbers that come from outside.
+Exact numbers grow, so each map in a long chain costs more than the last. In a native release, a
+call takes up to about 10 µs with coordinates the size of pixels, and up to 60 ms with 1,000 digits.
+Released as a JavaScript script (`--js`), it's roughly 20 to 30 times slower on pixels, and 100
+times slower on 1,000 digits, where it can take a few seconds. Ten times the digits take up to a
+hundred times as long, so limit the size of numbers that come from outside.
 
 ## What's refused
 A refusal prints as a sentence. It holds the positions of the inputs at fault, counted from 0, and
@@ -201,6 +204,6 @@ the left side of its equation there.
 - That a walk along a parabola's axis goes in if it heads the way that the parabola opens, and that
   the near crossing keeps its place when that line is turned slightly.
 - That the calls with roots give the same figures as the ordinary ones, wherever those answer.
-- That a call with roots takes under two seconds on 1,000 digits.
+- That a call with roots takes under two seconds on 1,000 digits, as native code.
 - That equal values are one key in a Set.
 - Conversion to floats, and printing, which includes the words of a refusal.
