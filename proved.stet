@@ -535,7 +535,6 @@ pub fn a_parabola_is_entered_and_then_left(conic: Conic, a: Point, b: Point) -> 
   line = join(a, b)
   ends = conic.root_crossings_in_order(a, b)
   [p, q] = ends else return ends
-  prove ends.has(p), ends.has(q)
   proof root_order.step_is_along_the_line(line.value(), a.value(), b.value())
   proof if p.value().whole.w != 0 and q.value().whole.w != 0 {
     parabolas.walk_along_a_chord(conic.value(), line.value(), p.value(), q.value(), direction)

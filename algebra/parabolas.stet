@@ -89,11 +89,11 @@ proof fn slope_along_the_axis(conic: Rows, point: Vector, axis: Vector) {
 
   // The tangent there is the line at infinity.
   (tangent, determinant) = (conic.apply(axis), conic.determinant())
-  prove tangent.x * tangent.x == 0, tangent.y * tangent.y == 0
   prove tangent.x == 0, tangent.y == 0
   prove slope(conic, point, axis) == determinant * tangent.w * point.w
+
+  // The center's tangent is (0, 0, determinant), so the two tangents compare as their points do.
   prove tangent.w * heading == determinant * dot(axis, axis)
-  vectors.positive_square(axis)
   if point.w > 0 {
     signs_agree(determinant, tangent.w, heading, dot(axis, axis), point.w)
   }
@@ -126,14 +126,12 @@ pub proof fn walk_along_a_chord(
     slopes_of_a_plain_chord(conic, p.whole, q.whole)
     slope_follows_the_walk(conic, line, p.whole, chord, direction)
     slope_follows_the_walk(conic, line, q.whole, chord, direction)
-    prove slope(conic, p.root, direction) == 0, slope(conic, q.root, direction) == 0
   } else {
     slopes_of_a_root_chord(conic, q)
     prove dot(direction, root_order.root_step(p, q).whole) == 0
     prove dot(direction, root_order.root_step(p, q).root) == 2 * q.whole.w * dot(direction, q.root)
     slope_follows_the_walk(conic, line, q.whole, q.root, direction)
     slope_follows_the_walk(conic, line, q.root, q.root, direction)
-    slope_is_reversed(conic, p.root, direction)
   }
 }
 
