@@ -20,6 +20,13 @@ test "three points in line give a pair of lines" {
   expect "{pair}" == "xy = 0" and pair.kind() == :degenerate
 }
 
+test "three points at infinity give a pair of lines, of which only one is printed" {
+  [a, b, c] = map_array([0, 1, 2], y => point((1, y, 0)))
+  pair = Conic.through([a, b, c, Point.at(0, 0), Point.at(0, 1)])
+  expect "{pair}" == "x = 0" and pair.kind() == :degenerate
+  expect pair.has(Point.new(3, 7, 0)) and not pair.has(Point.at(1, 0))
+}
+
 test "a refusal names all the points at fault" {
   [a, b, c, d, e] = map_array([0, 1, 2, 3, 4], x => Point.at(x, 7))
   off = Point.at(0, 0)

@@ -23,6 +23,12 @@ test "a midpoint and the point at infinity divide a segment harmonically" {
   expect cross_ratio(points) == Ratio.new(-1, 1)
 }
 
+test "four parallels have a cross-ratio, and one of them may be the line at infinity" {
+  [a, b, c, d] = [Line.new(1, 0, 0), Line.new(1, 0, -1), Line.new(1, 0, -3), Line.new(1, 0, -4)]
+  expect "{cross_ratio_of_lines([a, b, c, d])}" == "9/8"
+  expect "{cross_ratio_of_lines([a, b, c, Line.at_infinity()])}" == "3/2"
+}
+
 test "ratios are kept in lowest terms" {
   ratio = Ratio.new(6, -8)
   expect ratio.numerator() == Integer.from_int(-3) and ratio.denominator() == Integer.from_int(4)

@@ -43,6 +43,18 @@ test "a map moves a root point with its conic and its line" {
   expect "{chord}" == "[-1 : -1 : 1]" and chord.has(image)
 }
 
+test "a composed map moves a root point with its root line, and its inverse brings both back" {
+  slide = Perspective.new([[1, 0, 5], [0, 1, 0], [0, 0, 1]])
+  map = slide.then(Perspective.new([[2, 0, 0], [0, 2, 0], [0, 0, 1]]))
+  start = RootPoint.new([0, 2, 1], [1, 0, 0], 2)  // (√2, 2)
+  slope = RootLine.new([0, -1, 0], [1, 0, 0], 2)  // y = x√2
+  (new_point, new_line) = (map.map_root_point(start), map.map_root_line(slope))
+  expect "{new_point}" == "(10 + sqrt(8) : 4 : 1)"
+  expect "{new_line}" == "[-1/10 : sqrt(1/200) : 1]" and new_line.has(new_point)
+  expect map.inverse().map_root_point(new_point) == start
+  expect map.inverse().map_root_line(new_line) == slope
+}
+
 test "a map keeps a point on a line or a conic, or off it" (matrix: Grid, p: Given, l: Given) {
   map = perspective(matrix)
   (pair, slope) = (Conic.new([2, 0, -1, 0, 0, 0]), RootLine.new([0, -1, 0], [1, 0, 0], 2))

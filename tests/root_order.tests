@@ -38,6 +38,13 @@ test "a hyperbola's crossings and a pair of lines' come in order too" {
   expect walked(axes(), Point.at(2, -1), Point.at(1, 0)) == ["(1 : 0 : 1)", "(0 : 1 : 1)"]
 }
 
+test "a walk across two parallels passes both, and one between them only where they meet" {
+  parallels = Conic.new([1, 0, 0, 0, 0, -2])  // x² = 2
+  expect walked(parallels, Point.at(0, 0), Point.at(1, 1))
+    == ["(-sqrt(2) : -sqrt(2) : 1)", "(sqrt(2) : sqrt(2) : 1)"]
+  expect walked(parallels, Point.at(0, 0), Point.at(0, 1)) == ["(0 : 1 : 0)"]
+}
+
 // The parabola y = (x - 10²⁰)² - depth.
 fn far_parabola(depth: Int) -> Conic {
   (zero, one) = (Integer.from_int(0), Integer.from_int(1))

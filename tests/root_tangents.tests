@@ -27,6 +27,19 @@ test "the tangents from a hyperbola's center touch it at infinity" {
     == ["[-sqrt(1/2) : 1 : 0] at (sqrt(2) : 1 : 0)", "[sqrt(1/2) : 1 : 0] at (-sqrt(2) : 1 : 0)"]
 }
 
+test "one of a parabola's tangents from a point at infinity is the line at infinity" {
+  expect described(Conic.new([1, 0, 0, 0, -1, 0]).root_tangents_from(Point.new(1, 2, 0)))
+    == ["[-2 : 1 : 1] at (1 : 1 : 1)", "[0 : 0 : 1] at (0 : 1 : 0)"]
+}
+
+test "an empty conic has polars, but no crossings or tangents" {
+  empty = Conic.new([1, 0, 1, 0, 0, 1])
+  polar = empty.polar(Point.at(1, 2)) else panic("the point isn't singular")
+  expect "{polar}" == "[1 : 2 : 1]"
+  expect empty.root_crossings(polar).is_empty()
+  expect empty.root_tangents_from(Point.at(1, 2)).is_empty()
+}
+
 test "a pair of lines has no tangents but its own, which may have a root" {
   pair = Conic.new([1, 0, -2, 0, 0, 0])
   expect "{pair.root_tangent_at(RootPoint.new([0, 1, 1], [1, 0, 0], 2))}" == "[-sqrt(1/2) : 1 : 0]"
