@@ -508,7 +508,7 @@ pub fn walking_back_reverses_the_order(conic: Conic, a: Point, b: Point) -> Bool
   proof projective.joins_are_mutual(a, b, forward, backward)
   back = conic.root_crossings_in_order(b, a) catch _ { return false }
   prove there.has(p), there.has(q), back.has(p), back.has(q)
-  proof if p.value().whole.w != 0 and q.value().whole.w != 0 {
+  proof if not p.value().is_at_infinity() and not q.value().is_at_infinity() {
     root_order.order_follows_the_walk(p.value(), q.value(), a.value(), b.value())
   }
 
@@ -536,7 +536,7 @@ pub fn a_parabola_is_entered_and_then_left(conic: Conic, a: Point, b: Point) -> 
   ends = conic.root_crossings_in_order(a, b)
   [p, q] = ends else return ends
   proof root_order.step_is_along_the_line(line.value(), a.value(), b.value())
-  proof if p.value().whole.w != 0 and q.value().whole.w != 0 {
+  proof if not p.value().is_at_infinity() and not q.value().is_at_infinity() {
     parabolas.walk_along_a_chord(conic.value(), line.value(), p.value(), q.value(), direction)
   }
 

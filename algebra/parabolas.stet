@@ -10,7 +10,9 @@ import ./vectors { Vector, are_proportional, cross, dot, step }
 // A conic's center. A parabola's is at infinity, and this points the way that it opens.
 pub spec fn center(conic: Rows) -> Vector { cross(conic.x, conic.y) }
 
-pub spec fn is_parabola(conic: Rows) -> Bool { conic.determinant() != 0 and center(conic).w == 0 }
+pub spec fn is_parabola(conic: Rows) -> Bool {
+  conic.determinant() != 0 and center(conic).is_at_infinity()
+}
 
 // Inside a conic, its form has the sign of its determinant. This is how fast the form moves toward
 // that sign, as one leaves the point in this direction.
@@ -51,10 +53,10 @@ pub proof fn walk_along_the_axis(
   far: RootVector,
   direction: Vector,
 ) {
-  require conic.is_symmetric(), is_parabola(conic), line.x != 0 or line.y != 0
-  require near.is_lowest(), near.whole.w != 0
-  require far.is_lowest(), far.whole.w == 0, far.crosses(conic, line)
-  require direction.w == 0, not direction.is_zero(), dot(line, direction) == 0
+  require conic.is_symmetric(), is_parabola(conic), line.is_finite_line()
+  require near.is_lowest(), not near.is_at_infinity()
+  require far.is_lowest(), far.is_at_infinity(), far.crosses(conic, line)
+  require direction.is_along(line), not direction.is_zero()
   claim leaves_at(conic, near, direction) == (dot(center(conic), direction) < 0)
   claim enters_at(conic, near, direction) != leaves_at(conic, near, direction)
 
@@ -69,7 +71,8 @@ pub proof fn walk_along_the_axis(
 }
 
 proof fn parallel_is_on_conic_too(conic: Rows, u: Vector, v: Vector) {
-  require u.w == 0, v.w == 0, not u.is_zero(), are_proportional(u, v), conic.form(u) == 0
+  require u.is_at_infinity(), v.is_at_infinity(), are_proportional(u, v)
+  require not u.is_zero(), conic.form(u) == 0
   claim conic.form(v) == 0
 
   prove u.x * u.x * conic.form(v) == v.x * v.x * conic.form(u)
@@ -79,10 +82,10 @@ proof fn parallel_is_on_conic_too(conic: Rows, u: Vector, v: Vector) {
 proof fn slope_along_the_axis(conic: Rows, point: Vector, axis: Vector) {
   spec heading = dot(center(conic), axis)
 
-  require conic.is_symmetric(), conic.determinant() != 0, center(conic).w == 0
-  require axis.w == 0, not axis.is_zero(), conic.form(axis) == 0
+  require conic.is_symmetric(), is_parabola(conic)
+  require axis.is_at_infinity(), not axis.is_zero(), conic.form(axis) == 0
 
-  claim if point.w == 0 { slope(conic, point, axis) == 0 }
+  claim if point.is_at_infinity() { slope(conic, point, axis) == 0 }
   claim if point.w > 0 {
     slope(conic, point, axis) != 0 and (slope(conic, point, axis) < 0) == (heading < 0)
   }
@@ -112,8 +115,8 @@ pub proof fn walk_along_a_chord(
   q: RootVector,
   direction: Vector,
 ) {
-  require is_parabola(conic), are_two_crossings(conic, line, p, q), line.x != 0 or line.y != 0
-  require direction.w == 0, dot(line, direction) == 0, is_behind(p, q, direction)
+  require is_parabola(conic), are_two_crossings(conic, line, p, q), line.is_finite_line()
+  require direction.is_along(line), is_behind(p, q, direction)
   claim enters_at(conic, p, direction), leaves_at(conic, q, direction)
 
   root_order.crossings_are_plain_or_conjugate(conic, line, p, q)
@@ -136,7 +139,7 @@ pub proof fn walk_along_a_chord(
 }
 
 proof fn infinity_is_never_inside(conic: Rows, direction: Vector) {
-  require conic.is_symmetric(), center(conic).w == 0, direction.w == 0
+  require conic.is_symmetric(), center(conic).is_at_infinity(), direction.is_at_infinity()
   claim conic.determinant() * conic.form(direction) <= 0
 
   turn = cross(center(conic), direction).w
@@ -144,7 +147,7 @@ proof fn infinity_is_never_inside(conic: Rows, direction: Vector) {
 }
 
 proof fn slopes_of_a_plain_chord(conic: Rows, p: Vector, q: Vector) {
-  require conic.is_symmetric(), conic.determinant() != 0, center(conic).w == 0
+  require conic.is_symmetric(), is_parabola(conic)
   require p.w > 0, q.w > 0, conic.form(p) == 0, conic.form(q) == 0, not step(p, q).is_zero()
   claim slope(conic, p, step(p, q)) > 0, slope(conic, q, step(p, q)) < 0
 
@@ -168,7 +171,7 @@ proof fn form_along_a_step(conic: Rows, p: Vector, q: Vector) {
 
 // The crossing's whole part is the middle of the chord, and its root part points from there to it.
 proof fn slopes_of_a_root_chord(conic: Rows, end: RootVector) {
-  require conic.is_symmetric(), conic.determinant() != 0, center(conic).w == 0
+  require conic.is_symmetric(), is_parabola(conic)
   require end.d > 0, end.is_on(conic), end.whole.w > 0, end.root.w == 0, not end.root.is_zero()
   claim slope(conic, end.whole, end.root) == 0, slope(conic, end.root, end.root) < 0
 
@@ -179,8 +182,7 @@ proof fn slopes_of_a_root_chord(conic: Rows, end: RootVector) {
 
 // Two steps that go the same way along a line have slopes of the same sign.
 proof fn slope_follows_the_walk(conic: Rows, line: Vector, point: Vector, u: Vector, v: Vector) {
-  require line.x != 0 or line.y != 0, dot(line, u) == 0, dot(line, v) == 0
-  require u.w == 0, v.w == 0, dot(v, u) > 0
+  require line.is_finite_line(), u.is_along(line), v.is_along(line), dot(v, u) > 0
   claim (slope(conic, point, u) > 0) == (slope(conic, point, v) > 0)
   claim (slope(conic, point, u) < 0) == (slope(conic, point, v) < 0)
 

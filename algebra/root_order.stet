@@ -40,8 +40,8 @@ pub spec fn are_two_crossings(conic: Rows, line: Vector, p: RootVector, q: RootV
     and p != q
     and p.crosses(conic, line)
     and q.crosses(conic, line)
-    and p.whole.w != 0
-    and q.whole.w != 0
+    and not p.is_at_infinity()
+    and not q.is_at_infinity()
 }
 
 pub proof fn crossings_are_plain_or_conjugate(
@@ -64,31 +64,31 @@ pub proof fn crossings_are_plain_or_conjugate(
 }
 
 pub proof fn step_is_along_the_line(line: Vector, from: Vector, to: Vector) {
-  require from.is_lowest(), to.is_lowest(), from != to, from.w != 0, to.w != 0
+  require from.is_lowest(), to.is_lowest(), from != to
+  require not from.is_at_infinity(), not to.is_at_infinity()
   require dot(line, from) == 0, dot(line, to) == 0
-  claim not step(from, to).is_zero(),
-    dot(line, step(from, to)) == 0,
-    line.is_zero() or line.x != 0 or line.y != 0
+  claim step(from, to).is_along(line), not step(from, to).is_zero()
+  claim line.is_zero() or line.is_finite_line()
 
   vectors.proportional_is_equal(from, to)
   if step(from, to).is_zero() { no_step_is_one_point(from, to) }
 }
 
 proof fn no_step_is_one_point(from: Vector, to: Vector) {
-  require from.w != 0, step(from, to).is_zero()
+  require not from.is_at_infinity(), step(from, to).is_zero()
   claim vectors.are_proportional(from, to)
 }
 
-// With w = 0, a vector is a direction, and a line has just one of those, apart from scale.
+// A line has just one direction, apart from scale.
 pub proof fn steps_are_parallel(line: Vector, u: Vector, v: Vector) {
-  require line.x != 0 or line.y != 0, dot(line, u) == 0, dot(line, v) == 0, u.w == 0, v.w == 0
+  require line.is_finite_line(), u.is_along(line), v.is_along(line)
   claim vectors.are_proportional(u, v)
 }
 
 // So the dot product of two steps along a line says whether they go the same way.
 proof fn steps_are_not_at_right_angles(line: Vector, u: Vector, v: Vector) {
-  require line.x != 0 or line.y != 0, dot(line, u) == 0, dot(line, v) == 0
-  require u.w == 0, v.w == 0, not u.is_zero(), not v.is_zero()
+  require line.is_finite_line(), u.is_along(line), v.is_along(line)
+  require not u.is_zero(), not v.is_zero()
   claim dot(u, v) != 0
 }
 
@@ -100,8 +100,8 @@ pub proof fn one_crossing_is_behind(
   q: RootVector,
   direction: Vector,
 ) {
-  require are_two_crossings(conic, line, p, q), line.x != 0 or line.y != 0
-  require direction.w == 0, not direction.is_zero(), dot(line, direction) == 0
+  require are_two_crossings(conic, line, p, q), line.is_finite_line()
+  require direction.is_along(line), not direction.is_zero()
   claim are_comparable(p, q), is_behind(p, q, direction) != is_behind(q, p, direction)
 
   crossings_are_plain_or_conjugate(conic, line, p, q)
@@ -123,8 +123,8 @@ pub proof fn one_crossing_is_behind(
 
 // Every line but the one at infinity has just one point there.
 pub proof fn one_point_is_at_infinity(line: Vector, p: RootVector, q: RootVector) {
-  require line.x != 0 or line.y != 0, p.is_lowest(), q.is_lowest(), p.whole.w == 0, q.whole.w == 0
-  require are_incident(plain(line), p), are_incident(plain(line), q)
+  require p.is_lowest(), q.is_lowest(), p.is_at_infinity(), q.is_at_infinity()
+  require line.is_finite_line(), are_incident(plain(line), p), are_incident(plain(line), q)
   claim p == q
 
   root_vectors.plain_incidence(plain(line), p)

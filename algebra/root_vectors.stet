@@ -121,6 +121,9 @@ pub spec fn RootVector.has_whole_last(self) -> Bool {
   @root.w == 0 and (@whole.w != 0 or (@root.y == 0 and (@whole.y != 0 or @root.x == 0)))
 }
 
+// This needs w to have no root, as is so in lowest terms.
+pub spec fn RootVector.is_at_infinity(self) -> Bool { @whole.is_at_infinity() }
+
 // Of each family of proportional vectors, exactly one is in lowest terms. If it has a root, it's
 // mu + v√(nm), where u, v and n/m have no common factor to take out.
 pub spec fn RootVector.is_lowest(self) -> Bool {

@@ -51,6 +51,17 @@ pub spec fn cross(u: Vector, v: Vector) -> Vector {
 // The determinant. It's 0 exactly when three points line up, or three lines pass through a point.
 pub spec fn volume(a: Vector, b: Vector, c: Vector) -> Int { dot(cross(a, b), c) }
 
+// Any other point is *finite*.
+pub spec fn Vector.is_at_infinity(self) -> Bool { @w == 0 }
+
+// It's a line, and isn't the one at infinity.
+pub spec fn Vector.is_finite_line(self) -> Bool { @x != 0 or @y != 0 }
+
+// It's a step along the line, either way. As a point, that's where the line reaches infinity.
+pub spec fn Vector.is_along(self, line: Vector) -> Bool {
+  @is_at_infinity() and dot(line, self) == 0
+}
+
 // The step from one point to another, times both their w's.
 pub spec fn step(from: Vector, to: Vector) -> Vector {
   Vector { x: to.x * from.w - from.x * to.w, y: to.y * from.w - from.y * to.w, w: 0 }

@@ -34,7 +34,7 @@ pub fn Conic.root_crossings_in_order(self, from: Point, toward: Point) -> List<R
   if @comes_first(p, q, from, toward) { [p, q] } else { [q, p] }
 }
 
-// The walk passes `first` before `second`.
+// The walk passes `first` before `second`. This is what `comes_first` is checked against.
 internal spec fn Conic.are_in_order(
   self,
   first: RootPoint,
@@ -42,32 +42,29 @@ internal spec fn Conic.are_in_order(
   from: Point,
   toward: Point,
 ) -> Bool {
-  (conic, direction) = (@value(), step(from.value(), toward.value()))
-  if from.value().w == 0 or toward.value().w == 0 {
-    from.is_infinite_and(first) or toward.is_infinite_and(second)
-  } else if first.value().whole.w == 0 {
-    is_parabola(conic) and leaves_at(conic, second.value(), direction)
-  } else if second.value().whole.w == 0 {
-    not is_parabola(conic) or enters_at(conic, first.value(), direction)
+  (p, q, a, b) = (first.value(), second.value(), from.value(), toward.value())
+  (conic, direction) = (@value(), step(a, b))
+  if a.is_at_infinity() or b.is_at_infinity() {
+    (a.is_at_infinity() and p == plain(a)) or (b.is_at_infinity() and q == plain(b))
+  } else if not p.is_at_infinity() and not q.is_at_infinity() {
+    is_behind(p, q, direction)
+  } else if is_parabola(conic) {
+    if p.is_at_infinity() { leaves_at(conic, q, direction) } else { enters_at(conic, p, direction) }
   } else {
-    is_behind(first.value(), second.value(), direction)
+    not p.is_at_infinity()
   }
-}
-
-spec fn Point.is_infinite_and(self, other: RootPoint) -> Bool {
-  @value().w == 0 and other.value() == plain(@value())
 }
 
 // One of the two is at infinity, and none that's there is on this conic.
 spec fn Conic.needs_direction(self, from: Point, toward: Point) -> Bool {
   (a, b) = (from.value(), toward.value())
-  (a.w == 0 or b.w == 0)
-    and (a.w != 0 or @value().form(a) != 0)
-    and (b.w != 0 or @value().form(b) != 0)
+  (a.is_at_infinity() or b.is_at_infinity())
+    and not (a.is_at_infinity() and @value().form(a) == 0)
+    and not (b.is_at_infinity() and @value().form(b) == 0)
 }
 
 spec fn NoDirection.is_true_of(self, from: Point, toward: Point) -> Bool {
-  @point.value().w == 0
+  @point.value().is_at_infinity()
     and ((@position == 0 and @point == from) or (@position == 1 and @point == toward))
 }
 

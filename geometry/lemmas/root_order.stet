@@ -11,12 +11,12 @@ spec fn can_be_ordered(
   toward: Point,
 ) -> Bool {
   (u, v, direction) = (p.value(), q.value(), step(from.value(), toward.value()))
-  if from.value().w == 0 or toward.value().w == 0 { return true }
-  if u.whole.w == 0 {
-    return v.whole.w != 0 and follows_the_opening(conic.value(), v, direction)
+  if from.value().is_at_infinity() or toward.value().is_at_infinity() { return true }
+  if u.is_at_infinity() {
+    return not v.is_at_infinity() and follows_the_opening(conic.value(), v, direction)
   }
 
-  if v.whole.w == 0 { return follows_the_opening(conic.value(), u, direction) }
+  if v.is_at_infinity() { return follows_the_opening(conic.value(), u, direction) }
   are_comparable(u, v) and is_behind(u, v, direction) != is_behind(v, u, direction)
 }
 
@@ -49,15 +49,15 @@ proof fn crossings_have_an_order(
   prove [p, q].has(p), [p, q].has(q)
   is_one_of_two_if_on_conic(conic, line, p, q, from)
   is_one_of_two_if_on_conic(conic, line, p, q, toward)
-  if from.value().w != 0 and toward.value().w != 0 {
+  if not from.value().is_at_infinity() and not toward.value().is_at_infinity() {
     root_order.step_is_along_the_line(l, from.value(), toward.value())
     direction = step(from.value(), toward.value())
-    if u.whole.w == 0 and v.whole.w == 0 {
+    if u.is_at_infinity() and v.is_at_infinity() {
       root_order.one_point_is_at_infinity(l, u, v)
-    } else if u.whole.w != 0 and v.whole.w != 0 {
+    } else if not u.is_at_infinity() and not v.is_at_infinity() {
       root_order.one_crossing_is_behind(m, l, u, v, direction)
     } else if is_parabola(m) {
-      (near, far) = if u.whole.w == 0 { (v, u) } else { (u, v) }
+      (near, far) = if u.is_at_infinity() { (v, u) } else { (u, v) }
       parabolas.walk_along_the_axis(m, l, near, far, direction)
     }
   }
