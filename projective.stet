@@ -19,7 +19,7 @@ part geometry/lemmas/root_order
 import big { Integer }
 import ./algebra/equations { equation_of, equation_of_ints }
 import ./algebra/matrices { Matrix, rows_of, rows_of_ints }
-import ./algebra/parabolas { center, enters_at, is_parabola, leaves_at }
+import ./algebra/parabolas { enters_at, is_parabola, leaves_at }
 import ./algebra/quadratics { Solution }
 import ./algebra/ratios { Four }
 import ./algebra/root_crossings

@@ -7,11 +7,8 @@ import ./root_vectors { RootVector }
 import ./rows { Rows }
 import ./vectors { Vector, are_proportional, cross, dot, step }
 
-// A conic's center. A parabola's is at infinity, and this points the way that it opens.
-pub spec fn center(conic: Rows) -> Vector { cross(conic.x, conic.y) }
-
 pub spec fn is_parabola(conic: Rows) -> Bool {
-  conic.determinant() != 0 and center(conic).is_at_infinity()
+  conic.determinant() != 0 and conic.center().is_at_infinity()
 }
 
 // Inside a conic, its form has the sign of its determinant. This is how fast the form moves toward
@@ -57,7 +54,7 @@ pub proof fn walk_along_the_axis(
   require near.is_lowest(), not near.is_at_infinity()
   require far.is_lowest(), far.is_at_infinity(), far.crosses(conic, line)
   require direction.is_along(line), not direction.is_zero()
-  claim leaves_at(conic, near, direction) == (dot(center(conic), direction) < 0)
+  claim leaves_at(conic, near, direction) == (dot(conic.center(), direction) < 0)
   claim enters_at(conic, near, direction) != leaves_at(conic, near, direction)
 
   root_crossings.crossing_by_parts(conic, line, far)
@@ -80,7 +77,7 @@ proof fn parallel_is_on_conic_too(conic: Rows, u: Vector, v: Vector) {
 }
 
 proof fn slope_along_the_axis(conic: Rows, point: Vector, axis: Vector) {
-  spec heading = dot(center(conic), axis)
+  spec heading = dot(conic.center(), axis)
 
   require conic.is_symmetric(), is_parabola(conic)
   require axis.is_at_infinity(), not axis.is_zero(), conic.form(axis) == 0
@@ -139,10 +136,10 @@ pub proof fn walk_along_a_chord(
 }
 
 proof fn infinity_is_never_inside(conic: Rows, direction: Vector) {
-  require conic.is_symmetric(), center(conic).is_at_infinity(), direction.is_at_infinity()
+  require conic.is_symmetric(), conic.center().is_at_infinity(), direction.is_at_infinity()
   claim conic.determinant() * conic.form(direction) <= 0
 
-  turn = cross(center(conic), direction).w
+  turn = cross(conic.center(), direction).w
   prove conic.determinant() * conic.form(direction) == -(turn * turn)
 }
 

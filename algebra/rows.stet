@@ -102,6 +102,10 @@ pub spec fn Rows.is_symmetric(self) -> Bool { self == @transposed() }
 // This is 0 at the points of the conic that has this matrix.
 pub spec fn Rows.form(self, v: Vector) -> Int { dot(v, @apply(v)) }
 
+// This conic's center, which is the same whichever sign the matrix has. A parabola's is at
+// infinity, and points the way that it opens.
+pub spec fn Rows.center(self) -> Vector { cross(@x, @y) }
+
 // The point is on both this conic and the line.
 pub spec fn Rows.meets(self, line: Vector, point: Vector) -> Bool {
   not point.is_zero() and dot(line, point) == 0 and @form(point) == 0

@@ -153,11 +153,18 @@ pub fn Conic.kind(self) -> ConicKind {
   proof spans.signs_give_kind(@value())
 
   // This sign says whether the conic crosses the line at infinity, touches it or misses it.
-  match @matrix.x.cross(@matrix.y).w.sign() {
+  match @center().w.sign() {
     -1 => :hyperbola
     0 => :parabola
     else => if determinant.negative == @matrix.x.x.negative { :empty } else { :ellipse }
   }
+}
+
+// A parabola's center is at infinity, and this points the way that it opens.
+fn Conic.center(self) -> Triple {
+  claim result.value() == @value().center()
+
+  @matrix.x.cross(@matrix.y)
 }
 
 // Returns the conic that has the images of this conic's points.

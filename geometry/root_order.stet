@@ -92,10 +92,9 @@ fn Conic.comes_first(self, p: RootPoint, q: RootPoint, from: Point, toward: Poin
   p.triple.is_behind(q.triple, direction)
 }
 
-// Returns true if this is a parabola, and the direction goes against the way that it opens. That
-// way is the cross product of the first two rows, whichever sign the matrix has.
+// Returns true if this is a parabola, and the direction goes against the way that it opens.
 fn Conic.opens_against(self, direction: Triple) -> Bool {
-  claim result == (is_parabola(@value()) and dot(center(@value()), direction.value()) < 0)
+  claim result == (is_parabola(@value()) and dot(@value().center(), direction.value()) < 0)
 
-  @kind() == :parabola and @matrix.x.cross(@matrix.y).dot(direction).sign() < 0
+  @kind() == :parabola and @center().dot(direction).sign() < 0
 }

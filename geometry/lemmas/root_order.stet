@@ -23,7 +23,7 @@ spec fn can_be_ordered(
 // On a parabola, a walk against the way that it opens comes out here, and any other goes in.
 spec fn follows_the_opening(conic: Rows, near: RootVector, direction: Vector) -> Bool {
   if not is_parabola(conic) { return true }
-  leaves_at(conic, near, direction) == (dot(center(conic), direction) < 0)
+  leaves_at(conic, near, direction) == (dot(conic.center(), direction) < 0)
     and enters_at(conic, near, direction) != leaves_at(conic, near, direction)
 }
 
