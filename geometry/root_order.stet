@@ -30,8 +30,7 @@ pub fn Conic.root_crossings_in_order(self, from: Point, toward: Point) -> List<R
   line = join(from, toward)
   crossings = @root_crossings(line)
   [p, q] = crossings else return crossings
-  proof crossings_have_an_order(self, line, p, q, from, toward)
-  if @comes_first(p, q, from, toward) { [p, q] } else { [q, p] }
+  if @comes_first(p, q, from, toward, line) { [p, q] } else { [q, p] }
 }
 
 // The walk passes `first` before `second`. This is what `comes_first` is checked against.
@@ -68,17 +67,35 @@ spec fn NoDirection.is_true_of(self, from: Point, toward: Point) -> Bool {
     and ((@position == 0 and @point == from) or (@position == 1 and @point == toward))
 }
 
-// Returns true if the walk passes the crossing p before the crossing q.
-fn Conic.comes_first(self, p: RootPoint, q: RootPoint, from: Point, toward: Point) -> Bool
-    fails NoDirection {
-  proved require can_be_ordered(self, p, q, from, toward)
-  claim fails == not (@are_in_order(p, q, from, toward) or @are_in_order(q, p, from, toward))
+// Returns true if the walk passes p before q, where those are the two crossings of its line.
+fn Conic.comes_first(
+  self,
+  p: RootPoint,
+  q: RootPoint,
+  from: Point,
+  toward: Point,
+  line: Line,
+) -> Bool fails NoDirection {
+  spec l = line.value()
+
+  proved require from != toward, dot(l, from.value()) == 0, dot(l, toward.value()) == 0
+  proved require p != q, not @value().contains(l), @has_just_the_crossings(line, [p, q])
+  claim fails == @needs_direction(from, toward)
+  claim if fails {
+    not (@are_in_order(p, q, from, toward) or @are_in_order(q, p, from, toward))
+  }
+
   claim if fails cause { cause.is_true_of(from, toward) }
   claim if succeeds {
     if result { @are_in_order(p, q, from, toward) } else { @are_in_order(q, p, from, toward) }
   }
 
+  // This gives that both are on the line and the conic.
+  prove [p, q].has(p), [p, q].has(q)
+
   // Whichever way it goes, a walk from infinity starts there, and a walk toward it ends there.
+  proof is_one_of_two_if_on_conic(self, line, p, q, from)
+  proof is_one_of_two_if_on_conic(self, line, p, q, toward)
   (start, end) = (from.to_root(), toward.to_root())
   if from.is_at_infinity() and (p == start or q == start) { return p == start }
   if toward.is_at_infinity() and (p == end or q == end) { return q == end }
@@ -87,14 +104,37 @@ fn Conic.comes_first(self, p: RootPoint, q: RootPoint, from: Point, toward: Poin
   if toward.is_at_infinity() { fail NoDirection { position: 1, point: toward } }
 
   direction = from.triple.step_to(toward.triple)
-  if p.is_at_infinity() { return @opens_against(direction) }
-  if q.is_at_infinity() { return not @opens_against(direction) }
-  p.triple.is_behind(q.triple, direction)
+  proof root_order.step_is_along_the_line(l, from.value(), toward.value())
+  if not p.is_at_infinity() and not q.is_at_infinity() {
+    proof root_order.one_crossing_is_behind(@value(), l, p.value(), q.value(), direction.value())
+    prove @are_in_order(p, q, from, toward) == is_behind(p.value(), q.value(), direction.value())
+    return p.triple.is_behind(q.triple, direction)
+  }
+
+  // The line has just one point at infinity, so the other crossing is finite.
+  spec far = if p.is_at_infinity() { p.value() } else { q.value() }
+  spec near = if p.is_at_infinity() { q.value() } else { p.value() }
+  proof if near.is_at_infinity() { root_order.one_point_is_at_infinity(l, near, far) }
+  prove not near.is_at_infinity(), far.is_at_infinity()
+  proof if is_parabola(@value()) {
+    parabolas.walk_along_the_axis(@value(), l, near, far, direction.value())
+  }
+
+  if p.is_at_infinity() { return @infinity_comes_first(direction) }
+  not @infinity_comes_first(direction)
 }
 
-// Returns true if this is a parabola, and the direction goes against the way that it opens.
-fn Conic.opens_against(self, direction: Triple) -> Bool {
+// A crossing at infinity is at both ends of its line, so this says which end it counts as. Returns
+// true if that's the start of a walk in this direction.
+fn Conic.infinity_comes_first(self, direction: Triple) -> Bool {
   claim result == (is_parabola(@value()) and dot(@value().center(), direction.value()) < 0)
 
-  @kind() == :parabola and @center().dot(direction).sign() < 0
+  match @kind() {
+    // It's at the end toward which the parabola opens, so it's first if one walks the other way.
+    :parabola => @center().dot(direction).sign() < 0
+    // It's last, whichever way one walks.
+    :hyperbola | :degenerate => false
+    // These have no point at infinity.
+    :ellipse | :empty => false
+  }
 }
