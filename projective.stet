@@ -22,9 +22,7 @@ import ./algebra/matrices { Matrix, rows_of, rows_of_ints }
 import ./algebra/parabolas { enters_at, is_parabola, leaves_at }
 import ./algebra/quadratics { Solution }
 import ./algebra/ratios { Four }
-import ./algebra/root_crossings
 import ./algebra/root_order { are_comparable, is_behind }
-import ./algebra/root_tangents
 import ./algebra/root_triples { RootTriple, root_vector_of }
 import ./algebra/root_vectors { RootVector, are_incident, plain }
 import ./algebra/roots { nearest_float }

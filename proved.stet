@@ -10,7 +10,6 @@ import ./algebra/equations { equation_of }
 import ./algebra/matrices { rows_of }
 import ./algebra/parabolas { enters_at, leaves_at }
 import ./algebra/ratios
-import ./algebra/root_crossings
 import ./algebra/root_order
 import ./algebra/root_triples { root_vector_of }
 import ./algebra/root_vectors { RootVector }
@@ -550,8 +549,8 @@ pub fn a_chord_gives_its_ends_in_order(conic: Conic, a: Point, b: Point) -> Bool
   if a == b or not (conic.has(a) and conic.has(b)) { return true }
   ends = conic.root_crossings_in_order(a, b) catch e { return e is NoExactAnswer(_) }
   (first, second) = (a.to_root(), b.to_root())
-  proof root_crossings.plain_crossing(conic.value(), join(a, b).value(), a.value())
-  proof root_crossings.plain_crossing(conic.value(), join(a, b).value(), b.value())
+  proof root_vectors.plain_crossing(conic.value(), join(a, b).value(), a.value())
+  proof root_vectors.plain_crossing(conic.value(), join(a, b).value(), b.value())
   prove ends.has(first), ends.has(second)
   proof root_order.no_walk_starts_ahead(a.value(), b.value())
   ends.size == 2 and ends[0] == first and ends[1] == second

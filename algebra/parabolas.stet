@@ -3,7 +3,6 @@
 
 part lemmas/parabolas
 
-import ./root_crossings
 import ./root_order { are_two_crossings, is_behind, is_positive }
 import ./root_vectors { RootVector }
 import ./rows { Rows }

@@ -3,7 +3,6 @@
 
 part lemmas/root_order
 
-import ./root_crossings
 import ./root_vectors { RootVector, are_incident, plain }
 import ./rows { Rows }
 import ./vectors { Vector, dot, step }

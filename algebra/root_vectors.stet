@@ -2,12 +2,15 @@
 // ever built: root_triples.stet has the code that runs.
 
 part lemmas/root_vectors, lemmas/root_lowest, lemmas/root_maps, lemmas/root_joins
+part lemmas/root_crossings, lemmas/root_tangents
 
 import ./gcd { absolute }
+import ./quadratics { Proportion, Quadratic }
 import ./root_sums { Rewriting, Sum, cancels }
 import ./roots { is_square, root_below }
 import ./rows { Rows, corner }
-import ./vectors { Vector, cross, dot }
+import ./spans { Span }
+import ./vectors { Vector, cross, dot, volume }
 
 // The three numbers are whole + root × √d.
 pub spec data RootVector { whole: Vector, root: Vector, d: Int }

@@ -41,10 +41,10 @@ fn Conic.irrational_crossings(self, line: Line) -> List<RootPoint> {
   (a, b, c) = (@pairing(p, p), @pairing(p, q), @pairing(q, q))
   whole = p.times(b.neg()).add(q.times(a))
   found = RootTriple { whole, root: p, d: b.mul(b).sub(a.mul(c)) }
-  prove found.value() == root_crossings.formula(span, conic)
-  proof root_crossings.formula_gives_a_crossing(span, conic, line.value())
+  prove found.value() == root_vectors.quadratic_formula(span, conic)
+  proof root_vectors.formula_gives_a_crossing(span, conic, line.value())
   first = RootPoint { triple: found.reduced() }
-  proof root_crossings.conjugate_is_lowest(first.value())
+  proof root_vectors.conjugate_is_lowest(first.value())
   second = RootPoint { triple: first.triple.conjugate() }
   proof conjugates_are_all(self, line, first, second)
   [first, second]
@@ -62,7 +62,7 @@ pub fn Conic.root_tangent_at(self, point: RootPoint) -> RootLine fails NoRootTan
   claim if succeeds { are_incident(result.value(), point.value()) }
 
   proof if point.value().mapped(conic).is_zero() {
-    root_tangents.singular_is_on_conic(conic, point.value())
+    root_vectors.singular_is_on_conic(conic, point.value())
   }
 
   if not @has_root(point) { fail :off_conic(point) }
@@ -72,7 +72,7 @@ pub fn Conic.root_tangent_at(self, point: RootPoint) -> RootLine fails NoRootTan
   if gradient.is_zero() { fail :singular(point) }
 
   tangent = RootLine { triple: gradient.reduced() }
-  proof root_tangents.tangent_has_its_point(conic, tangent.value(), point.value())
+  proof root_vectors.tangent_has_its_point(conic, tangent.value(), point.value())
   tangent
 }
 

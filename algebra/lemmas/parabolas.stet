@@ -30,7 +30,7 @@ pub proof fn walk_along_the_axis(
   claim leaves_at(conic, near, direction) == (dot(conic.center(), direction) < 0)
   claim enters_at(conic, near, direction) != leaves_at(conic, near, direction)
 
-  root_crossings.crossing_by_parts(conic, line, far)
+  root_vectors.crossing_by_parts(conic, line, far)
   prove far.root.is_zero()
   root_order.steps_are_parallel(line, far.whole, direction)
   parallel_is_on_conic_too(conic, far.whole, direction)
@@ -90,8 +90,8 @@ pub proof fn walk_along_a_chord(
   claim enters_at(conic, p, direction), leaves_at(conic, q, direction)
 
   root_order.crossings_are_plain_or_conjugate(conic, line, p, q)
-  root_crossings.crossing_by_parts(conic, line, p)
-  root_crossings.crossing_by_parts(conic, line, q)
+  root_vectors.crossing_by_parts(conic, line, p)
+  root_vectors.crossing_by_parts(conic, line, q)
   slope_is_reversed(conic, q.whole, direction)
   slope_is_reversed(conic, q.root, direction)
   if p.root.is_zero() and q.root.is_zero() {
@@ -145,7 +145,7 @@ proof fn slopes_of_a_root_chord(conic: Rows, end: RootVector) {
   require end.d > 0, end.is_on(conic), end.whole.w > 0, end.root.w == 0, not end.root.is_zero()
   claim slope(conic, end.whole, end.root) == 0, slope(conic, end.root, end.root) < 0
 
-  root_crossings.crossing_by_parts(conic, end.carrier(), end)
+  root_vectors.crossing_by_parts(conic, end.carrier(), end)
   if conic.form(end.root) == 0 { rows.only_degenerate_has_a_line(conic, end.whole, end.root) }
   infinity_is_never_inside(conic, end.root)
 }

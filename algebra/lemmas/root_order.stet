@@ -27,11 +27,11 @@ pub proof fn crossings_are_plain_or_conjugate(
   claim are_comparable(p, q)
 
   if not p.root.is_zero() {
-    root_crossings.only_the_conjugate_crosses_too(conic, line, p, q)
+    root_vectors.only_the_conjugate_crosses_too(conic, line, p, q)
   }
 
   if not q.root.is_zero() {
-    root_crossings.only_the_conjugate_crosses_too(conic, line, q, p)
+    root_vectors.only_the_conjugate_crosses_too(conic, line, q, p)
   }
 }
 

@@ -14,7 +14,7 @@ proof fn is_one_of_two_if_on_conic(
     == (p.value() == plain(point.value()) or q.value() == plain(point.value()))
 
   converted = point.to_root()
-  root_crossings.plain_crossing(conic.value(), line.value(), point.value())
+  root_vectors.plain_crossing(conic.value(), line.value(), point.value())
   prove [p, q].has(converted) == converted.value().crosses(conic.value(), line.value())
 }
 

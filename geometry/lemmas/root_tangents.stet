@@ -20,7 +20,7 @@ proof fn ordinary_crossings_are_all(
   l = line.value()
   prove every at, point in converted { point.value().crosses(m, l) } by {
     prove points.has(points[at])
-    root_crossings.plain_crossing(m, l, points[at].value())
+    root_vectors.plain_crossing(m, l, points[at].value())
   }
 
   prove every point: RootPoint {
@@ -28,12 +28,12 @@ proof fn ordinary_crossings_are_all(
   } by {
     if point.value().root.is_zero() {
       ordinary = Point { triple: point.triple.whole }
-      root_crossings.plain_crossing(m, l, ordinary.value())
+      root_vectors.plain_crossing(m, l, ordinary.value())
       prove points.has(ordinary)
       at = points.find_where(each => each == ordinary) else never
       prove converted[at] == point
     } else {
-      root_crossings.root_crossing_has_no_plain_one(m, l, point.value())
+      root_vectors.root_crossing_has_no_plain_one(m, l, point.value())
       prove points.has(points[0]), m.meets(l, points[0].value())
     }
   }
@@ -48,12 +48,12 @@ proof fn conjugates_are_all(conic: Conic, line: Line, first: RootPoint, second: 
   claim first != second, conic.has_just_the_crossings(line, [first, second])
 
   (l, v) = (line.value(), first.value())
-  root_crossings.plain_crossing(m, l, v.whole)
-  root_crossings.conjugate_crosses(m, l, v)
+  root_vectors.plain_crossing(m, l, v.whole)
+  root_vectors.conjugate_crosses(m, l, v)
   prove every point: RootPoint {
     if point.value().crosses(m, l) { point == first or point == second }
   } by {
-    root_crossings.only_the_conjugate_crosses_too(m, l, v, point.value())
+    root_vectors.only_the_conjugate_crosses_too(m, l, v, point.value())
   }
 }
 
@@ -63,12 +63,12 @@ proof fn own_root_tangent_is_alone(conic: Conic, point: Point, own: Line, found:
   claim found.is_true_of(conic, point), conic.has_no_other_tangent(point, [found])
 
   (m, p) = (conic.value(), point.value())
-  root_tangents.plain_tangent(m, own.value(), p)
-  root_tangents.tangent_has_its_point(m, found.line.value(), plain(p))
+  root_vectors.plain_tangent(m, own.value(), p)
+  root_vectors.tangent_has_its_point(m, found.line.value(), plain(p))
   prove every tangent: RootTangent {
     if tangent.is_true_of(conic, point) { tangent.line == found.line }
   } by {
-    root_tangents.tangent_is_shared(m, p, own.value(), tangent.point.value(), tangent.line.value())
+    root_vectors.tangent_is_shared(m, p, own.value(), tangent.point.value(), tangent.line.value())
   }
 }
 
@@ -80,7 +80,7 @@ proof fn no_root_tangent_leaves(conic: Conic, point: Point) {
   prove every tangent: RootTangent {
     if tangent.is_true_of(conic, point) { false }
   } by {
-    root_tangents.no_tangent_leaves(m, p, tangent.point.value(), tangent.line.value())
+    root_vectors.no_tangent_leaves(m, p, tangent.point.value(), tangent.line.value())
   }
 }
 
@@ -113,10 +113,10 @@ proof fn ends_give_the_root_tangents(
 
   (p, l) = (point.value(), polar.value())
   prove every at, tangent in found { tangent.is_true_of(conic, point) } by {
-    root_tangents.tangent_has_its_point(m, tangent.line.value(), ends[at].value())
+    root_vectors.tangent_has_its_point(m, tangent.line.value(), ends[at].value())
 
     // The end is on the point's polar, so the point is on the end's.
-    root_tangents.polars_are_mutual(m, p, l, ends[at].value(), tangent.line.value())
+    root_vectors.polars_are_mutual(m, p, l, ends[at].value(), tangent.line.value())
   }
 
   prove every tangent: RootTangent {
@@ -126,7 +126,7 @@ proof fn ends_give_the_root_tangents(
   } by {
     // A tangent through the point touches the conic on that point's polar.
     end = tangent.point
-    root_tangents.polars_are_mutual(m, p, l, end.value(), tangent.line.value())
+    root_vectors.polars_are_mutual(m, p, l, end.value(), tangent.line.value())
     at = ends.find_where(each => each == end) else never
     root_vectors.reduces_one_way(
       end.value().mapped(m),

@@ -1,10 +1,6 @@
-// Facts about the tangents at root points, for the package's proofs. None of this is ever built.
+// Facts about the tangents at root points.
 
-import ./root_crossings
-import ./root_sums { Sum }
-import ./root_vectors { RootVector, are_incident, plain, root_dot }
-import ./rows { Rows }
-import ./vectors { Vector, cross, dot, volume }
+part of root_vectors
 
 pub proof fn singular_is_on_conic(conic: Rows, point: RootVector) {
   require point.d > 0, point.mapped(conic).is_zero()
@@ -15,7 +11,7 @@ pub proof fn tangent_has_its_point(conic: Rows, line: RootVector, point: RootVec
   require point.d > 0, line.is_tangent_to(conic, point)
   claim are_incident(line, point)
 
-  root_vectors.alike_are_on_the_same(point.mapped(conic), line, point)
+  alike_are_on_the_same(point.mapped(conic), line, point)
 }
 
 // La Hire's theorem: `point` is on the polar of `end` exactly when `end` is on its polar.
@@ -32,9 +28,9 @@ pub proof fn polars_are_mutual(
     end.mapped(conic).is_like(line)
   claim are_incident(line, plain(point)) == are_incident(plain(polar), end)
 
-  root_vectors.alike_are_on_the_same(end.mapped(conic), line, plain(point))
-  root_vectors.plain_incidence(plain(point), end.mapped(conic))
-  root_vectors.plain_incidence(plain(polar), end)
+  alike_are_on_the_same(end.mapped(conic), line, plain(point))
+  plain_incidence(plain(point), end.mapped(conic))
+  plain_incidence(plain(polar), end)
   rows.pairing_is_symmetric(conic, point, end.whole)
   rows.pairing_is_symmetric(conic, point, end.root)
   vectors.dot_ignores_scale(polar, conic.apply(point).scale(), end.whole)
@@ -45,16 +41,16 @@ pub proof fn plain_tangent(conic: Rows, line: Vector, point: Vector) {
   require conic.is_symmetric(), conic.has_tangent(line, point)
   claim plain(line).is_tangent_to(conic, plain(point))
 
-  root_crossings.plain_crossing(conic, line, point)
-  root_vectors.plain_multiple_is_alike(plain(point).mapped(conic), line, conic.apply(point).scale())
+  plain_crossing(conic, line, point)
+  plain_multiple_is_alike(plain(point).mapped(conic), line, conic.apply(point).scale())
 }
 
 pub proof fn tangent_at_plain_point(conic: Rows, line: RootVector, point: Vector) {
   require conic.is_symmetric(), line.is_tangent_to(conic, plain(point))
   claim line == plain(line.whole), conic.has_tangent(line.whole, point)
 
-  root_crossings.plain_crossing(conic, point, point)
-  root_vectors.plain_reduces(conic.apply(point), line)
+  plain_crossing(conic, point, point)
+  plain_reduces(conic.apply(point), line)
 }
 
 // A tangent through a point of the conic is that point's own.
@@ -71,14 +67,12 @@ pub proof fn tangent_is_shared(
 
   if end.root.is_zero() {
     tangent_at_plain_point(conic, line, end.whole)
-    root_vectors.plain_incidence(line, plain(point))
+    plain_incidence(line, plain(point))
     rows.tangent_is_shared(conic, point, own, end.whole, line.whole)
   } else {
     polars_are_mutual(conic, point, own, end, line)
     rows.tangent_has_its_point(conic, point, own)
-    if not conic.contains(own) {
-      root_crossings.root_crossing_has_no_plain_one(conic, own, end)
-    }
+    if not conic.contains(own) { root_crossing_has_no_plain_one(conic, own, end) }
 
     own_line_is_the_tangent(conic, own, end, line)
   }
@@ -90,14 +84,14 @@ proof fn own_line_is_the_tangent(conic: Rows, own: Vector, end: RootVector, line
   claim line == plain(own)
 
   gradient = end.mapped(conic)
-  root_crossings.crossing_by_parts(conic, own, end)
-  root_vectors.carrier_has_its_point(end)
-  root_vectors.alike_are_as_zero(gradient, line)
+  crossing_by_parts(conic, own, end)
+  carrier_has_its_point(end)
+  alike_are_as_zero(gradient, line)
   prove conic.form(end.whole) == 0, conic.form(end.root) == 0
   rows.pairing_is_symmetric(conic, end.whole, end.root)
-  root_vectors.line_is_the_carrier(gradient, end)
-  root_vectors.line_is_the_carrier(plain(own), end)
-  root_vectors.reduces_one_way(gradient, line, plain(own))
+  line_is_the_carrier(gradient, end)
+  line_is_the_carrier(plain(own), end)
+  reduces_one_way(gradient, line, plain(own))
 }
 
 // This is the determinant of the three points' pairings, of which only their own aren't 0.
@@ -140,11 +134,11 @@ pub proof fn no_tangent_leaves(conic: Rows, off: Vector, end: RootVector, line: 
   claim not are_incident(line, plain(off))
 
   (p, q, gradient) = (end.whole, end.root, end.mapped(conic))
-  root_vectors.alike_are_on_the_same(gradient, line, plain(off))
-  root_vectors.alike_are_as_zero(gradient, line)
-  root_vectors.plain_incidence(plain(off), gradient)
+  alike_are_on_the_same(gradient, line, plain(off))
+  alike_are_as_zero(gradient, line)
+  plain_incidence(plain(off), gradient)
   if are_incident(line, plain(off)) {
-    root_crossings.crossing_by_parts(conic, off, end)
+    crossing_by_parts(conic, off, end)
     rows.pairing_is_symmetric(conic, p, q)
     rows.pairing_is_symmetric(conic, q, off)
     determinant_by_forms(conic, p, q, off)

@@ -1,13 +1,6 @@
-// Why a line and a conic share at most two root points, for the package's proofs. None of this is
-// ever built.
+// Why a line and a conic share at most two root points.
 
-import ./quadratics { Proportion, Quadratic }
-import ./root_sums { Sum }
-import ./root_vectors { RootVector, are_incident, are_proportional, plain, root_dot }
-import ./roots { is_square, root_below }
-import ./rows { Rows, corner }
-import ./spans { Span }
-import ./vectors { Vector, cross, dot, volume }
+part of root_vectors
 
 // What it takes for a point's two parts to put it on a conic and a line.
 pub proof fn crossing_by_parts(conic: Rows, line: Vector, v: RootVector) {
@@ -17,8 +10,8 @@ pub proof fn crossing_by_parts(conic: Rows, line: Vector, v: RootVector) {
       and dot(v.whole, conic.apply(v.root)) == 0)
   claim are_incident(plain(line), v) == (dot(line, v.whole) == 0 and dot(line, v.root) == 0)
 
-  root_vectors.incidence_with_one_root(v.mapped(conic), v)
-  root_vectors.plain_incidence(plain(line), v)
+  incidence_with_one_root(v.mapped(conic), v)
+  plain_incidence(plain(line), v)
 }
 
 pub proof fn plain_crossing(conic: Rows, line: Vector, point: Vector) {
@@ -30,7 +23,7 @@ pub proof fn plain_crossing(conic: Rows, line: Vector, point: Vector) {
 }
 
 // The point that the quadratic formula gives.
-pub spec fn formula(span: Span, conic: Rows) -> RootVector {
+pub spec fn quadratic_formula(span: Span, conic: Rows) -> RootVector {
   q = span.quadratic(conic)
   RootVector { whole: span.at(Proportion { s: -q.b, t: q.a }), root: span.p, d: q.discriminant() }
 }
@@ -49,10 +42,10 @@ proof fn formula_crosses(span: Span, conic: Rows, line: Vector) {
 
   require span.covers(line), conic.is_symmetric(), q.discriminant() > 0
 
-  claim formula(span, conic).crosses(conic, line)
+  claim quadratic_formula(span, conic).crosses(conic, line)
 
   x = Proportion { s: -q.b, t: q.a }
-  crossing_by_parts(conic, line, formula(span, conic))
+  crossing_by_parts(conic, line, quadratic_formula(span, conic))
   spans.mix_is_on_line(span, line, x)
   spans.form_of_mix(span, conic, x)
   pairing_of_mixes(span, conic, x, Proportion { s: 1, t: 0 })
@@ -64,7 +57,7 @@ proof fn square_gives_a_solution(q: Quadratic, root: Int) {
 }
 
 pub proof fn formula_gives_a_crossing(span: Span, conic: Rows, line: Vector) {
-  spec v = formula(span, conic)
+  spec v = quadratic_formula(span, conic)
 
   require span.covers(line), conic.is_symmetric(), conic.is_cut_by(line)
   require every point: Vector { not conic.meets(line, point) }
@@ -270,7 +263,7 @@ pub proof fn only_the_conjugate_crosses_too(
   span = parts(v)
   (x, y, k) = (span.weights(other.whole), span.weights(other.root), dot(span.join(), span.join()))
   parts_cover_the_line(conic, line, v)
-  root_vectors.plain_incidence(plain(line), other)
+  plain_incidence(plain(line), other)
   spans.point_is_a_mix(span, line, other.whole)
   spans.point_is_a_mix(span, line, other.root)
   multiple_is_one_of_two(conic, line, v, other, x, y, k)
@@ -292,10 +285,10 @@ proof fn multiple_is_one_of_two(
 
   claim other == v or other == v.conjugate()
 
-  root_vectors.multiple_is_alike(other, k, 0)
-  root_vectors.alike_are_on_the_same_conics(conic, other, mixed)
+  multiple_is_alike(other, k, 0)
+  alike_are_on_the_same_conics(conic, other, mixed)
   mix_is_one_of_two(conic, line, v, x, y, other.d)
   conjugate_is_lowest(v)
-  root_vectors.proportional_is_equal(v, other)
-  root_vectors.proportional_is_equal(v.conjugate(), other)
+  proportional_is_equal(v, other)
+  proportional_is_equal(v.conjugate(), other)
 }
