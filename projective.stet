@@ -11,10 +11,11 @@ must not panic
 must terminate
 
 part geometry/points, geometry/incidence, geometry/perspectives, geometry/conics
-part geometry/tangents, geometry/ratios, geometry/refusals, geometry/spread
-part geometry/root_points, geometry/root_incidence, geometry/root_tangents, geometry/root_order
-part geometry/lemmas/spread, geometry/lemmas/tangents, geometry/lemmas/root_tangents
-part geometry/lemmas/root_order
+part geometry/crossings, geometry/tangents, geometry/ratios, geometry/refusals, geometry/spread
+part geometry/root_points, geometry/root_incidence, geometry/root_crossings, geometry/root_tangents
+part geometry/root_order
+part geometry/lemmas/spread, geometry/lemmas/tangents, geometry/lemmas/root_crossings
+part geometry/lemmas/root_tangents, geometry/lemmas/root_order
 
 import big { Integer }
 import ./algebra/equations { equation_of, equation_of_ints }

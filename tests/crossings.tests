@@ -1,5 +1,5 @@
 import big { Integer }
-import projective { Conic, Line, NoTangent, Point, join, meet }
+import projective { Conic, Line, Point, join, meet }
 import ./helpers {
   Grid, Near, Small, circle, conic, line, on_circle, map_array, perspective, point, refusal,
 }
@@ -50,22 +50,6 @@ test "a huge square is told from its neighbors, in any perspective" (matrix: Gri
       ]))) fails :irrational
     }
   }
-}
-
-test "a point has two tangents, one or none" {
-  expect Set.of(circle().tangents_from(Point.at(7, 1)))
-    == Set.of([Line.new(3, 4, -25), Line.new(4, -3, -25)])
-  expect Set.of(circle().tangents_from(Point.new(1, 0, 0)))
-    == Set.of([Line.new(0, 1, 5), Line.new(0, 1, -5)])
-  expect circle().tangents_from(Point.at(3, 4)) == [Line.new(3, 4, -25)]
-  expect circle().tangents_from(Point.at(1, 1)).is_empty()
-}
-
-test "a pair of lines has no tangents but its own" {
-  axes = Conic.new([0, 1, 0, 0, 0, 0])
-  expect axes.tangents_from(Point.at(1, 1)).is_empty()
-  expect axes.tangents_from(Point.at(0, 1)) == [Line.new(1, 0, 0)]
-  expect axes.tangents_from(Point.at(0, 0)) fails NoTangent.singular(_)
 }
 
 test "crossings include all that a search finds" (coefficients: [Small; 6], near: Near) {

@@ -1,4 +1,4 @@
-import projective { Conic, Line, Point, meet }
+import projective { Conic, Line, NoTangent, Point, meet }
 import ./helpers { Grid, Near, Small, circle, conic, line, on_circle, perspective, point, refusal }
 
 test "a circle's tangent is at right angles to its radius" {
@@ -16,6 +16,22 @@ test "a point off the conic has a polar, but no tangent" {
   expect refusal(() => circle().tangent_at(Point.at(7, 1))) == "(7 : 1 : 1) isn't on the conic"
   expect circle().polar(Point.at(7, 1)) == Line.new(7, 1, -25)
   expect circle().polar(Point.at(0, 0)) == Line.at_infinity()
+}
+
+test "a point has two tangents, one or none" {
+  expect Set.of(circle().tangents_from(Point.at(7, 1)))
+    == Set.of([Line.new(3, 4, -25), Line.new(4, -3, -25)])
+  expect Set.of(circle().tangents_from(Point.new(1, 0, 0)))
+    == Set.of([Line.new(0, 1, 5), Line.new(0, 1, -5)])
+  expect circle().tangents_from(Point.at(3, 4)) == [Line.new(3, 4, -25)]
+  expect circle().tangents_from(Point.at(1, 1)).is_empty()
+}
+
+test "a pair of lines has no tangents but its own" {
+  axes = Conic.new([0, 1, 0, 0, 0, 0])
+  expect axes.tangents_from(Point.at(1, 1)).is_empty()
+  expect axes.tangents_from(Point.at(0, 1)) == [Line.new(1, 0, 0)]
+  expect axes.tangents_from(Point.at(0, 0)) fails NoTangent.singular(_)
 }
 
 test "a pair of lines has tangents, except where they cross" {
