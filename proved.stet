@@ -17,6 +17,8 @@ import ./algebra/rows
 import ./algebra/triples { vector_of }
 import ./algebra/vectors { are_proportional, step }
 
+// ---- Equality ----
+
 pub fn points_are_equal(a: [Integer; 3], b: [Integer; 3]) -> Bool {
   claim if succeeds { result == are_proportional(vector_of(a), vector_of(b)) }
 
@@ -33,6 +35,31 @@ pub fn lines_are_equal(a: [Integer; 3], b: [Integer; 3]) -> Bool {
   l == m
 }
 
+// The numbers whole + root × √d, as a caller gives them.
+pub data RootNumbers { whole: [Integer; 3], root: [Integer; 3], d: Integer }
+
+spec fn RootNumbers.value(self) -> RootVector { root_vector_of(@whole, @root, @d).tidied() }
+
+pub fn root_points_are_equal(a: RootNumbers, b: RootNumbers) -> Bool {
+  claim if succeeds {
+    result == root_vectors.are_proportional(a.value(), b.value())
+  }
+
+  (p, q) = (RootPoint.from_big(a.whole, a.root, a.d), RootPoint.from_big(b.whole, b.root, b.d))
+  proof root_vectors.reduce_alike(a.value(), p.value(), b.value(), q.value())
+  p == q
+}
+
+pub fn root_lines_are_equal(a: RootNumbers, b: RootNumbers) -> Bool {
+  claim if succeeds {
+    result == root_vectors.are_proportional(a.value(), b.value())
+  }
+
+  (l, m) = (RootLine.from_big(a.whole, a.root, a.d), RootLine.from_big(b.whole, b.root, b.d))
+  proof root_vectors.reduce_alike(a.value(), l.value(), b.value(), m.value())
+  l == m
+}
+
 pub fn maps_are_equal(a: [[Integer; 3]; 3], b: [[Integer; 3]; 3]) -> Bool {
   claim if succeeds { result == rows_of(a).is_proportional_to(rows_of(b)) }
 
@@ -40,24 +67,6 @@ pub fn maps_are_equal(a: [[Integer; 3]; 3], b: [[Integer; 3]; 3]) -> Bool {
   proof rows.reduce_alike(rows_of(a), f.value(), rows_of(b), g.value())
   proof projective.maps_are_their_values(f, g)
   f == g
-}
-
-pub fn a_map_multiplies_by_its_matrix(matrix: [[Integer; 3]; 3], point: Point) -> Point {
-  claim if succeeds { rows_of(matrix).sends(point.value(), result.value()) }
-
-  map = Perspective.from_big(matrix)
-  image = map.map_point(point)
-  proof rows.multiple_sends(map.value(), rows_of(matrix).scale(), point.value(), image.value())
-  image
-}
-
-pub fn rows_give_the_map_back(map: Perspective) -> Bool {
-  claim succeeds and result
-
-  again = Perspective.from_big(map.rows())
-  proof rows.lowest_is_unique(map.value(), 1, again.value(), map.value().scale())
-  proof projective.maps_are_their_values(again, map)
-  again == map
 }
 
 pub fn conics_are_equal(a: [Integer; 6], b: [Integer; 6]) -> Bool {
@@ -70,12 +79,33 @@ pub fn conics_are_equal(a: [Integer; 6], b: [Integer; 6]) -> Bool {
   c == d
 }
 
-pub fn a_conic_has_its_solutions(coefficients: [Integer; 6], point: Point) -> Bool {
-  claim if succeeds { result == (equation_of(coefficients).at(point.value()) == 0) }
+// ---- Round trips ----
 
-  conic = Conic.from_big(coefficients)
-  proof equations.matrix_has_the_solutions(equation_of(coefficients), conic.value(), point.value())
-  conic.has(point)
+pub fn coordinates_give_the_root_point_back(point: RootPoint) -> Bool {
+  claim succeeds and result
+
+  (whole, root, d) = point.coordinates()
+  again = RootPoint.from_big(whole, root, d)
+  proof root_vectors.lowest_stays(point.value(), again.value())
+  again == point
+}
+
+pub fn coefficients_give_the_root_line_back(line: RootLine) -> Bool {
+  claim succeeds and result
+
+  (whole, root, d) = line.coefficients()
+  again = RootLine.from_big(whole, root, d)
+  proof root_vectors.lowest_stays(line.value(), again.value())
+  again == line
+}
+
+pub fn rows_give_the_map_back(map: Perspective) -> Bool {
+  claim succeeds and result
+
+  again = Perspective.from_big(map.rows())
+  proof rows.lowest_is_unique(map.value(), 1, again.value(), map.value().scale())
+  proof projective.maps_are_their_values(again, map)
+  again == map
 }
 
 pub fn coefficients_give_the_conic_back(conic: Conic) -> Bool {
@@ -89,18 +119,60 @@ pub fn coefficients_give_the_conic_back(conic: Conic) -> Bool {
   again == conic
 }
 
-pub fn maps_keep_points_on_lines(map: Perspective, line: Line, point: Point) -> Bool {
+pub fn a_converted_point_converts_back(point: Point) -> Bool {
   claim result
 
-  (new_line, new_point) = (map.map_line(line), map.map_point(point))
-  proof rows.incidence_is_kept(
-    map.value(),
-    line.value(),
-    new_line.value(),
-    point.value(),
-    new_point.value(),
+  point.to_root().to_ordinary() == point
+}
+
+pub fn a_converted_line_converts_back(line: Line) -> Bool {
+  claim result
+
+  line.to_root().to_ordinary() == line
+}
+
+// ---- Making a map ----
+
+pub fn a_map_multiplies_by_its_matrix(matrix: [[Integer; 3]; 3], point: Point) -> Point {
+  claim if succeeds { rows_of(matrix).sends(point.value(), result.value()) }
+
+  map = Perspective.from_big(matrix)
+  image = map.map_point(point)
+  proof rows.multiple_sends(map.value(), rows_of(matrix).scale(), point.value(), image.value())
+  image
+}
+
+pub fn pairs_are_matched(sources: [Point; 4], targets: [Point; 4], pair: Int) -> Bool {
+  require 0 <= pair < 4
+  claim if succeeds { result }
+
+  map = Perspective.between(sources, targets)
+  image = map.map_point(sources[pair])
+  proof vectors.reduces_one_way(
+    map.value().apply(sources[pair].value()),
+    image.value(),
+    targets[pair].value(),
   )
-  new_line.has(new_point) == line.has(point)
+  image == targets[pair]
+}
+
+// Whichever map has the four pairs, it's the one that `between` returns.
+pub fn only_one_map_has_the_pairs(map: Perspective, sources: [Point; 4]) -> Bool {
+  claim if succeeds { result }
+
+  [a, b, c, d] = sources
+  targets = [map.map_point(a), map.map_point(b), map.map_point(c), map.map_point(d)]
+  found = Perspective.between(sources, targets)
+  proof projective.pairs_fix_map(sources, targets, found, map)
+  found == map
+}
+
+// ---- Composing and inverting maps ----
+
+pub fn the_identity_moves_nothing(point: Point) -> Bool {
+  claim result
+
+  Perspective.identity().map_point(point) == point
 }
 
 pub fn an_inverse_undoes_its_map(map: Perspective, point: Point) -> Bool {
@@ -111,12 +183,6 @@ pub fn an_inverse_undoes_its_map(map: Perspective, point: Point) -> Bool {
   proof rows.inverse_sends(map.value(), inverse.value(), point.value(), there.value())
   proof vectors.reduces_one_way(inverse.value().apply(there.value()), back.value(), point.value())
   back == point
-}
-
-pub fn the_identity_moves_nothing(point: Point) -> Bool {
-  claim result
-
-  Perspective.identity().map_point(point) == point
 }
 
 pub fn a_map_and_its_inverse_make_the_identity(map: Perspective) -> Bool {
@@ -218,29 +284,34 @@ pub fn composing_is_associative(f: Perspective, g: Perspective, h: Perspective) 
   left == right
 }
 
-pub fn pairs_are_matched(sources: [Point; 4], targets: [Point; 4], pair: Int) -> Bool {
-  require 0 <= pair < 4
-  claim if succeeds { result }
+// ---- What a map keeps ----
 
-  map = Perspective.between(sources, targets)
-  image = map.map_point(sources[pair])
-  proof vectors.reduces_one_way(
-    map.value().apply(sources[pair].value()),
-    image.value(),
-    targets[pair].value(),
+pub fn maps_keep_points_on_lines(map: Perspective, line: Line, point: Point) -> Bool {
+  claim result
+
+  (new_line, new_point) = (map.map_line(line), map.map_point(point))
+  proof rows.incidence_is_kept(
+    map.value(),
+    line.value(),
+    new_line.value(),
+    point.value(),
+    new_point.value(),
   )
-  image == targets[pair]
+  new_line.has(new_point) == line.has(point)
 }
 
-// Whichever map has the four pairs, it's the one that `between` returns.
-pub fn only_one_map_has_the_pairs(map: Perspective, sources: [Point; 4]) -> Bool {
-  claim if succeeds { result }
+pub fn maps_keep_root_points_on_lines(map: Perspective, line: RootLine, point: RootPoint) -> Bool {
+  claim result
 
-  [a, b, c, d] = sources
-  targets = [map.map_point(a), map.map_point(b), map.map_point(c), map.map_point(d)]
-  found = Perspective.between(sources, targets)
-  proof projective.pairs_fix_map(sources, targets, found, map)
-  found == map
+  (new_line, new_point) = (map.map_root_line(line), map.map_root_point(point))
+  proof root_vectors.incidence_is_kept(
+    map.value(),
+    line.value(),
+    new_line.value(),
+    point.value(),
+    new_point.value(),
+  )
+  new_line.has(new_point) == line.has(point)
 }
 
 pub fn maps_keep_points_on_conics(map: Perspective, conic: Conic, point: Point) -> Bool {
@@ -257,42 +328,18 @@ pub fn maps_keep_points_on_conics(map: Perspective, conic: Conic, point: Point) 
   new_conic.has(new_point) == conic.has(point)
 }
 
-pub fn only_one_conic_has_the_points(points: [Point; 5], conic: Conic) -> Bool {
-  claim if succeeds { result }
+pub fn maps_keep_root_points_on_conics(map: Perspective, conic: Conic, point: RootPoint) -> Bool {
+  claim result
 
-  found = Conic.through(points)
-  if not points.all(point => conic.has(point)) { return found != conic }
-
-  proof projective.five_have_one_conic(points, found, conic)
-  found == conic
-}
-
-pub fn a_tangent_touches_once(conic: Conic, point: Point, other: Point) -> Bool {
-  claim if succeeds { result }
-
-  tangent = conic.tangent_at(point)
-  proof rows.tangent_has_its_point(conic.value(), point.value(), tangent.value())
-  if conic.kind() == :degenerate or not (conic.has(other) and tangent.has(other)) {
-    return tangent.has(point)
-  }
-
-  proof rows.tangent_has_no_other(conic.value(), point.value(), tangent.value(), other.value())
-  other == point
-}
-
-pub fn a_degenerate_conic_has_its_tangents(conic: Conic, point: Point, other: Point) -> Bool {
-  claim if succeeds { result }
-
-  tangent = conic.tangent_at(point)
-  if conic.kind() != :degenerate or not tangent.has(other) { return true }
-
-  proof rows.degenerate_has_its_tangents(
+  (new_conic, new_point) = (map.map_conic(conic), map.map_root_point(point))
+  proof root_vectors.conic_is_kept(
+    map.value(),
     conic.value(),
+    new_conic.value(),
     point.value(),
-    tangent.value(),
-    other.value(),
+    new_point.value(),
   )
-  conic.has(other)
+  new_conic.has_root(new_point) == conic.has_root(point)
 }
 
 // A point on the conic stays on it, and its polar is its tangent, so tangents are kept too.
@@ -318,19 +365,7 @@ pub fn maps_keep_polars(map: Perspective, conic: Conic, point: Point) -> Bool {
   new_polar == image
 }
 
-// Every tangent from a point has that point, and just one of the conic's, unless that's degenerate.
-pub fn tangents_pass_through_and_touch(conic: Conic, point: Point, line: Line) -> Bool {
-  claim result
-
-  tangents = conic.tangents_from(point) catch _ { return true }
-  if not tangents.has(line) { return true }
-  if conic.kind() == :degenerate { return line.has(point) }
-
-  proof projective.tangent_has_one_point(conic, line, point)
-  shared = conic.crossings(line) catch _ { return false }
-  prove if shared.size == 2 { shared.has(shared[0]) and shared.has(shared[1]) }
-  line.has(point) and shared.size == 1
-}
+// ---- Cross-ratios ----
 
 // Four points and their images get the same cross-ratio, or else both are refused.
 pub fn maps_keep_cross_ratios(map: Perspective, points: [Point; 4]) -> Bool {
@@ -410,88 +445,71 @@ pub fn lines_have_the_ratio_of_their_crossings(lines: [Line; 4], eye: Point, cut
   of_lines == of_points
 }
 
-// The numbers whole + root × √d, as a caller gives them.
-pub data RootNumbers { whole: [Integer; 3], root: [Integer; 3], d: Integer }
+// ---- Making a conic ----
 
-spec fn RootNumbers.value(self) -> RootVector { root_vector_of(@whole, @root, @d).tidied() }
+pub fn a_conic_has_its_solutions(coefficients: [Integer; 6], point: Point) -> Bool {
+  claim if succeeds { result == (equation_of(coefficients).at(point.value()) == 0) }
 
-pub fn root_points_are_equal(a: RootNumbers, b: RootNumbers) -> Bool {
-  claim if succeeds {
-    result == root_vectors.are_proportional(a.value(), b.value())
+  conic = Conic.from_big(coefficients)
+  proof equations.matrix_has_the_solutions(equation_of(coefficients), conic.value(), point.value())
+  conic.has(point)
+}
+
+pub fn only_one_conic_has_the_points(points: [Point; 5], conic: Conic) -> Bool {
+  claim if succeeds { result }
+
+  found = Conic.through(points)
+  if not points.all(point => conic.has(point)) { return found != conic }
+
+  proof projective.five_have_one_conic(points, found, conic)
+  found == conic
+}
+
+// ---- Tangents ----
+
+pub fn a_tangent_touches_once(conic: Conic, point: Point, other: Point) -> Bool {
+  claim if succeeds { result }
+
+  tangent = conic.tangent_at(point)
+  proof rows.tangent_has_its_point(conic.value(), point.value(), tangent.value())
+  if conic.kind() == :degenerate or not (conic.has(other) and tangent.has(other)) {
+    return tangent.has(point)
   }
 
-  (p, q) = (RootPoint.from_big(a.whole, a.root, a.d), RootPoint.from_big(b.whole, b.root, b.d))
-  proof root_vectors.reduce_alike(a.value(), p.value(), b.value(), q.value())
-  p == q
+  proof rows.tangent_has_no_other(conic.value(), point.value(), tangent.value(), other.value())
+  other == point
 }
 
-pub fn coordinates_give_the_root_point_back(point: RootPoint) -> Bool {
-  claim succeeds and result
+pub fn a_degenerate_conic_has_its_tangents(conic: Conic, point: Point, other: Point) -> Bool {
+  claim if succeeds { result }
 
-  (whole, root, d) = point.coordinates()
-  again = RootPoint.from_big(whole, root, d)
-  proof root_vectors.lowest_stays(point.value(), again.value())
-  again == point
-}
+  tangent = conic.tangent_at(point)
+  if conic.kind() != :degenerate or not tangent.has(other) { return true }
 
-pub fn a_converted_point_converts_back(point: Point) -> Bool {
-  claim result
-
-  point.to_root().to_ordinary() == point
-}
-
-pub fn root_lines_are_equal(a: RootNumbers, b: RootNumbers) -> Bool {
-  claim if succeeds {
-    result == root_vectors.are_proportional(a.value(), b.value())
-  }
-
-  (l, m) = (RootLine.from_big(a.whole, a.root, a.d), RootLine.from_big(b.whole, b.root, b.d))
-  proof root_vectors.reduce_alike(a.value(), l.value(), b.value(), m.value())
-  l == m
-}
-
-pub fn coefficients_give_the_root_line_back(line: RootLine) -> Bool {
-  claim succeeds and result
-
-  (whole, root, d) = line.coefficients()
-  again = RootLine.from_big(whole, root, d)
-  proof root_vectors.lowest_stays(line.value(), again.value())
-  again == line
-}
-
-pub fn a_converted_line_converts_back(line: Line) -> Bool {
-  claim result
-
-  line.to_root().to_ordinary() == line
-}
-
-pub fn maps_keep_root_points_on_lines(map: Perspective, line: RootLine, point: RootPoint) -> Bool {
-  claim result
-
-  (new_line, new_point) = (map.map_root_line(line), map.map_root_point(point))
-  proof root_vectors.incidence_is_kept(
-    map.value(),
-    line.value(),
-    new_line.value(),
-    point.value(),
-    new_point.value(),
-  )
-  new_line.has(new_point) == line.has(point)
-}
-
-pub fn maps_keep_root_points_on_conics(map: Perspective, conic: Conic, point: RootPoint) -> Bool {
-  claim result
-
-  (new_conic, new_point) = (map.map_conic(conic), map.map_root_point(point))
-  proof root_vectors.conic_is_kept(
-    map.value(),
+  proof rows.degenerate_has_its_tangents(
     conic.value(),
-    new_conic.value(),
     point.value(),
-    new_point.value(),
+    tangent.value(),
+    other.value(),
   )
-  new_conic.has_root(new_point) == conic.has_root(point)
+  conic.has(other)
 }
+
+// Every tangent from a point has that point, and just one of the conic's, unless that's degenerate.
+pub fn tangents_pass_through_and_touch(conic: Conic, point: Point, line: Line) -> Bool {
+  claim result
+
+  tangents = conic.tangents_from(point) catch _ { return true }
+  if not tangents.has(line) { return true }
+  if conic.kind() == :degenerate { return line.has(point) }
+
+  proof projective.tangent_has_one_point(conic, line, point)
+  shared = conic.crossings(line) catch _ { return false }
+  prove if shared.size == 2 { shared.has(shared[0]) and shared.has(shared[1]) }
+  line.has(point) and shared.size == 1
+}
+
+// ---- The order of crossings ----
 
 // Swapping two points that aren't at infinity reverses their crossings. On a parabola, that's so
 // even if a crossing is at infinity.
