@@ -25,7 +25,7 @@ import ./algebra/quadratics { Solution }
 import ./algebra/ratios { Four }
 import ./algebra/root_order { are_comparable, is_behind }
 import ./algebra/root_triples { RootTriple, root_vector_of }
-import ./algebra/root_vectors { RootVector, are_incident, plain }
+import ./algebra/root_vectors { RootVector, are_incident, ordinary }
 import ./algebra/roots { nearest_float }
 import ./algebra/rows { Rows, line_at_infinity }
 import ./algebra/spans { Span }

@@ -567,8 +567,8 @@ pub fn a_chord_gives_its_ends_in_order(conic: Conic, a: Point, b: Point) -> Bool
   if a == b or not (conic.has(a) and conic.has(b)) { return true }
   ends = conic.root_crossings_in_order(a, b) catch e { return e is NoExactAnswer(_) }
   (first, second) = (a.to_root(), b.to_root())
-  proof root_vectors.plain_crossing(conic.value(), join(a, b).value(), a.value())
-  proof root_vectors.plain_crossing(conic.value(), join(a, b).value(), b.value())
+  proof root_vectors.ordinary_crossing(conic.value(), join(a, b).value(), a.value())
+  proof root_vectors.ordinary_crossing(conic.value(), join(a, b).value(), b.value())
   prove ends.has(first), ends.has(second)
   proof root_order.no_walk_starts_ahead(a.value(), b.value())
   ends.size == 2 and ends[0] == first and ends[1] == second

@@ -3,7 +3,7 @@
 
 part lemmas/root_order
 
-import ./root_vectors { RootVector, are_incident, plain }
+import ./root_vectors { RootVector, are_incident, ordinary }
 import ./rows { Rows }
 import ./vectors { Vector, dot, step }
 

@@ -4,7 +4,7 @@ import big { Integer }
 import ./matrices { Matrix }
 import ./root_order
 import ./root_sums
-import ./root_vectors { RootVector, are_incident, plain }
+import ./root_vectors { RootVector, are_incident, ordinary }
 import ./roots { exact_root, is_square }
 import ./triples { Triple, vector_of }
 import ./vectors
@@ -28,11 +28,11 @@ pub fn RootTriple.new(whole: Triple, root: Triple, d: Integer) -> RootTriple {
   claim result.value() == RootTriple { whole, root, d }.value().tidied(), result.value().is_tidy()
 
   k = exact_root(d) else return RootTriple { whole, root, d }
-  RootTriple.plain(whole.add(root.times(k)))
+  RootTriple.ordinary(whole.add(root.times(k)))
 }
 
-pub fn RootTriple.plain(whole: Triple) -> RootTriple {
-  claim result.value() == plain(whole.value())
+pub fn RootTriple.ordinary(whole: Triple) -> RootTriple {
+  claim result.value() == ordinary(whole.value())
 
   RootTriple { whole, root: Triple.new(0, 0, 0), d: Integer.from_int(1) }
 }
@@ -135,7 +135,7 @@ fn RootTriple.unreduced_common(self, other: RootTriple) -> RootTriple? {
 
   if @root.is_zero() {
     first = RootTriple { ..self, d: other.d }
-    proof root_vectors.plain_takes_any_root(u, v.d)
+    proof root_vectors.ordinary_takes_any_root(u, v.d)
     proof root_vectors.cross_joins(u, first.value(), v, v)
     return first.cross(other)
   }
@@ -147,7 +147,7 @@ fn RootTriple.unreduced_common(self, other: RootTriple) -> RootTriple? {
 
   // A line's root differs from at least one of the two, so it has both parts of that point. That
   // makes it the one ordinary line through the point, and so there's just this one to try.
-  carrier = RootTriple.plain(@whole.cross(@root))
+  carrier = RootTriple.ordinary(@whole.cross(@root))
   proof root_vectors.carrier_has_its_point(u)
   if carrier.is_incident_to(other) { return carrier }
   proof root_vectors.only_the_carrier_can_join(u, v)
@@ -166,7 +166,7 @@ fn RootTriple.with_root(self, e: Integer) -> RootTriple? {
   }
 
   if @root.is_zero() {
-    proof root_vectors.plain_takes_any_root(@value(), e.value())
+    proof root_vectors.ordinary_takes_any_root(@value(), e.value())
     return RootTriple { ..self, d: e }
   }
 
@@ -239,8 +239,8 @@ fn RootTriple.rescaled(self) -> RootTriple {
 
   (g, u) = @whole.factored()
   if @root.is_zero() {
-    proof root_vectors.plain_multiple_is_alike(@value(), u.value(), g.value())
-    return RootTriple.plain(u)
+    proof root_vectors.ordinary_multiple_is_alike(@value(), u.value(), g.value())
+    return RootTriple.ordinary(u)
   }
 
   h = Integer.from_sign_and_magnitude(g.negative, @root.content())

@@ -15,7 +15,8 @@ import ./vectors { Vector, cross, dot, volume }
 // The three numbers are whole + root × √d.
 pub spec data RootVector { whole: Vector, root: Vector, d: Int }
 
-pub spec fn plain(whole: Vector) -> RootVector {
+// A point or a line is *ordinary* if it needs no root, whether or not it's at infinity.
+pub spec fn ordinary(whole: Vector) -> RootVector {
   RootVector { whole, root: Vector { x: 0, y: 0, w: 0 }, d: 1 }
 }
 
@@ -24,7 +25,7 @@ pub spec fn RootVector.is_tidy(self) -> Bool { @d > 0 and (@root.is_zero() or no
 
 // The same numbers, with √d worked out if it's whole.
 pub spec fn RootVector.tidied(self) -> RootVector {
-  if is_square(@d) { plain(@whole.plus(@root.times(root_below(@d)))) } else { self }
+  if is_square(@d) { ordinary(@whole.plus(@root.times(root_below(@d)))) } else { self }
 }
 
 pub spec fn RootVector.is_zero(self) -> Bool { @whole.is_zero() and @root.is_zero() }
@@ -89,7 +90,7 @@ pub spec fn RootVector.is_on(self, conic: Rows) -> Bool { are_incident(@mapped(c
 
 // The point is on both the conic and the line.
 pub spec fn RootVector.crosses(self, conic: Rows, line: Vector) -> Bool {
-  @is_on(conic) and are_incident(plain(line), self)
+  @is_on(conic) and are_incident(ordinary(line), self)
 }
 
 // The cross product of a triple of integers with this one.
@@ -106,9 +107,11 @@ pub spec fn are_proportional(u: RootVector, v: RootVector) -> Bool {
 }
 
 // It's proportional to a triple of integers.
-pub spec fn RootVector.is_rational(self) -> Bool {
+pub spec fn RootVector.is_ordinary(self) -> Bool {
   opaque
-  any whole: Vector { not whole.is_zero() and are_proportional(self, plain(whole)) }
+  any whole: Vector {
+    not whole.is_zero() and are_proportional(self, ordinary(whole))
+  }
 }
 
 // The two points are on the same lines, or the two lines have the same points.

@@ -18,7 +18,7 @@ pub type ConicKind =
   | degenerate  // Two lines, one line or one point.
   | empty       // No points at all, as with x² + y² + 1 = 0.
 
-// Prints the equation for ordinary points, as in "x^2 + 4y^2 - 25 = 0".
+// Prints the equation for finite points, as in "x^2 + 4y^2 - 25 = 0".
 Conic is Shown {
   fn text(self) -> Text {
     powers = ["x^2", "xy", "y^2", "x", "y", ""]

@@ -27,7 +27,7 @@ internal spec fn Point.value(self) -> Vector { @triple.value() }
 // A line's coefficients, for use in claims.
 internal spec fn Line.value(self) -> Vector { @triple.value() }
 
-// Returns the ordinary point (x, y).
+// Returns the finite point (x, y).
 pub fn Point.at(x: Int, y: Int) -> Point {
   claim result.value() == Vector { x, y, w: 1 }
 

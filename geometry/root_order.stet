@@ -44,7 +44,7 @@ internal spec fn Conic.are_in_order(
   (p, q, a, b) = (first.value(), second.value(), from.value(), toward.value())
   (conic, direction) = (@value(), step(a, b))
   if a.is_at_infinity() or b.is_at_infinity() {
-    (a.is_at_infinity() and p == plain(a)) or (b.is_at_infinity() and q == plain(b))
+    (a.is_at_infinity() and p == ordinary(a)) or (b.is_at_infinity() and q == ordinary(b))
   } else if not p.is_at_infinity() and not q.is_at_infinity() {
     is_behind(p, q, direction)
   } else if is_parabola(conic) {

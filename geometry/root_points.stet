@@ -65,25 +65,25 @@ pub fn RootPoint.coordinates(self) -> ([Integer; 3], [Integer; 3], Integer) {
 }
 
 pub fn Point.to_root(self) -> RootPoint {
-  claim result.value() == plain(@value())
+  claim result.value() == ordinary(@value())
 
-  RootPoint { triple: RootTriple.plain(@triple) }
+  RootPoint { triple: RootTriple.ordinary(@triple) }
 }
 
 // Returns none unless the point is proportional to a triple of integers.
 pub fn RootPoint.to_ordinary(self) -> Point? {
-  claim if result is some(point) { @value() == plain(point.value()) }
-  claim if result is none { not @value().is_rational() }
+  claim if result is some(point) { @value() == ordinary(point.value()) }
+  claim if result is none { not @value().is_ordinary() }
 
   if @triple.root.is_zero() { return Point { triple: @triple.whole } }
-  proof root_vectors.only_plain_is_like_integers(@value())
+  proof root_vectors.root_is_not_ordinary(@value())
   none
 }
 
 pub fn RootPoint.is_at_infinity(self) -> Bool {
-  claim result == are_incident(plain(line_at_infinity()), @value())
+  claim result == are_incident(ordinary(line_at_infinity()), @value())
 
-  proof root_vectors.plain_incidence(plain(line_at_infinity()), @value())
+  proof root_vectors.ordinary_incidence(ordinary(line_at_infinity()), @value())
   @triple.whole.w.is_zero()
 }
 
@@ -126,18 +126,18 @@ pub fn RootLine.coefficients(self) -> ([Integer; 3], [Integer; 3], Integer) {
 }
 
 pub fn Line.to_root(self) -> RootLine {
-  claim result.value() == plain(@value())
+  claim result.value() == ordinary(@value())
 
-  RootLine { triple: RootTriple.plain(@triple) }
+  RootLine { triple: RootTriple.ordinary(@triple) }
 }
 
 // Returns none unless the line is proportional to a triple of integers.
 pub fn RootLine.to_ordinary(self) -> Line? {
-  claim if result is some(line) { @value() == plain(line.value()) }
-  claim if result is none { not @value().is_rational() }
+  claim if result is some(line) { @value() == ordinary(line.value()) }
+  claim if result is none { not @value().is_ordinary() }
 
   if @triple.root.is_zero() { return Line { triple: @triple.whole } }
-  proof root_vectors.only_plain_is_like_integers(@value())
+  proof root_vectors.root_is_not_ordinary(@value())
   none
 }
 

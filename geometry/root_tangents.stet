@@ -77,7 +77,7 @@ pub fn Conic.root_tangents_from(self, point: Point) -> List<RootTangent> fails N
 spec fn RootTangent.is_true_of(self, conic: Conic, from: Point) -> Bool {
   @line.value().is_tangent_to(conic.value(), @point.value())
     and are_incident(@line.value(), @point.value())
-    and are_incident(@line.value(), plain(from.value()))
+    and are_incident(@line.value(), ordinary(from.value()))
 }
 
 spec fn Conic.has_no_other_tangent(self, from: Point, found: [RootTangent]) -> Bool {

@@ -40,7 +40,7 @@ test "values print in lowest terms" {
   expect "{Line.new(10, -15, 0)}" == "[-2 : 3 : 0]"
 }
 
-test "only an ordinary point has a place to be drawn" {
+test "only a finite point has a place to be drawn" {
   expect Point.new(1, -3, 4).to_floats() == (0.25, -0.75)
   expect not Point.new(1, -3, 4).is_at_infinity()
   expect Point.new(1, -3, 0).to_floats() is none

@@ -89,14 +89,14 @@ pub proof fn walk_along_a_chord(
   require direction.is_along(line), is_behind(p, q, direction)
   claim enters_at(conic, p, direction), leaves_at(conic, q, direction)
 
-  root_order.crossings_are_plain_or_conjugate(conic, line, p, q)
+  root_order.crossings_are_ordinary_or_conjugate(conic, line, p, q)
   root_vectors.crossing_by_parts(conic, line, p)
   root_vectors.crossing_by_parts(conic, line, q)
   slope_is_reversed(conic, q.whole, direction)
   slope_is_reversed(conic, q.root, direction)
   if p.root.is_zero() and q.root.is_zero() {
     chord = step(p.whole, q.whole)
-    slopes_of_a_plain_chord(conic, p.whole, q.whole)
+    slopes_of_an_ordinary_chord(conic, p.whole, q.whole)
     slope_follows_the_walk(conic, line, p.whole, chord, direction)
     slope_follows_the_walk(conic, line, q.whole, chord, direction)
   } else {
@@ -116,7 +116,7 @@ proof fn infinity_is_never_inside(conic: Rows, direction: Vector) {
   prove conic.determinant() * conic.form(direction) == -(turn * turn)
 }
 
-proof fn slopes_of_a_plain_chord(conic: Rows, p: Vector, q: Vector) {
+proof fn slopes_of_an_ordinary_chord(conic: Rows, p: Vector, q: Vector) {
   require conic.is_symmetric(), is_parabola(conic)
   require p.w > 0, q.w > 0, conic.form(p) == 0, conic.form(q) == 0, not step(p, q).is_zero()
   claim slope(conic, p, step(p, q)) > 0, slope(conic, q, step(p, q)) < 0

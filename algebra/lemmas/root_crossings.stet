@@ -8,18 +8,18 @@ pub proof fn crossing_by_parts(conic: Rows, line: Vector, v: RootVector) {
   claim v.is_on(conic)
     == (conic.form(v.whole) + conic.form(v.root) * v.d == 0
       and dot(v.whole, conic.apply(v.root)) == 0)
-  claim are_incident(plain(line), v) == (dot(line, v.whole) == 0 and dot(line, v.root) == 0)
+  claim are_incident(ordinary(line), v) == (dot(line, v.whole) == 0 and dot(line, v.root) == 0)
 
   incidence_with_one_root(v.mapped(conic), v)
-  plain_incidence(plain(line), v)
+  ordinary_incidence(ordinary(line), v)
 }
 
-pub proof fn plain_crossing(conic: Rows, line: Vector, point: Vector) {
+pub proof fn ordinary_crossing(conic: Rows, line: Vector, point: Vector) {
   require conic.is_symmetric()
-  claim plain(point).is_on(conic) == (conic.form(point) == 0)
-  claim are_incident(plain(line), plain(point)) == (dot(line, point) == 0)
+  claim ordinary(point).is_on(conic) == (conic.form(point) == 0)
+  claim are_incident(ordinary(line), ordinary(point)) == (dot(line, point) == 0)
 
-  crossing_by_parts(conic, line, plain(point))
+  crossing_by_parts(conic, line, ordinary(point))
 }
 
 // The point that the quadratic formula gives.
@@ -124,7 +124,7 @@ proof fn no_fraction_is_the_root(d: Int, f: Int, x: Proportion) {
   if x.t * x.t == d * x.s * x.s { root_sums.only_zero_is_a_root(d, x.t, x.s) }
 }
 
-pub proof fn root_crossing_has_no_plain_one(conic: Rows, line: Vector, v: RootVector) {
+pub proof fn root_crossing_has_no_ordinary_one(conic: Rows, line: Vector, v: RootVector) {
   require is_root_crossing(conic, line, v)
   claim conic.is_cut_by(line), every point: Vector { not conic.meets(line, point) }
 
@@ -263,7 +263,7 @@ pub proof fn only_the_conjugate_crosses_too(
   span = parts(v)
   (x, y, k) = (span.weights(other.whole), span.weights(other.root), dot(span.join(), span.join()))
   parts_cover_the_line(conic, line, v)
-  plain_incidence(plain(line), other)
+  ordinary_incidence(ordinary(line), other)
   spans.point_is_a_mix(span, line, other.whole)
   spans.point_is_a_mix(span, line, other.root)
   multiple_is_one_of_two(conic, line, v, other, x, y, k)

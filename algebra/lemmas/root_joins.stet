@@ -12,7 +12,7 @@ pub proof fn incidence_with_one_root(u: RootVector, v: RootVector) {
   root_sums.zero_with_like_roots(sum, u.d, u.d, u.d)
 }
 
-pub proof fn plain_takes_any_root(v: RootVector, d: Int) {
+pub proof fn ordinary_takes_any_root(v: RootVector, d: Int) {
   require v.d > 0, d > 0, v.root.is_zero()
   claim v.is_like(RootVector { ..v, d })
 }
@@ -56,27 +56,27 @@ pub proof fn cross_joins(u: RootVector, a: RootVector, v: RootVector, b: RootVec
 
 pub proof fn carrier_has_its_point(v: RootVector) {
   require v.is_lowest(), not v.root.is_zero()
-  claim not v.carrier().is_zero(), are_incident(plain(v.carrier()), v)
+  claim not v.carrier().is_zero(), are_incident(ordinary(v.carrier()), v)
 }
 
 // A line is ordinary if both its parts have both of a point's parts.
 pub proof fn line_is_the_carrier(line: RootVector, v: RootVector) {
   require line.is_tidy(), not line.is_zero(), not v.carrier().is_zero()
   require root_dot(line, v) == Sum { one: 0, first: 0, second: 0, both: 0 }
-  claim line.is_like(plain(v.carrier()))
+  claim line.is_like(ordinary(v.carrier()))
 
   n = v.carrier()
   vectors.is_along_join(v.whole, v.root, line.whole)
   vectors.is_along_join(v.whole, v.root, line.root)
-  parallel_parts_are_plain(line, dot(n, n), n, dot(n, line.whole), dot(n, line.root))
+  parallel_parts_are_ordinary(line, dot(n, n), n, dot(n, line.whole), dot(n, line.root))
 }
 
-proof fn parallel_parts_are_plain(line: RootVector, k: Int, n: Vector, a: Int, b: Int) {
+proof fn parallel_parts_are_ordinary(line: RootVector, k: Int, n: Vector, a: Int, b: Int) {
   require line.is_tidy(), not line.is_zero(), k != 0, not n.is_zero()
   require line.whole.times(k) == n.times(a), line.root.times(k) == n.times(b)
-  claim line.is_like(plain(n))
+  claim line.is_like(ordinary(n))
 
-  base = RootVector { ..plain(n), d: line.d }
+  base = RootVector { ..ordinary(n), d: line.d }
   vectors.scaling_keeps_zero(line.root, k)
   if b != 0 and a * a == line.d * b * b { root_sums.only_zero_is_a_root(line.d, a, b) }
   multiple_is_alike(line, k, 0)
@@ -84,7 +84,7 @@ proof fn parallel_parts_are_plain(line: RootVector, k: Int, n: Vector, a: Int, b
 
   // k times the line is a + b√d times n.
   prove base.times(a, b) == line.times(k, 0)
-  plain_multiple_is_alike(base, n, 1)
+  ordinary_multiple_is_alike(base, n, 1)
 }
 
 proof fn root_is_unlike_one(t: Int, d: Int, e: Int) {
@@ -98,27 +98,27 @@ proof fn root_is_unlike_one(t: Int, d: Int, e: Int) {
 proof fn unlike_root_needs_the_carrier(line: RootVector, u: RootVector, v: RootVector) {
   require line.is_tidy(), not line.is_zero(), u.d > 0, v.d > 0, not u.carrier().is_zero()
   require not is_square(line.d * u.d), are_incident(line, u), are_incident(line, v)
-  claim are_incident(plain(u.carrier()), v)
+  claim are_incident(ordinary(u.carrier()), v)
 
   root_sums.zero_with_unlike_roots(root_dot(line, u), line.d, u.d)
   line_is_the_carrier(line, u)
-  alike_are_on_the_same(line, plain(u.carrier()), v)
+  alike_are_on_the_same(line, ordinary(u.carrier()), v)
 }
 
 proof fn carriers_are_shared(u: RootVector, v: RootVector) {
   require u.d > 0, v.d > 0, not u.carrier().is_zero(), not v.carrier().is_zero()
-  require are_incident(plain(v.carrier()), u)
-  claim are_incident(plain(u.carrier()), v)
+  require are_incident(ordinary(v.carrier()), u)
+  claim are_incident(ordinary(u.carrier()), v)
 
-  plain_incidence(plain(v.carrier()), u)
-  plain_incidence(plain(v.carrier()), v)
-  line_is_the_carrier(plain(v.carrier()), u)
-  alike_are_on_the_same(plain(v.carrier()), plain(u.carrier()), v)
+  ordinary_incidence(ordinary(v.carrier()), u)
+  ordinary_incidence(ordinary(v.carrier()), v)
+  line_is_the_carrier(ordinary(v.carrier()), u)
+  alike_are_on_the_same(ordinary(v.carrier()), ordinary(u.carrier()), v)
 }
 
 pub proof fn only_the_carrier_can_join(u: RootVector, v: RootVector) {
   require u.is_lowest(), v.is_lowest(), not u.root.is_zero(), not v.root.is_zero()
-  require not is_square(u.d * v.d), not are_incident(plain(u.carrier()), v)
+  require not is_square(u.d * v.d), not are_incident(ordinary(u.carrier()), v)
   claim not u.shares_one_root_with(v)
 
   carrier_has_its_point(u)

@@ -191,33 +191,33 @@ pub proof fn lowest_stays(v: RootVector, again: RootVector) {
   reduces_one_way(v, v, again)
 }
 
-pub proof fn only_plain_is_like_integers(v: RootVector) {
+pub proof fn root_is_not_ordinary(v: RootVector) {
   require v.is_lowest(), not v.root.is_zero()
-  claim not v.is_rational()
+  claim not v.is_ordinary()
 
-  prove every whole: Vector { whole.is_zero() or not are_proportional(v, plain(whole)) } by {
-    if not whole.is_zero() { root_is_not_like_integers(v, whole) }
+  prove every whole: Vector { whole.is_zero() or not are_proportional(v, ordinary(whole)) } by {
+    if not whole.is_zero() { root_is_no_ordinary_multiple(v, whole) }
   }
 }
 
-proof fn root_is_not_like_integers(v: RootVector, whole: Vector) {
+proof fn root_is_no_ordinary_multiple(v: RootVector, whole: Vector) {
   require v.is_lowest(), not v.root.is_zero(), not whole.is_zero()
-  claim not are_proportional(v, plain(whole))
+  claim not are_proportional(v, ordinary(whole))
 
-  if are_proportional(v, plain(whole)) {
-    proportional_ones_match(v, plain(whole))
+  if are_proportional(v, ordinary(whole)) {
+    proportional_ones_match(v, ordinary(whole))
     root_sums.lone_term(whole.last() * v.root.x, v.d, 1)
     root_sums.lone_term(whole.last() * v.root.y, v.d, 1)
   }
 }
 
-pub proof fn plain_reduces(whole: Vector, lowest: RootVector) {
-  require plain(whole).reduces_to(lowest)
-  claim lowest == plain(lowest.whole), whole.reduces_to(lowest.whole)
+pub proof fn ordinary_reduces(whole: Vector, lowest: RootVector) {
+  require ordinary(whole).reduces_to(lowest)
+  claim lowest == ordinary(lowest.whole), whole.reduces_to(lowest.whole)
 
-  alike_are_as_zero(plain(whole), lowest)
+  alike_are_as_zero(ordinary(whole), lowest)
   proportion_is_reflexive(lowest)
-  if not lowest.root.is_zero() { root_is_not_like_integers(lowest, whole) }
-  proportional_ones_match(lowest, plain(whole))
+  if not lowest.root.is_zero() { root_is_no_ordinary_multiple(lowest, whole) }
+  proportional_ones_match(lowest, ordinary(whole))
   vectors.proportional_reduces(whole, lowest.whole.last(), lowest.whole, whole.last())
 }

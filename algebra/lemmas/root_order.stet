@@ -16,7 +16,7 @@ pub spec fn are_two_crossings(conic: Rows, line: Vector, p: RootVector, q: RootV
     and not q.is_at_infinity()
 }
 
-pub proof fn crossings_are_plain_or_conjugate(
+pub proof fn crossings_are_ordinary_or_conjugate(
   conic: Rows,
   line: Vector,
   p: RootVector,
@@ -76,13 +76,13 @@ pub proof fn one_crossing_is_behind(
   require direction.is_along(line), not direction.is_zero()
   claim are_comparable(p, q), is_behind(p, q, direction) != is_behind(q, p, direction)
 
-  crossings_are_plain_or_conjugate(conic, line, p, q)
-  root_vectors.plain_incidence(plain(line), p)
-  root_vectors.plain_incidence(plain(line), q)
+  crossings_are_ordinary_or_conjugate(conic, line, p, q)
+  root_vectors.ordinary_incidence(ordinary(line), p)
+  root_vectors.ordinary_incidence(ordinary(line), q)
   gap = root_step(p, q)
   (a, b) = (dot(direction, gap.whole), dot(direction, gap.root))
 
-  // Plain points differ only in their whole parts, and conjugates only in their roots.
+  // Ordinary points differ only in their whole parts, and conjugates only in their roots.
   if p.root.is_zero() and q.root.is_zero() {
     step_is_along_the_line(line, p.whole, q.whole)
     steps_are_not_at_right_angles(line, direction, gap.whole)
@@ -96,11 +96,11 @@ pub proof fn one_crossing_is_behind(
 // Every line but the one at infinity has just one point there.
 pub proof fn one_point_is_at_infinity(line: Vector, p: RootVector, q: RootVector) {
   require p.is_lowest(), q.is_lowest(), p.is_at_infinity(), q.is_at_infinity()
-  require line.is_finite_line(), are_incident(plain(line), p), are_incident(plain(line), q)
+  require line.is_finite_line(), are_incident(ordinary(line), p), are_incident(ordinary(line), q)
   claim p == q
 
-  root_vectors.plain_incidence(plain(line), p)
-  root_vectors.plain_incidence(plain(line), q)
+  root_vectors.ordinary_incidence(ordinary(line), p)
+  root_vectors.ordinary_incidence(ordinary(line), q)
   prove p.root.is_zero(), q.root.is_zero()
   steps_are_parallel(line, p.whole, q.whole)
   vectors.proportional_is_equal(p.whole, q.whole)
@@ -112,5 +112,5 @@ pub proof fn order_follows_the_walk(p: RootVector, q: RootVector, a: Vector, b: 
 }
 
 pub proof fn no_walk_starts_ahead(a: Vector, b: Vector) {
-  claim not is_behind(plain(b), plain(a), step(a, b))
+  claim not is_behind(ordinary(b), ordinary(a), step(a, b))
 }

@@ -26,31 +26,31 @@ pub proof fn polars_are_mutual(
     conic.sends(point, polar),
     end.d > 0,
     end.mapped(conic).is_like(line)
-  claim are_incident(line, plain(point)) == are_incident(plain(polar), end)
+  claim are_incident(line, ordinary(point)) == are_incident(ordinary(polar), end)
 
-  alike_are_on_the_same(end.mapped(conic), line, plain(point))
-  plain_incidence(plain(point), end.mapped(conic))
-  plain_incidence(plain(polar), end)
+  alike_are_on_the_same(end.mapped(conic), line, ordinary(point))
+  ordinary_incidence(ordinary(point), end.mapped(conic))
+  ordinary_incidence(ordinary(polar), end)
   rows.pairing_is_symmetric(conic, point, end.whole)
   rows.pairing_is_symmetric(conic, point, end.root)
   vectors.dot_ignores_scale(polar, conic.apply(point).scale(), end.whole)
   vectors.dot_ignores_scale(polar, conic.apply(point).scale(), end.root)
 }
 
-pub proof fn plain_tangent(conic: Rows, line: Vector, point: Vector) {
+pub proof fn ordinary_tangent(conic: Rows, line: Vector, point: Vector) {
   require conic.is_symmetric(), conic.has_tangent(line, point)
-  claim plain(line).is_tangent_to(conic, plain(point))
+  claim ordinary(line).is_tangent_to(conic, ordinary(point))
 
-  plain_crossing(conic, line, point)
-  plain_multiple_is_alike(plain(point).mapped(conic), line, conic.apply(point).scale())
+  ordinary_crossing(conic, line, point)
+  ordinary_multiple_is_alike(ordinary(point).mapped(conic), line, conic.apply(point).scale())
 }
 
-pub proof fn tangent_at_plain_point(conic: Rows, line: RootVector, point: Vector) {
-  require conic.is_symmetric(), line.is_tangent_to(conic, plain(point))
-  claim line == plain(line.whole), conic.has_tangent(line.whole, point)
+pub proof fn tangent_at_ordinary_point(conic: Rows, line: RootVector, point: Vector) {
+  require conic.is_symmetric(), line.is_tangent_to(conic, ordinary(point))
+  claim line == ordinary(line.whole), conic.has_tangent(line.whole, point)
 
-  plain_crossing(conic, point, point)
-  plain_reduces(conic.apply(point), line)
+  ordinary_crossing(conic, point, point)
+  ordinary_reduces(conic.apply(point), line)
 }
 
 // A tangent through a point of the conic is that point's own.
@@ -62,17 +62,17 @@ pub proof fn tangent_is_shared(
   line: RootVector,
 ) {
   require conic.is_symmetric(), point.is_lowest(), conic.has_tangent(own, point), end.is_lowest()
-  require line.is_tangent_to(conic, end), are_incident(line, plain(point))
-  claim line == plain(own)
+  require line.is_tangent_to(conic, end), are_incident(line, ordinary(point))
+  claim line == ordinary(own)
 
   if end.root.is_zero() {
-    tangent_at_plain_point(conic, line, end.whole)
-    plain_incidence(line, plain(point))
+    tangent_at_ordinary_point(conic, line, end.whole)
+    ordinary_incidence(line, ordinary(point))
     rows.tangent_is_shared(conic, point, own, end.whole, line.whole)
   } else {
     polars_are_mutual(conic, point, own, end, line)
     rows.tangent_has_its_point(conic, point, own)
-    if not conic.contains(own) { root_crossing_has_no_plain_one(conic, own, end) }
+    if not conic.contains(own) { root_crossing_has_no_ordinary_one(conic, own, end) }
 
     own_line_is_the_tangent(conic, own, end, line)
   }
@@ -80,8 +80,8 @@ pub proof fn tangent_is_shared(
 
 proof fn own_line_is_the_tangent(conic: Rows, own: Vector, end: RootVector, line: RootVector) {
   require conic.is_symmetric(), own.is_lowest(), conic.contains(own), end.is_lowest()
-  require not end.root.is_zero(), are_incident(plain(own), end), line.is_tangent_to(conic, end)
-  claim line == plain(own)
+  require not end.root.is_zero(), are_incident(ordinary(own), end), line.is_tangent_to(conic, end)
+  claim line == ordinary(own)
 
   gradient = end.mapped(conic)
   crossing_by_parts(conic, own, end)
@@ -90,8 +90,8 @@ proof fn own_line_is_the_tangent(conic: Rows, own: Vector, end: RootVector, line
   prove conic.form(end.whole) == 0, conic.form(end.root) == 0
   rows.pairing_is_symmetric(conic, end.whole, end.root)
   line_is_the_carrier(gradient, end)
-  line_is_the_carrier(plain(own), end)
-  reduces_one_way(gradient, line, plain(own))
+  line_is_the_carrier(ordinary(own), end)
+  reduces_one_way(gradient, line, ordinary(own))
 }
 
 // This is the determinant of the three points' pairings, of which only their own aren't 0.
@@ -131,13 +131,13 @@ proof fn singular_by_tangent(conic: Rows, p: Vector, off: Vector) {
 pub proof fn no_tangent_leaves(conic: Rows, off: Vector, end: RootVector, line: RootVector) {
   require conic.is_symmetric(), conic.determinant() == 0, conic.form(off) != 0
   require end.d > 0, line.is_tangent_to(conic, end)
-  claim not are_incident(line, plain(off))
+  claim not are_incident(line, ordinary(off))
 
   (p, q, gradient) = (end.whole, end.root, end.mapped(conic))
-  alike_are_on_the_same(gradient, line, plain(off))
+  alike_are_on_the_same(gradient, line, ordinary(off))
   alike_are_as_zero(gradient, line)
-  plain_incidence(plain(off), gradient)
-  if are_incident(line, plain(off)) {
+  ordinary_incidence(ordinary(off), gradient)
+  if are_incident(line, ordinary(off)) {
     crossing_by_parts(conic, off, end)
     rows.pairing_is_symmetric(conic, p, q)
     rows.pairing_is_symmetric(conic, q, off)

@@ -3,7 +3,7 @@
 part of root_vectors
 
 // With no root on one side, the other side's two parts each have to be incident to it.
-pub proof fn plain_incidence(u: RootVector, v: RootVector) {
+pub proof fn ordinary_incidence(u: RootVector, v: RootVector) {
   require u.d > 0, v.d > 0, u.root.is_zero()
   claim are_incident(u, v) == (dot(u.whole, v.whole) == 0 and dot(u.whole, v.root) == 0)
   claim are_incident(v, u) == are_incident(u, v)
@@ -31,14 +31,16 @@ pub proof fn multiple_is_alike(v: RootVector, a: Int, b: Int) {
   }
 }
 
-pub proof fn plain_multiple_is_alike(v: RootVector, lowest: Vector, k: Int) {
+pub proof fn ordinary_multiple_is_alike(v: RootVector, lowest: Vector, k: Int) {
   require v.d > 0, v.root.is_zero(), v.whole == lowest.times(k), k != 0
-  claim v.is_like(plain(lowest))
+  claim v.is_like(ordinary(lowest))
 
   prove every tried: RootVector {
-    if tried.d > 0 { are_incident(tried, v) == are_incident(tried, plain(lowest)) }
+    if tried.d > 0 {
+      are_incident(tried, v) == are_incident(tried, ordinary(lowest))
+    }
   } by {
-    plain_incidence(v, tried)
+    ordinary_incidence(v, tried)
     vectors.dot_ignores_scale(lowest, k, tried.whole)
     vectors.dot_ignores_scale(lowest, k, tried.root)
   }
@@ -92,8 +94,8 @@ pub proof fn alike_have_the_same_lines(u: RootVector, v: RootVector, line: Vecto
   claim (dot(line, u.whole) == 0 and dot(line, u.root) == 0)
     == (dot(line, v.whole) == 0 and dot(line, v.root) == 0)
 
-  plain_incidence(plain(line), u)
-  plain_incidence(plain(line), v)
+  ordinary_incidence(ordinary(line), u)
+  ordinary_incidence(ordinary(line), v)
 }
 
 // `a + b√d` is the last number that isn't 0.

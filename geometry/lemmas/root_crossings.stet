@@ -13,27 +13,27 @@ proof fn ordinary_crossings_are_all(
   require not m.contains(line.value()), converted.size == points.size
   require if m.is_cut_by(line.value()) { points.size == 2 }
   require every point: Point { points.has(point) == m.meets(line.value(), point.value()) }
-  require every at, point in points { converted[at].value() == plain(point.value()) }
+  require every at, point in points { converted[at].value() == ordinary(point.value()) }
 
   claim conic.has_just_the_crossings(line, converted)
 
   l = line.value()
   prove every at, point in converted { point.value().crosses(m, l) } by {
     prove points.has(points[at])
-    root_vectors.plain_crossing(m, l, points[at].value())
+    root_vectors.ordinary_crossing(m, l, points[at].value())
   }
 
   prove every point: RootPoint {
     if point.value().crosses(m, l) { converted.has(point) }
   } by {
     if point.value().root.is_zero() {
-      ordinary = Point { triple: point.triple.whole }
-      root_vectors.plain_crossing(m, l, ordinary.value())
-      prove points.has(ordinary)
-      at = points.find_where(each => each == ordinary) else never
+      whole = Point { triple: point.triple.whole }
+      root_vectors.ordinary_crossing(m, l, whole.value())
+      prove points.has(whole)
+      at = points.find_where(each => each == whole) else never
       prove converted[at] == point
     } else {
-      root_vectors.root_crossing_has_no_plain_one(m, l, point.value())
+      root_vectors.root_crossing_has_no_ordinary_one(m, l, point.value())
       prove points.has(points[0]), m.meets(l, points[0].value())
     }
   }
@@ -48,7 +48,7 @@ proof fn conjugates_are_all(conic: Conic, line: Line, first: RootPoint, second: 
   claim first != second, conic.has_just_the_crossings(line, [first, second])
 
   (l, v) = (line.value(), first.value())
-  root_vectors.plain_crossing(m, l, v.whole)
+  root_vectors.ordinary_crossing(m, l, v.whole)
   root_vectors.conjugate_crosses(m, l, v)
   prove every point: RootPoint {
     if point.value().crosses(m, l) { point == first or point == second }

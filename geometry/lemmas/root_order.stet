@@ -11,10 +11,10 @@ proof fn is_one_of_two_if_on_conic(
 ) {
   require dot(line.value(), point.value()) == 0, conic.has_just_the_crossings(line, [p, q])
   claim (conic.value().form(point.value()) == 0)
-    == (p.value() == plain(point.value()) or q.value() == plain(point.value()))
+    == (p.value() == ordinary(point.value()) or q.value() == ordinary(point.value()))
 
   converted = point.to_root()
-  root_vectors.plain_crossing(conic.value(), line.value(), point.value())
+  root_vectors.ordinary_crossing(conic.value(), line.value(), point.value())
   prove [p, q].has(converted) == converted.value().crosses(conic.value(), line.value())
 }
 

@@ -4,12 +4,13 @@ part of projective
 
 proof fn own_root_tangent_is_alone(conic: Conic, point: Point, own: Line, found: RootTangent) {
   require conic.value().has_tangent(own.value(), point.value())
-  require found.line.value() == plain(own.value()), found.point.value() == plain(point.value())
+  require found.line.value() == ordinary(own.value()),
+    found.point.value() == ordinary(point.value())
   claim found.is_true_of(conic, point), conic.has_no_other_tangent(point, [found])
 
   (m, p) = (conic.value(), point.value())
-  root_vectors.plain_tangent(m, own.value(), p)
-  root_vectors.tangent_has_its_point(m, found.line.value(), plain(p))
+  root_vectors.ordinary_tangent(m, own.value(), p)
+  root_vectors.tangent_has_its_point(m, found.line.value(), ordinary(p))
   prove every tangent: RootTangent {
     if tangent.is_true_of(conic, point) { tangent.line == found.line }
   } by {
