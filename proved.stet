@@ -461,7 +461,7 @@ pub fn only_one_conic_has_the_points(points: [Point; 5], conic: Conic) -> Bool {
   found = Conic.through(points)
   if not points.all(point => conic.has(point)) { return found != conic }
 
-  proof projective.five_have_one_conic(points, found, conic)
+  proof projective.five_points_fix_conic(points, found, conic)
   found == conic
 }
 

@@ -54,7 +54,7 @@ pub fn Conic.through(points: [Point; 5]) -> Conic fails Degenerate {
   claim if fails cause { cause.is_true_of(points, 3) }
 
   check_spread(points, 3)
-  proof five_fix_a_conic(points)
+  proof five_points_have_a_conic(points)
 
   // Each of two pairs of lines has the first four points, and so does any mix of the pairs. These
   // weights make them cancel at the fifth.

@@ -16,7 +16,7 @@ pub proof fn signs_give_kind(conic: Rows) {
 
   span = Span { p: Vector { x: 1, y: 0, w: 0 }, q: Vector { x: 0, y: 1, w: 0 } }
   prove span.quadratic(conic).discriminant() == -center.w
-  two_roots_cut(span, conic, line_at_infinity())
+  two_solutions_cut(span, conic, line_at_infinity())
 
   // A parabola touches the line at infinity in the direction of its axis.
   if center.w == 0 { center_is_on_parabola(conic) }

@@ -61,7 +61,7 @@ proof fn formula_gives_all(q: Quadratic, root: Int, x: Proportion, y: Proportion
   claim root == 0 or not x.is_like(y)
 
   // The root's two signs give different answers, unless it's 0.
-  if root != 0 { two_roots_differ(q, root, x, y) }
+  if root != 0 { two_solutions_differ(q, root, x, y) }
   prove every other: Proportion {
     if q.is_solved_by(other) { other.is_like(x) or other.is_like(y) }
   } by {
@@ -99,12 +99,12 @@ proof fn one_root_agrees(q: Quadratic, root: Int, x: Proportion, y: Proportion) 
   prove q.a * gap == 0, q.c * gap == 0, (q.b - root) * gap == 0, (q.b + root) * gap == 0
 }
 
-proof fn two_roots_differ(q: Quadratic, root: Int, x: Proportion, y: Proportion) {
+proof fn two_solutions_differ(q: Quadratic, root: Int, x: Proportion, y: Proportion) {
   require root != 0, q.formula_gives(root, x), q.formula_gives(-root, y)
   claim not x.is_like(y)
 }
 
-pub proof fn both_signs_need_two_roots(q: Quadratic, x: Proportion, y: Proportion) {
+pub proof fn both_signs_need_two_solutions(q: Quadratic, x: Proportion, y: Proportion) {
   require q.at(x) < 0 < q.at(y)
   claim q.discriminant() > 0
 
@@ -118,7 +118,7 @@ proof fn product_is_negative(low: Int, high: Int, mixed: Int, n: Int, gap: Int) 
   claim n > 0
 }
 
-// Somewhere that a quadratic with two real roots has this sign.
+// Somewhere that a quadratic with two real solutions has this sign.
 pub spec fn Quadratic.place_with(self, sign: Int) -> Proportion {
   opaque
 

@@ -121,7 +121,7 @@ proof fn no_fraction_is_the_root(d: Int, f: Int, x: Proportion) {
   require d > 0, not is_square(d), f != 0
   claim not Quadratic { a: -d * f, b: 0, c: f }.is_solved_by(x)
 
-  if x.t * x.t == d * x.s * x.s { root_sums.only_zero_is_a_root(d, x.t, x.s) }
+  if x.t * x.t == d * x.s * x.s { root_sums.only_zero_is_a_solution(d, x.t, x.s) }
 }
 
 pub proof fn root_crossing_has_no_ordinary_one(conic: Rows, line: Vector, v: RootVector) {
@@ -149,8 +149,8 @@ proof fn weights_have_a_sign(d: Int, e: Int, x: Proportion, y: Proportion) {
   gap = x.t * x.t - d * e * y.s * y.s
   prove gap * (y.t * y.t - d * y.s * y.s) == 0
   if y.t * y.t == d * y.s * y.s {
-    root_sums.only_zero_is_a_root(d, y.t, y.s)
-    root_sums.only_zero_is_a_root(d, x.t, x.s)
+    root_sums.only_zero_is_a_solution(d, y.t, y.s)
+    root_sums.only_zero_is_a_solution(d, x.t, x.s)
   }
 
   // Each pair of terms has equal squares, and the same sign makes both pairs cancel.

@@ -78,7 +78,7 @@ proof fn parallel_parts_are_ordinary(line: RootVector, k: Int, n: Vector, a: Int
 
   base = RootVector { ..ordinary(n), d: line.d }
   vectors.scaling_keeps_zero(line.root, k)
-  if b != 0 and a * a == line.d * b * b { root_sums.only_zero_is_a_root(line.d, a, b) }
+  if b != 0 and a * a == line.d * b * b { root_sums.only_zero_is_a_solution(line.d, a, b) }
   multiple_is_alike(line, k, 0)
   multiple_is_alike(base, a, b)
 
@@ -92,7 +92,7 @@ proof fn root_is_unlike_one(t: Int, d: Int, e: Int) {
   claim not is_square(t * d) or not is_square(t * e)
 
   (j, k) = (root_below(t * d), root_below(t * e))
-  if j * j == t * d and k * k == t * e { root_sums.only_zero_is_a_root(d * e, j * k, t) }
+  if j * j == t * d and k * k == t * e { root_sums.only_zero_is_a_solution(d * e, j * k, t) }
 }
 
 proof fn unlike_root_needs_the_carrier(line: RootVector, u: RootVector, v: RootVector) {

@@ -2,7 +2,7 @@
 
 part of root_sums
 
-pub proof fn only_zero_is_a_root(d: Int, top: Int, bottom: Int) {
+pub proof fn only_zero_is_a_solution(d: Int, top: Int, bottom: Int) {
   require d > 0, not is_square(d), top * top == d * bottom * bottom
   claim top == 0 and bottom == 0
 
@@ -48,7 +48,7 @@ proof fn unlike_roots_stay(a: Int, m: Int, b: Int, n: Int) {
   require m > 0, n > 0, not is_square(m * n)
   claim cancels(a, m, b, n) == (a == 0 and b == 0)
 
-  if cancels(a, m, b, n) { only_zero_is_a_root(m * n, a * m, b) }
+  if cancels(a, m, b, n) { only_zero_is_a_solution(m * n, a * m, b) }
 }
 
 // If de = k², the sum is a number x + y√e.

@@ -111,7 +111,7 @@ pub proof fn conjugate_clears_last(v: RootVector, a: Int, b: Int) {
 
   claim v.is_like(v.times(a, -b)), v.times(a, -b).has_whole_last(), not v.times(a, -b).is_zero()
 
-  if a * a == v.d * b * b { root_sums.only_zero_is_a_root(v.d, a, b) }
+  if a * a == v.d * b * b { root_sums.only_zero_is_a_solution(v.d, a, b) }
   multiple_is_alike(v, a, -b)
 }
 
@@ -120,7 +120,9 @@ proof fn rewritten_root_is_irrational(way: Rewriting) {
   claim way.f > 0, not is_square(way.f)
 
   Rewriting { g, h, e, m, f } = way
-  if is_square(f) { root_sums.only_zero_is_a_root(e, g * root_below(f), h * m) }
+  if is_square(f) {
+    root_sums.only_zero_is_a_solution(e, g * root_below(f), h * m)
+  }
 }
 
 // What `rescaled` relies on.

@@ -87,7 +87,7 @@ pub proof fn quadratic_describes_line(span: Span, conic: Rows, line: Vector) {
   require span.covers(line), conic.is_symmetric()
 
   claim conic.contains(line) == q.is_zero() by { zero_has_whole_line(span, conic, line) }
-  claim conic.is_cut_by(line) == (q.discriminant() > 0) by { two_roots_cut(span, conic, line) }
+  claim conic.is_cut_by(line) == (q.discriminant() > 0) by { two_solutions_cut(span, conic, line) }
   claim if q.is_zero() { conic.determinant() == 0 } by {
     rows.only_degenerate_has_a_line(conic, span.p, span.q)
   }
@@ -111,7 +111,7 @@ proof fn zero_has_whole_line(span: Span, conic: Rows, line: Vector) {
   }
 }
 
-proof fn two_roots_cut(span: Span, conic: Rows, line: Vector) {
+proof fn two_solutions_cut(span: Span, conic: Rows, line: Vector) {
   spec q = span.quadratic(conic)
 
   require span.covers(line), conic.is_symmetric()
@@ -133,7 +133,7 @@ proof fn two_roots_cut(span: Span, conic: Rows, line: Vector) {
     } by {
       weights_keep_sign(span, conic, line, ends.from)
       weights_keep_sign(span, conic, line, ends.to)
-      quadratics.both_signs_need_two_roots(q, span.weights(ends.from), span.weights(ends.to))
+      quadratics.both_signs_need_two_solutions(q, span.weights(ends.from), span.weights(ends.to))
     }
   }
 }
@@ -152,7 +152,7 @@ pub proof fn no_solution_no_crossing(span: Span, conic: Rows, line: Vector) {
   }
 }
 
-pub proof fn roots_are_crossings(
+pub proof fn solutions_are_crossings(
   span: Span,
   conic: Rows,
   line: Vector,

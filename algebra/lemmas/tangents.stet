@@ -84,10 +84,10 @@ proof fn determinant_by_tangent(conic: Rows, p: Vector, q: Vector, r: Vector) {
   volume_is_scaled(points, at_p, at_q, at_r)
   pairing_is_symmetric(conic, p, q)
   pairing_is_symmetric(conic, p, r)
-  corner_of_zeros(points.apply(at_p), points.apply(at_q), points.apply(at_r))
+  volume_with_three_zeros(points.apply(at_p), points.apply(at_q), points.apply(at_r))
 }
 
-proof fn corner_of_zeros(a: Vector, b: Vector, c: Vector) {
+proof fn volume_with_three_zeros(a: Vector, b: Vector, c: Vector) {
   require a.x == 0, a.y == 0, b.x == 0, c.x == a.w
   claim volume(a, b, c) == -b.y * a.w * a.w
 }

@@ -67,7 +67,7 @@ proof fn join_has_those_in_line(p: Point, q: Point, line: Line, points: [Point])
   }
 }
 
-proof fn five_fix_a_conic(points: [Point; 5]) {
+proof fn five_points_have_a_conic(points: [Point; 5]) {
   spec conic = rows.through(
     points[0].value(),
     points[1].value(),
@@ -132,7 +132,7 @@ proof fn four_are_bent(points: [Point; 5], i: Int, j: Int, k: Int, l: Int) {
   )
 }
 
-internal proof fn five_have_one_conic(points: [Point; 5], first: Conic, second: Conic) {
+internal proof fn five_points_fix_conic(points: [Point; 5], first: Conic, second: Conic) {
   require are_spread(points, 3)
   require every point in points { first.value().form(point.value()) == 0 }
   require every point in points { second.value().form(point.value()) == 0 }
