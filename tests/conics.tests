@@ -1,6 +1,8 @@
 import big { Integer }
 import projective { AllZero, Conic, ConicKind, Perspective, Point }
-import ./helpers { Grid, Near, Small, circle, conic, map_array, perspective, point, tilt }
+import ./helpers {
+  Grid, Near, Small, bowl, circle, conic, map_array, perspective, point, small_conic, tilt,
+}
 
 fn kind_of(coefficients: [Int; 6]) -> ConicKind { conic(coefficients).kind() }
 
@@ -21,14 +23,14 @@ test kind_of {
 
 test "a map that leaves infinity where it is keeps a conic's kind" (top: [[Int; 3]; 2]) {
   map = Perspective.new([top[0], top[1], [0, 0, 7]]) catch _ { return }
-  for (coefficients, kind) in [
-    ([1, 0, 1, 0, 0, -1], ConicKind.ellipse),
-    ([1, 0, 0, 0, -1, 0], :parabola),
-    ([0, 1, 0, 0, 0, -1], :hyperbola),
-    ([1, 0, 1, 0, 0, 0], :degenerate),
-    ([1, 0, 1, 0, 0, 1], :empty),
+  for (given, kind) in [
+    (conic([1, 0, 1, 0, 0, -1]), ConicKind.ellipse),
+    (bowl(), ConicKind.parabola),
+    (conic([0, 1, 0, 0, 0, -1]), ConicKind.hyperbola),
+    (conic([1, 0, 1, 0, 0, 0]), ConicKind.degenerate),
+    (conic([1, 0, 1, 0, 0, 1]), ConicKind.empty),
   ] {
-    expect map.map_conic(conic(coefficients)).kind() == kind
+    expect map.map_conic(given).kind() == kind
   }
 }
 
@@ -36,7 +38,7 @@ test "no perspective makes a conic empty or degenerate, or stops it being so" (
   matrix: Grid,
   k: [Small; 6],
 ) {
-  given = conic(map_array(k, n => Int(n)))
+  given = small_conic(k)
   (before, after) = (given.kind(), perspective(matrix).map_conic(given).kind())
   expect (before == :empty) == (after == :empty)
   expect (before == :degenerate) == (after == :degenerate)

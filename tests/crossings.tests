@@ -1,7 +1,7 @@
 import big { Integer }
 import projective { Conic, Line, Point, join, meet }
 import ./helpers {
-  Grid, Near, Small, circle, conic, line, on_circle, map_array, perspective, point, refusal,
+  Grid, Near, Small, axes, bowl, circle, line, on_circle, perspective, point, refusal, small_conic,
 }
 
 test "a line cuts a circle, touches it or misses it" {
@@ -13,7 +13,7 @@ test "a line cuts a circle, touches it or misses it" {
 
 test "crossings may be at infinity" {
   (up, right) = (Point.new(0, 1, 0), Point.new(1, 0, 0))
-  (parabola, hyperbola) = (Conic.new([1, 0, 0, 0, -1, 0]), Conic.new([0, 1, 0, 0, 0, -1]))
+  (parabola, hyperbola) = (bowl(), Conic.new([0, 1, 0, 0, 0, -1]))
   expect Set.of(parabola.crossings(Line.new(1, 0, -2))) == Set.of([up, Point.at(2, 4)])
   expect parabola.crossings(Line.at_infinity()) == [up]
   expect Set.of(hyperbola.crossings(Line.at_infinity())) == Set.of([up, right])
@@ -23,14 +23,13 @@ test "crossings may be at infinity" {
 test "what integers can't hold is refused, and not rounded" {
   expect refusal(() => circle().crossings(Line.new(1, 0, -1)))
     == "the answers need a square root that isn't whole"
-  expect refusal(() => Conic.new([0, 1, 0, 0, 0, 0]).crossings(Line.new(1, 0, 0)))
-    == "the whole line is part of the conic"
+  expect refusal(() => axes().crossings(Line.new(1, 0, 0))) == "the whole line is part of the conic"
   expect circle().tangents_from(Point.at(6, 0)) fails :irrational
 }
 
 test "a huge square is told from its neighbors, in any perspective" (matrix: Grid) {
   map = perspective(matrix)
-  parabola = map.map_conic(Conic.new([1, 0, 0, 0, -1, 0]))
+  parabola = map.map_conic(bowl())
   (zero, one) = (Integer.from_int(0), Integer.from_int(1))
   for x in [one.shl(32), one.shl(64).sub_int(1), one.shl(64), Integer.from_int(7).pow(300)] {
     // The line y = x² crosses the parabola at ±x, where its tangents from (0, -x²) touch it.
@@ -53,7 +52,7 @@ test "a huge square is told from its neighbors, in any perspective" (matrix: Gri
 }
 
 test "crossings include all that a search finds" (coefficients: [Small; 6], near: Near) {
-  (given, cutting) = (conic(map_array(coefficients, n => Int(n))), line(near))
+  (given, cutting) = (small_conic(coefficients), line(near))
   var searched = Set<Point>()
   for x in -4..=4 {
     for y in -4..=4 {

@@ -31,6 +31,11 @@ pub fn conic(coefficients: [Int; 6]) -> Conic {
   Conic.new(coefficients) catch _ { circle() }
 }
 
+// Coefficients this small often give a parabola or a degenerate conic.
+pub fn small_conic(coefficients: [Small; 6]) -> Conic {
+  conic(map_array(coefficients, n => Int(n)))
+}
+
 // The circle of radius 5 around the origin.
 pub fn circle() -> Conic {
   Conic.new([1, 0, 1, 0, 0, -25]) catch _ { panic("it isn't all 0") }
@@ -39,6 +44,16 @@ pub fn circle() -> Conic {
 // Where the line through (-5, 0) with this slope crosses the circle again.
 pub fn on_circle(slope: Int) -> Point {
   point((5 - 5 * slope * slope, 10 * slope, 1 + slope * slope))
+}
+
+// The parabola y = x².
+pub fn bowl() -> Conic {
+  Conic.new([1, 0, 0, 0, -1, 0]) catch _ { panic("it isn't all 0") }
+}
+
+// The pair of lines xy = 0.
+pub fn axes() -> Conic {
+  Conic.new([0, 1, 0, 0, 0, 0]) catch _ { panic("it isn't all 0") }
 }
 
 // Like `map`, but the result keeps its size in its type.

@@ -1,6 +1,6 @@
 import big { Integer }
 import projective { Conic, Line, Perspective, RootPoint, join_roots }
-import ./helpers { Grid, Near, Small, circle, conic, line, map_array, perspective, refusal }
+import ./helpers { Grid, Near, Small, axes, circle, line, perspective, refusal, small_conic }
 import ./root_helpers { is_nothing, printed, real_dot, real_gradient, reals }
 
 test "a line cuts a circle where integers can't say" {
@@ -42,7 +42,7 @@ test "a crossing's float is right though its terms nearly cancel" {
 test "a pair of lines has crossings too, except with one of its own" {
   expect printed(Conic.new([1, 0, -2, 0, 0, 0]).root_crossings(Line.new(0, 1, -1)))
     == ["(-sqrt(2) : 1 : 1)", "(sqrt(2) : 1 : 1)"]
-  expect refusal(() => Conic.new([0, 1, 0, 0, 0, 0]).root_crossings(Line.new(1, 0, 0)))
+  expect refusal(() => axes().root_crossings(Line.new(1, 0, 0)))
     == "the whole line is part of the conic"
 }
 
@@ -58,7 +58,7 @@ test "crossings are really on both, and are the ordinary ones if there are any" 
   k: [Small; 6],
   near: Near,
 ) {
-  (given, cutting) = (conic(map_array(k, n => Int(n))), line(near))
+  (given, cutting) = (small_conic(k), line(near))
   found = given.root_crossings(cutting) catch e {
     expect e == :infinitely_many
     expect given.crossings(cutting) fails :infinitely_many

@@ -1,5 +1,5 @@
 import projective { Conic, Line, Perspective, Point, RootLine, RootPoint }
-import ./helpers { Far, Grid, Small, circle, conic, line, map_array, perspective, point }
+import ./helpers { Far, Grid, Small, circle, line, perspective, point, small_conic }
 import ./root_helpers { Given, is_nothing, real_dot, real_gradient, reals, root_line, root_point }
 
 test "a point is on a line whatever root each has" {
@@ -24,7 +24,7 @@ test "a line has just the points that the real numbers put on it" (
 }
 
 test "a conic has just the points that solve its equation" (k: [Small; 6], list: List<Given>) {
-  tried = conic(map_array(k, n => Int(n)))
+  tried = small_conic(k)
   for given in list {
     values = reals(root_point(given).coordinates())
     twice_left_side = real_dot(values, real_gradient(tried, values))

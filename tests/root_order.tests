@@ -1,14 +1,12 @@
 import big { Integer }
 import projective { Conic, NoDirection, Perspective, Point, RootPoint, join }
-import ./helpers { Near, Small, circle, conic, map_array, point, refusal }
+import ./helpers { Near, Small, axes, bowl, circle, map_array, point, refusal, small_conic }
 import ./root_helpers { is_nothing, reals }
 
 // What the crossings print as, in the order given.
 fn walked(given: Conic, from: Point, toward: Point) -> List<Text> {
   given.root_crossings_in_order(from, toward).map(crossing => "{crossing}")
 }
-
-fn axes() -> Conic { Conic.new([0, 1, 0, 0, 0, 0]) }
 
 test "walking the other way gives the crossings the other way round" {
   expect walked(circle(), Point.at(0, 3), Point.at(1, 3)) == ["(-4 : 3 : 1)", "(4 : 3 : 1)"]
@@ -74,9 +72,6 @@ test "a walk along the conic is refused, and so are two points that coincide" {
   expect refusal(() => circle().root_crossings_in_order(Point.at(1, 2), Point.new(2, 4, 2)))
     == "points 0 and 1 coincide at (1 : 2 : 1)"
 }
-
-// The parabola y = x².
-fn bowl() -> Conic { Conic.new([1, 0, 0, 0, -1, 0]) }
 
 test "a parabola's crossing at infinity is at the end toward which it opens" {
   expect walked(bowl(), Point.at(0, 1), Point.at(0, -99)) == ["(0 : 1 : 0)", "(0 : 0 : 1)"]
@@ -218,7 +213,7 @@ test "in real numbers, the second crossing lies from the first as B does from A"
   a: Near,
   b: Near,
 ) {
-  (given, from, toward) = (conic(map_array(k, n => Int(n))), point(a), point(b))
+  (given, from, toward) = (small_conic(k), point(a), point(b))
   said = refusal(() => given.root_crossings_in_order(from, toward))
   unordered = given.root_crossings(join(from, toward)) catch e {
     expect said == "{e}"

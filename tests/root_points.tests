@@ -1,6 +1,6 @@
 import big { Integer }
 import projective { AllZero, Line, NegativeRoot, Point, RootLine, RootPoint }
-import ./helpers { Far, Small, line, map_array, point, refusal }
+import ./helpers { Far, line, map_array, point, refusal }
 import ./root_helpers { Given, Numbers, are_proportional, is_nothing, reals, root_line, root_point }
 
 test "scale is ignored, even with a root in it" {

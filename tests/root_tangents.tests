@@ -1,5 +1,5 @@
 import projective { Conic, Line, NoTangent, Point, RootPoint, RootTangent, meet_roots }
-import ./helpers { Grid, Near, Small, circle, conic, map_array, perspective, point, refusal }
+import ./helpers { Grid, Near, Small, axes, bowl, circle, perspective, point, refusal, small_conic }
 import ./root_helpers { is_nothing, printed, real_cross, real_dot, real_gradient, reals }
 
 fn described(tangents: [RootTangent]) -> List<Text> {
@@ -28,7 +28,7 @@ test "the tangents from a hyperbola's center touch it at infinity" {
 }
 
 test "one of a parabola's tangents from a point at infinity is the line at infinity" {
-  expect described(Conic.new([1, 0, 0, 0, -1, 0]).root_tangents_from(Point.new(1, 2, 0)))
+  expect described(bowl().root_tangents_from(Point.new(1, 2, 0)))
     == ["[-2 : 1 : 1] at (1 : 1 : 1)", "[0 : 0 : 1] at (0 : 1 : 0)"]
 }
 
@@ -45,8 +45,7 @@ test "a pair of lines has no tangents but its own, which may have a root" {
   expect "{pair.root_tangent_at(RootPoint.new([0, 1, 1], [1, 0, 0], 2))}" == "[-sqrt(1/2) : 1 : 0]"
   expect pair.root_tangents_from(Point.at(1, 0)).is_empty()
   expect pair.root_tangents_from(Point.at(0, 0)) fails NoTangent.singular(_)
-  expect described(Conic.new([0, 1, 0, 0, 0, 0]).root_tangents_from(Point.at(0, 1)))
-    == ["[1 : 0 : 0] at (0 : 1 : 1)"]
+  expect described(axes().root_tangents_from(Point.at(0, 1))) == ["[1 : 0 : 0] at (0 : 1 : 1)"]
 }
 
 test "a root point that's off the conic or singular has no tangent" {
@@ -62,7 +61,7 @@ test "tangents really touch, and are the ordinary ones if there are any" (
   k: [Small; 6],
   near: Near,
 ) {
-  (given, eye) = (conic(map_array(k, n => Int(n))), point(near))
+  (given, eye) = (small_conic(k), point(near))
   expect refusal(() => given.root_tangent_at(eye.to_root())) == refusal(() => given.tangent_at(eye))
   found = given.root_tangents_from(eye) catch e {
     expect e == :singular(eye) and refusal(() => given.tangents_from(eye)) == "{e}"

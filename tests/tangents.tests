@@ -1,5 +1,7 @@
 import projective { Conic, Line, NoTangent, Point, meet }
-import ./helpers { Grid, Near, Small, circle, conic, line, on_circle, perspective, point, refusal }
+import ./helpers {
+  Grid, Near, Small, axes, bowl, circle, conic, line, on_circle, perspective, point, refusal,
+}
 
 test "a circle's tangent is at right angles to its radius" {
   expect circle().tangent_at(Point.at(3, 4)) == Line.new(3, 4, -25)
@@ -9,7 +11,7 @@ test "a circle's tangent is at right angles to its radius" {
 test "the tangents at infinity are asymptotes, or a parabola's line at infinity" {
   up = Point.new(0, 1, 0)
   expect Conic.new([0, 1, 0, 0, -2, -1]).tangent_at(up) == Line.new(1, 0, -2)
-  expect Conic.new([1, 0, 0, 0, -1, 0]).tangent_at(up) == Line.at_infinity()
+  expect bowl().tangent_at(up) == Line.at_infinity()
 }
 
 test "a point off the conic has a polar, but no tangent" {
@@ -28,17 +30,15 @@ test "a point has two tangents, one or none" {
 }
 
 test "a pair of lines has no tangents but its own" {
-  axes = Conic.new([0, 1, 0, 0, 0, 0])
-  expect axes.tangents_from(Point.at(1, 1)).is_empty()
-  expect axes.tangents_from(Point.at(0, 1)) == [Line.new(1, 0, 0)]
-  expect axes.tangents_from(Point.at(0, 0)) fails NoTangent.singular(_)
+  expect axes().tangents_from(Point.at(1, 1)).is_empty()
+  expect axes().tangents_from(Point.at(0, 1)) == [Line.new(1, 0, 0)]
+  expect axes().tangents_from(Point.at(0, 0)) fails NoTangent.singular(_)
 }
 
 test "a pair of lines has tangents, except where they cross" {
-  axes = Conic.new([0, 1, 0, 0, 0, 0])
-  expect axes.tangent_at(Point.at(3, 0)) == Line.new(0, 1, 0)
-  expect axes.polar(Point.at(0, 0)) is none
-  expect refusal(() => axes.tangent_at(Point.at(0, 0)))
+  expect axes().tangent_at(Point.at(3, 0)) == Line.new(0, 1, 0)
+  expect axes().polar(Point.at(0, 0)) is none
+  expect refusal(() => axes().tangent_at(Point.at(0, 0)))
     == "the conic is degenerate, and has no single tangent at (0 : 0 : 1)"
 }
 
