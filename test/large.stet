@@ -35,6 +35,12 @@ fn triple(edit rng: random.Rng) -> [Integer; 3] {
   [number(edit rng), number(edit rng), number(edit rng)]
 }
 
+// With random signs, a conic may have no real point. Opposite ones on x² and y² rule that out.
+fn hyperbola(edit rng: random.Rng) -> Conic {
+  ([a, b, c], [d, e, f]) = (triple(edit rng), triple(edit rng))
+  Conic.from_big([a.abs(), b, c.abs().neg(), d, e, f])
+}
+
 fn main() {
   var rng = random.new(1)
   map = Perspective.from_big([triple(edit rng), triple(edit rng), triple(edit rng)])
@@ -67,10 +73,7 @@ fn time_triples(edit rng: random.Rng, map: Perspective) {
 }
 
 fn time_conics(edit rng: random.Rng, map: Perspective) {
-  ([a, b, c], [d, e, f]) = (triple(edit rng), triple(edit rng))
-
-  // These signs make it a hyperbola. With random ones, it may have no real point.
-  conic = Conic.from_big([a.abs(), b, c.abs().neg(), d, e, f])
+  conic = hyperbola(edit rng)
 
   // Only some lines cut the conic, and only some points are outside it.
   for _ in 0..100 {
@@ -90,8 +93,7 @@ fn time_conics(edit rng: random.Rng, map: Perspective) {
 }
 
 fn time_order(edit rng: random.Rng) {
-  ([a, b, c], [d, e, f]) = (triple(edit rng), triple(edit rng))
-  conic = Conic.from_big([a.abs(), b, c.abs().neg(), d, e, f])
+  conic = hyperbola(edit rng)
   for _ in 0..100 {
     (from, toward) = (Point.from_big(triple(edit rng)), Point.from_big(triple(edit rng)))
     [p, q] = timed("in order", () => conic.root_crossings_in_order(from, toward)) else continue

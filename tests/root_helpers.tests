@@ -47,8 +47,12 @@ pub fn real_cross(u: [Integer], v: [Integer]) -> List<Integer> {
   [(1, 2), (2, 0), (0, 1)].map(((i, j)) => u[i].mul(v[j]).sub(u[j].mul(v[i])).shr(places))
 }
 
+pub fn reals_are_proportional(u: [Integer], v: [Integer]) -> Bool {
+  real_cross(u, v).all(real => is_nothing(real))
+}
+
 pub fn are_proportional(u: Numbers, v: Numbers) -> Bool {
-  real_cross(reals(u), reals(v)).all(real => is_nothing(real))
+  reals_are_proportional(reals(u), reals(v))
 }
 
 pub fn real_dot(u: [Integer], v: [Integer]) -> Integer {

@@ -3,7 +3,7 @@ import projective {
   Line, RootDegenerate, RootLine, RootPoint, TwoRoots, join, join_roots, meet_roots,
 }
 import ./helpers { Far, Grid, map_array, perspective, point, refusal }
-import ./root_helpers { Given, is_nothing, real_cross, reals, root_line, root_point }
+import ./root_helpers { Given, real_cross, reals, reals_are_proportional, root_line, root_point }
 
 fn across(d: Int) -> RootPoint { RootPoint.new([0, 0, 1], [1, 0, 0], d) }
 
@@ -49,8 +49,6 @@ test "converted points join as the ordinary ones do" (a: Far, b: Far) {
   expect join_roots(p.to_root(), q.to_root()) == join(p, q).to_root()
 }
 
-fn are_alike(u: [Integer], v: [Integer]) -> Bool { real_cross(u, v).all(real => is_nothing(real)) }
-
 // The real line that joins two points, with the signs of their roots changed or not.
 fn real_join(p: RootPoint, p_sign: Int, q: RootPoint, q_sign: Int) -> List<Integer> {
   ends = [(p, p_sign), (q, q_sign)].map(((end, sign)) => {
@@ -76,12 +74,14 @@ test "a join is the real one, and is refused only if no one root can write it" (
   real = real_join(p, 1, q, 1)
   joined = join_roots(p, q) catch TwoRoots(_) {
     expect (a.d * b.d).isqrt().pow(2) != a.d * b.d
-    expect [(1, -1), (-1, 1), (-1, -1)].all(((i, j)) => not are_alike(real, real_join(p, i, q, j)))
+    expect [(1, -1), (-1, 1), (-1, -1)].all(
+      ((i, j)) => not reals_are_proportional(real, real_join(p, i, q, j))
+    )
     expect meet_roots(root_line(a), root_line(b)) fails TwoRoots {}
     return
   }
 
-  expect are_alike(reals(joined.coefficients()), real)
+  expect reals_are_proportional(reals(joined.coefficients()), real)
   expect joined.has(p) and joined.has(q) and join_roots(q, p) == joined
 
   // Zeros stand for the same triple in both helpers, so the lines have the points' numbers.

@@ -1,6 +1,8 @@
 import projective { Conic, Line, NoTangent, Point, RootPoint, RootTangent, meet_roots }
 import ./helpers { Grid, Near, Small, axes, bowl, circle, perspective, point, refusal, small_conic }
-import ./root_helpers { is_nothing, printed, real_cross, real_dot, real_gradient, reals }
+import ./root_helpers {
+  is_nothing, printed, real_dot, real_gradient, reals, reals_are_proportional,
+}
 
 fn described(tangents: [RootTangent]) -> List<Text> {
   printed(tangents.map(tangent => "{tangent.line} at {tangent.point}"))
@@ -72,7 +74,7 @@ test "tangents really touch, and are the ordinary ones if there are any" (
     (along, touching) = (reals(tangent.line.coefficients()), reals(tangent.point.coordinates()))
     expect is_nothing(real_dot(along, reals(eye.to_root().coordinates())))
     expect is_nothing(real_dot(along, touching))
-    expect real_cross(along, real_gradient(given, touching)).all(real => is_nothing(real))
+    expect reals_are_proportional(along, real_gradient(given, touching))
     expect given.root_tangent_at(tangent.point) == tangent.line
   }
 
