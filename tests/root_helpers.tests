@@ -67,5 +67,24 @@ pub fn real_gradient(conic: Conic, point: [Integer]) -> List<Integer> {
   })
 }
 
+// The real x or y of a finite point.
+fn real_coordinate(point: RootPoint, axis: Size) -> Integer {
+  values = reals(point.coordinates())
+  values[axis].shl(places).div_rounded(values[2], :half_even) else panic("it's at infinity")
+}
+
+// The signs of the changes in x and y from one point to another.
+pub fn real_heading(from: RootPoint, to: RootPoint) -> List<Int> {
+  [0, 1].map(axis => {
+    change = real_coordinate(to, axis).sub(real_coordinate(from, axis))
+    if is_nothing(change) { 0 } else { change.sign() }
+  })
+}
+
 // Two answers come in no promised order, so this sorts what they print.
 pub fn printed<T: Shown>(answers: [T]) -> List<Text> { answers.map(each => "{each}").sorted() }
+
+// What the crossings print as, in the order given.
+pub fn walked(given: Conic, from: Point, toward: Point) -> List<Text> {
+  given.root_crossings_in_order(from, toward).map(crossing => "{crossing}")
+}
