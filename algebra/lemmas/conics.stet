@@ -18,13 +18,6 @@ pub proof fn reduced_has_same_points(conic: Rows, lowest: Rows, v: Vector) {
   prove lowest.times(conic.scale()).form(v) == conic.scale() * lowest.form(v)
 }
 
-proof fn form_ignores_scale(conic: Rows, v: Vector, k: Int) {
-  require k != 0
-  claim (conic.form(v.times(k)) == 0) == (conic.form(v) == 0)
-
-  prove conic.form(v.times(k)) == k * k * conic.form(v)
-}
-
 pub proof fn side_ignores_scale(conic: Rows, v: Vector, k: Int) {
   require k != 0
   claim (conic.form(v.times(k)) < 0) == (conic.form(v) < 0)
@@ -79,11 +72,11 @@ pub proof fn conic_is_kept(
   claim (new_conic.form(new_point) == 0) == (conic.form(point) == 0)
 
   back = m.cofactors().transposed()
-  form_ignores_scale(new_conic, new_point, m.apply(point).scale())
+  side_ignores_scale(new_conic, new_point, m.apply(point).scale())
   reduced_has_same_points(conic.pulled_back(back), new_conic, m.apply(point))
   pullback_has_preimages(conic, back, m.apply(point))
   adjugate_undoes(m, point)
-  form_ignores_scale(conic, point, m.determinant())
+  side_ignores_scale(conic, point, m.determinant())
 }
 
 // The matrix that Conic.through builds.

@@ -70,7 +70,7 @@ proof fn point_gives_condition(conic: Rows, axes: Axes, v: Vector) {
 
   axes_remove_squares(conic, axes)
   cramers_rule(axes, v)
-  form_ignores_scale(conic, v, axes.volume())
+  side_ignores_scale(conic, v, axes.volume())
   pullback_has_preimages(conic, axes.matrix(), axes.place(v))
   form_is_mixed_terms(conic.pulled_back(axes.matrix()), axes.place(v))
 }

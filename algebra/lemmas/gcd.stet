@@ -2,10 +2,6 @@
 
 part of gcd
 
-pub proof fn signs_are_ignored(a: Int, b: Int) {
-  claim euclid(absolute(a), absolute(b)) == euclid(a, b)
-}
-
 proof fn remainder_is_unique(a: Int, b: Int, quotient: Int, rest: Int) {
   require a >= 0, 0 <= rest < b, a == quotient * b + rest
   claim a % b == rest and a / b == quotient

@@ -37,14 +37,6 @@ pub proof fn cofactors_are_invertible(m: Rows) {
   prove m.cofactors().determinant() == m.determinant() * m.determinant()
 }
 
-pub proof fn reduced_is_invertible(m: Rows, lowest: Rows) {
-  require m.determinant() != 0, m.reduces_to(lowest)
-  claim lowest.determinant() != 0
-
-  k = m.scale()
-  prove lowest.times(k).determinant() == k * k * k * lowest.determinant()
-}
-
 pub proof fn adjugate_undoes(m: Rows, v: Vector) {
   claim m.cofactors().transposed().apply(m.apply(v)) == v.times(m.determinant())
 }
