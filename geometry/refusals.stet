@@ -33,9 +33,9 @@ pub type Degenerate =
 Degenerate is Shown {
   fn text(self) -> Text {
     match self {
-      :points_coincide(positions, point) => "points {listed(positions)} coincide at {point}"
+      :points_coincide(positions, point) => points_coincide_text(positions, point)
       :points_line_up(positions, line) => "points {listed(positions)} line up on {line}"
-      :lines_coincide(positions, line) => "lines {listed(positions)} coincide on {line}"
+      :lines_coincide(positions, line) => lines_coincide_text(positions, line)
     }
   }
 }
@@ -48,8 +48,8 @@ pub type RootDegenerate =
 RootDegenerate is Shown {
   fn text(self) -> Text {
     match self {
-      :points_coincide(positions, point) => "points {listed(positions)} coincide at {point}"
-      :lines_coincide(positions, line) => "lines {listed(positions)} coincide on {line}"
+      :points_coincide(positions, point) => points_coincide_text(positions, point)
+      :lines_coincide(positions, line) => lines_coincide_text(positions, line)
     }
   }
 }
@@ -91,8 +91,8 @@ pub type NoTangent = off_conic(Point) | singular(Point)
 NoTangent is Shown {
   fn text(self) -> Text {
     match self {
-      :off_conic(point) => "{point} isn't on the conic"
-      :singular(point) => "the conic is degenerate, and has no single tangent at {point}"
+      :off_conic(point) => off_conic_text(point)
+      :singular(point) => singular_text(point)
     }
   }
 }
@@ -103,8 +103,8 @@ pub type NoRootTangent = off_conic(RootPoint) | singular(RootPoint)
 NoRootTangent is Shown {
   fn text(self) -> Text {
     match self {
-      :off_conic(point) => "{point} isn't on the conic"
-      :singular(point) => "the conic is degenerate, and has no single tangent at {point}"
+      :off_conic(point) => off_conic_text(point)
+      :singular(point) => singular_text(point)
     }
   }
 }
@@ -129,6 +129,21 @@ NoDirection is Shown {
   fn text(self) -> Text {
     "point {@position} is at infinity, at {@point}, so the line could be walked either way"
   }
+}
+
+// These four sentences are the same with and without roots.
+fn points_coincide_text<T: Shown>(positions: [Size], point: T) -> Text {
+  "points {listed(positions)} coincide at {point}"
+}
+
+fn lines_coincide_text<T: Shown>(positions: [Size], line: T) -> Text {
+  "lines {listed(positions)} coincide on {line}"
+}
+
+fn off_conic_text<T: Shown>(point: T) -> Text { "{point} isn't on the conic" }
+
+fn singular_text<T: Shown>(point: T) -> Text {
+  "the conic is degenerate, and has no single tangent at {point}"
 }
 
 // Writes positions as "0, 1 and 3".
