@@ -246,6 +246,9 @@ fn RootTriple.rescaled(self) -> RootTriple {
   h = Integer.from_sign_and_magnitude(g.negative, @root.content())
   proof vectors.content_divides(@root.value())
   v = @root.divided(h)
+
+  // The triple is gu + hv√d, so n/m is h²d/g². Reducing (h²d, 0, g²) puts that fraction in lowest
+  // terms, since a 0 doesn't change what the other two numbers share.
   fraction = Triple { x: h.mul(h).mul(@d), y: Integer.from_int(0), w: g.mul(g) }.reduced()
   proof root_vectors.rescaling_gives_lowest(
     @value(),
