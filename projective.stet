@@ -28,6 +28,6 @@ import ./algebra/root_triples { RootTriple, root_vector_of }
 import ./algebra/root_vectors { RootVector, are_incident, ordinary }
 import ./algebra/roots { nearest_float }
 import ./algebra/rows { Rows, line_at_infinity }
-import ./algebra/spans { Span }
+import ./algebra/spans { Span, solutions_are_crossings }
 import ./algebra/triples { Triple, vector_of }
 import ./algebra/vectors { Vector, cross, dot, step, volume }

@@ -34,28 +34,12 @@ pub fn Conic.crossings(self, line: Line) -> List<Point> fails NoExactAnswer {
   match solutions {
     :one(x) => {
       u = mix(p, q, x)
-      proof spans.solutions_are_crossings(
-        span,
-        conic,
-        l,
-        x.value(),
-        u.value(),
-        x.value(),
-        u.value(),
-      )
+      proof solutions_are_crossings(span, conic, l, x.value(), u.value(), x.value(), u.value())
       [u]
     }
     :two(x, y) => {
       (u, v) = (mix(p, q, x), mix(p, q, y))
-      proof spans.solutions_are_crossings(
-        span,
-        conic,
-        l,
-        x.value(),
-        u.value(),
-        y.value(),
-        v.value(),
-      )
+      proof solutions_are_crossings(span, conic, l, x.value(), u.value(), y.value(), v.value())
       [u, v]
     }
     :imaginary => []
