@@ -14,8 +14,8 @@ part geometry/points, geometry/incidence, geometry/perspectives, geometry/conics
 part geometry/crossings, geometry/tangents, geometry/ratios, geometry/refusals, geometry/spread
 part geometry/root_points, geometry/root_incidence, geometry/root_crossings, geometry/root_tangents
 part geometry/root_order
-part geometry/lemmas/spread, geometry/lemmas/tangents, geometry/lemmas/root_crossings
-part geometry/lemmas/root_tangents, geometry/lemmas/root_order
+part geometry/lemmas/equality, geometry/lemmas/spread, geometry/lemmas/tangents
+part geometry/lemmas/root_crossings, geometry/lemmas/root_tangents, geometry/lemmas/root_order
 
 import big { Integer }
 import ./algebra/equations { equation_of, equation_of_ints }

@@ -65,7 +65,6 @@ pub fn maps_are_equal(a: [[Integer; 3]; 3], b: [[Integer; 3]; 3]) -> Bool {
 
   (f, g) = (Perspective.from_big(a), Perspective.from_big(b))
   proof rows.reduce_alike(rows_of(a), f.value(), rows_of(b), g.value())
-  proof projective.maps_are_their_values(f, g)
   f == g
 }
 
@@ -75,7 +74,6 @@ pub fn conics_are_equal(a: [Integer; 6], b: [Integer; 6]) -> Bool {
   (c, d) = (Conic.from_big(a), Conic.from_big(b))
   proof rows.reduce_alike(equation_of(a).matrix(), c.value(), equation_of(b).matrix(), d.value())
   proof equations.matrices_are_as_proportional(equation_of(a), equation_of(b))
-  proof projective.conics_are_their_values(c, d)
   c == d
 }
 
@@ -104,7 +102,6 @@ pub fn rows_give_the_map_back(map: Perspective) -> Bool {
 
   again = Perspective.from_big(map.rows())
   proof rows.lowest_is_unique(map.value(), 1, again.value(), map.value().scale())
-  proof projective.maps_are_their_values(again, map)
   again == map
 }
 
@@ -115,7 +112,6 @@ pub fn coefficients_give_the_conic_back(conic: Conic) -> Bool {
   again = Conic.from_big(coefficients)
   spec scale = equation_of(coefficients).matrix().scale()
   proof rows.lowest_is_unique(conic.value(), scale, again.value(), scale)
-  proof projective.conics_are_their_values(again, conic)
   again == conic
 }
 
@@ -191,7 +187,6 @@ pub fn a_map_and_its_inverse_make_the_identity(map: Perspective) -> Bool {
   (inverse, identity) = (map.inverse(), Perspective.identity())
   both = map.then(inverse)
   proof rows.inverse_cancels(map.value(), inverse.value(), both.value())
-  proof projective.maps_are_their_values(both, identity)
   both == identity
 }
 
@@ -250,7 +245,6 @@ pub fn conics_follow_composed_maps(first: Perspective, second: Perspective, coni
     in_turn.value(),
     at_once.value(),
   )
-  proof projective.conics_are_their_values(at_once, in_turn)
   at_once == in_turn
 }
 
@@ -262,7 +256,6 @@ pub fn the_identity_moves_no_line_or_conic(line: Line, conic: Conic) -> Bool {
   identity = Perspective.identity()
   image = identity.map_conic(conic)
   proof rows.lowest_is_unique(conic.value(), 1, image.value(), conic.value().scale())
-  proof projective.conics_are_their_values(image, conic)
   identity.map_line(line) == line and image == conic
 }
 
@@ -280,7 +273,6 @@ pub fn composing_is_associative(f: Perspective, g: Perspective, h: Perspective) 
     left.value(),
     right.value(),
   )
-  proof projective.maps_are_their_values(left, right)
   left == right
 }
 

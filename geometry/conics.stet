@@ -186,9 +186,3 @@ fn conic_of(matrix: Matrix) -> Conic {
   proof rows.reduced_is_a_conic(matrix.value(), lowest.value())
   Conic { matrix: lowest }
 }
-
-internal proof fn conics_are_their_values(c: Conic, d: Conic) {
-  claim (c == d) == (c.value() == d.value())
-
-  matrices.equal_by_value(c.matrix, d.matrix)
-}

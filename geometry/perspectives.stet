@@ -169,9 +169,3 @@ fn perspective_of(matrix: Matrix) -> Perspective {
   lowest = matrix.reduced()
   Perspective { matrix: lowest }
 }
-
-internal proof fn maps_are_their_values(f: Perspective, g: Perspective) {
-  claim (f == g) == (f.value() == g.value())
-
-  matrices.equal_by_value(f.matrix, g.matrix)
-}

@@ -106,18 +106,3 @@ fn lowest_terms(triple: Triple) -> Triple fails AllZero {
   if triple.is_zero() { fail AllZero {} }
   triple.reduced()
 }
-
-// This lets a proof go from equal coordinates to equal points.
-internal proof fn points_are_their_values(p: Point, q: Point) {
-  about p.value(), q.value()
-  claim (p == q) == (p.value() == q.value())
-
-  triples.equal_by_value(p.triple, q.triple)
-}
-
-internal proof fn lines_are_their_values(l: Line, m: Line) {
-  about l.value(), m.value()
-  claim (l == m) == (l.value() == m.value())
-
-  triples.equal_by_value(l.triple, m.triple)
-}

@@ -146,10 +146,3 @@ internal spec fn four_points(points: [Point; 4]) -> Four {
 internal spec fn four_lines(lines: [Line; 4]) -> Four {
   Four { a: lines[0].value(), b: lines[1].value(), c: lines[2].value(), d: lines[3].value() }
 }
-
-internal proof fn ratios_are_their_values(r: Ratio, s: Ratio) {
-  about r.value(), s.value()
-  claim (r == s) == (r.value() == s.value())
-
-  triples.equal_by_value(r.triple, s.triple)
-}

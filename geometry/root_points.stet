@@ -191,18 +191,3 @@ fn written_number(a: Integer, b: Integer, d: Integer, divisor: Integer) -> Text 
 
   if b.negative { "{r} - sqrt({s})" } else { "{r} + sqrt({s})" }
 }
-
-// This lets a proof go from equal coordinates to equal points.
-internal proof fn root_points_are_their_values(p: RootPoint, q: RootPoint) {
-  about p.value(), q.value()
-  claim (p == q) == (p.value() == q.value())
-
-  root_triples.equal_by_value(p.triple, q.triple)
-}
-
-internal proof fn root_lines_are_their_values(l: RootLine, m: RootLine) {
-  about l.value(), m.value()
-  claim (l == m) == (l.value() == m.value())
-
-  root_triples.equal_by_value(l.triple, m.triple)
-}

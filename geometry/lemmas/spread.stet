@@ -41,7 +41,6 @@ internal proof fn pairs_fix_map(
     rows.Pair { from: sources[2].value(), to: targets[2].value() },
     rows.Pair { from: sources[3].value(), to: targets[3].value() },
   )
-  maps_are_their_values(f, g)
 }
 
 proof fn count_of_four(p: Point, q: Point, points: [Point; 4]) {
@@ -152,7 +151,6 @@ internal proof fn five_points_fix_conic(points: [Point; 5], first: Conic, second
     points[3].value(),
     points[4].value(),
   )
-  conics_are_their_values(first, second)
 }
 
 proof fn three_equal_by_count<T: Equal>(items: [T; 4], four: Four) {
