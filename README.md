@@ -1,31 +1,65 @@
 # projective
-Exact points, lines, conics and perspective maps, as a Stet package. Points and lines are triples of
-integers of any size, with scale ignored. Parallel lines meet at infinity, so joining and crossing
-have no special cases. Nothing is rounded and nothing overflows, so you can compare results with
-`==`, and use them as keys. Crossings and tangents that need a square root are exact too.
+This Stet package does exact geometry with points, lines, conics and perspective maps. It's for
+people who write perspective drawing or construction tools. With floats, such a tool needs special
+cases for parallel and vertical lines, and a tolerance to say whether a point is on a curve.
 
-Add it to a program with `stet add PATH/TO/THIS/FOLDER geometry/projective`. The first time, that
-takes about a minute on four cores, since Stet proves on your machine that the package can't panic.
+Here, points and lines are triples of integers of any size, with scale ignored. Parallel lines meet
+at a point at infinity, so joining and crossing have no special cases. Nothing is rounded until you
+ask for floats to draw with, so you can compare results with `==`, and use them as keys.
+
+## Putting a drawing in perspective
+Add the package to a program with `stet add PATH/TO/THIS/FOLDER geometry/projective`. The first
+time, that takes about a minute on four cores, since Stet proves on your machine that the package
+can't panic.
+
+Say where four points should appear, and you get the map that places everything else. Each example
+here is a whole program, which you can save as src/main.stet and start with `stet run`. The comment
+after each print shows its output.
 
 ```stet
-import geometry/projective { Conic, Perspective, Point, cross_ratio, join, meet }
+import geometry/projective { Perspective, Point, join, meet }
 
 fn main() {
-  // Two vertical lines meet at infinity.
+  // These are a square's corners, and where they appear in the picture.
   square = [Point.at(0, 0), Point.at(2, 0), Point.at(2, 2), Point.at(0, 2)]
-  up = meet(join(square[0], square[3]), join(square[1], square[2]))
-  Console.print("{up}")  // (0 : 1 : 0)
-
-  // In perspective, they meet at a vanishing point.
   seen = [Point.at(0, 0), Point.at(6, 0), Point.at(4, 4), Point.at(2, 4)]
   camera = Perspective.between(square, seen)
-  Console.print("{camera.map_point(up)}")  // (3 : 6 : 1)
 
+  // A point prints as (x : y : w), which stands for (x/w, y/w).
+  middle = camera.map_point(Point.at(1, 1))
+  Console.print("{middle}")  // (3 : 3 : 1)
+  if middle.to_floats() is some((x, y)) {
+    Console.print("draw it at {x}, {y}")  // draw it at 3, 3
+  }
+
+  // Its left and right sides meet at infinity. In the picture, that's their vanishing point.
+  up = meet(join(square[0], square[3]), join(square[1], square[2]))
+  Console.print("{up}")  // (0 : 1 : 0)
+  Console.print("{camera.map_point(up)}")  // (3 : 6 : 1)
+}
+```
+
+demo/main.stet draws a tiled floor, a pond and its tangents in perspective. To see it, run
+`stet run demo/main.stet > floor.svg`.
+
+## Conics, crossings and tangents
+A conic is a curve such as an ellipse, a parabola or a hyperbola. You can make one from five points
+or from its equation. Its crossings with a line and its tangents from a point often need a square
+root, so the calls that begin with `root_` return *root points* and *root lines*, which hold one
+exactly. A point or a line that needs no root is *ordinary*. One that isn't at infinity is *finite*.
+
+```stet
+import geometry/projective { Conic, Perspective, Point }
+
+fn main() {
   rim = [Point.at(5, 0), Point.at(3, 4), Point.at(0, 5), Point.at(-4, 3), Point.at(0, -5)]
   circle = Conic.through(rim)
   Console.print("{circle}")  // x^2 + y^2 - 25 = 0
   Console.print("{circle.tangent_at(rim[1])}")  // [-3 : -4 : 25]
-  Console.print("{camera.map_conic(circle).has(camera.map_point(rim[1]))}")  // true
+
+  // A point of the circle is still exactly on it when both are mapped.
+  tilt = Perspective.new([[6, 3, 0], [0, 6, 0], [0, 1, 2]])
+  Console.print("{tilt.map_conic(circle).has(tilt.map_point(rim[1]))}")  // true
 
   // From most points, a tangent needs a square root.
   tangent = circle.root_tangents_from(Point.at(6, 0))[0]
@@ -34,23 +68,40 @@ fn main() {
   if tangent.point.to_floats() is some((x, y)) {
     Console.print("{x}, {y}")  // 4.166666666666667, 2.7638539919628333
   }
+}
+```
+
+### Following a crossing during a drag
+To build on one crossing while its line is dragged, use `root_crossings_in_order(a, b)`. It gives
+the crossings of the line through a and b in the order that one passes them when walking the whole
+line in the direction from a to b, so those behind a count too.
+
+```stet
+import geometry/projective { Conic, Point }
+
+fn main() {
+  circle = Conic.new([1, 0, 1, 0, 0, -25])
 
   // Walking down the line x = 1, you pass the circle's top crossing first.
   ends = circle.root_crossings_in_order(Point.at(1, 10), Point.at(1, 9))
   Console.print("{ends[0]}, {ends[1]}")  // (1 : sqrt(24) : 1), (1 : -sqrt(24) : 1)
-
-  row = [Point.at(0, 0), Point.at(1, 1), Point.at(2, 2), Point.at(3, 3)]
-  Console.print("{cross_ratio(row)}")  // 4/3
-
-  _ = Perspective.between(square, row) catch e {
-    Console.print("{e}")  // target points 0, 1, 2 and 3 line up on [-1 : 1 : 0]
-    return
-  }
 }
 ```
 
-demo/main.stet draws a tiled floor, a pond and its tangents in perspective. To see it, run
-`stet run demo/main.stet > floor.svg`.
+If a and b are finite, a parabola's crossing at infinity is at the end toward which it opens. So it
+comes last if you walk that way, and first if you walk the other. Any other crossing at infinity
+comes last, unless it's a, which comes first. If a or b is at infinity, the line could be walked
+either way, so two crossings are refused unless that point is one of them.
+
+Two crossings can still trade places, and not only when one goes to infinity:
+- On a hyperbola, they do as the line turns past the direction of an asymptote.
+- If a or b is on the conic, they do as the line turns past the tangent there. That point is first
+  on one side of the tangent, and second on the other.
+- On a pair of lines, they do as the line is dragged across the point where the two meet, or turns
+  past the direction of either.
+- A map can reverse the order, so mapping and then asking may give the opposite of asking and then
+  mapping. That can happen if it sends to infinity a point between a and b, or between the two
+  crossings.
 
 ## What's in it
 | Type | Make one with | Then |
@@ -72,34 +123,26 @@ in it. `to_ordinary` returns none unless it's proportional to integers. If it is
 ordinary one does, and otherwise it's printed divided by its last number that isn't 0. Cross-ratios,
 four pairs and five points take only ordinary points.
 
-To build on one crossing while its line is dragged, use `root_crossings_in_order(a, b)`. It gives
-the crossings of the line through a and b in the order that one passes them when walking the whole
-line in the direction from a to b, so those behind a count too.
-
-If neither a nor b is at infinity, a parabola's crossing at infinity is at the end toward which it
-opens. So it comes last if you walk that way, and first if you walk the other. Any other crossing at
-infinity comes last, unless it's a, which comes first. If a or b is at infinity, the line could be
-walked either way, so two crossings are refused unless that point is one of them.
-
-Two crossings can still trade places, and not only when one goes to infinity:
-- On a hyperbola, they do as the line turns past the direction of an asymptote.
-- If a or b is on the conic, they do as the line turns past the tangent there. That point is first
-  on one side of the tangent, and second on the other.
-- On a pair of lines, they do as the line is dragged across the point where the two meet, or turns
-  past the direction of either.
-- A map can reverse the order, so mapping and then asking may give the opposite of asking and then
-  mapping. That can happen if it sends to infinity a point between a and b, or between the two
-  crossings.
-
-Exact numbers grow, so each map in a long chain costs more than the last. In a native release, a
-call takes up to about 10 µs with coordinates the size of pixels, and up to 60 ms with 1,000 digits.
-Released as a JavaScript script (`--js`), it's roughly 20 to 30 times slower on pixels, and 100
-times slower on 1,000 digits, where it can take a few seconds. Ten times the digits take up to a
-hundred times as long, so limit the size of numbers that come from outside.
-
 ## What's refused
-A refusal prints as a sentence. It holds the positions of the inputs at fault, counted from 0, and
-the point or line that they share.
+A call fails if its input has no unique answer that its result can hold. The refusal prints as a
+sentence. It holds the positions of the inputs at fault, counted from 0, and the point or line that
+they share.
+
+```stet
+import geometry/projective { Perspective, Point, cross_ratio }
+
+fn main() {
+  // Four points in a row have a cross-ratio, but no perspective sends a square's corners to them.
+  row = [Point.at(0, 0), Point.at(1, 1), Point.at(2, 2), Point.at(3, 3)]
+  Console.print("{cross_ratio(row)}")  // 4/3
+
+  square = [Point.at(0, 0), Point.at(2, 0), Point.at(2, 2), Point.at(0, 2)]
+  _ = Perspective.between(square, row) catch e {
+    Console.print("{e}")  // target points 0, 1, 2 and 3 line up on [-1 : 1 : 0]
+    return
+  }
+}
+```
 
 | Call | Fails with | When |
 |-|-|-|
@@ -117,7 +160,35 @@ the point or line that they share.
 | `root_crossings_in_order` | `Degenerate`, `NoExactAnswer`, `NoDirection` | The two points coincide, or their line is part of the conic, or one is at infinity and there are two crossings, neither of which is a given point at infinity |
 | `root_tangents_from` | `NoTangent` | The point is singular |
 
-## What's proved
+## How long calls take
+Exact numbers grow, so each map in a long chain costs more than the last. In a native release, a
+call takes up to about 10 µs with coordinates the size of pixels, and up to 60 ms with 1,000 digits.
+Released as a JavaScript script (`--js`), it's roughly 20 to 30 times slower on pixels, and 100
+times slower on 1,000 digits, where it can take a few seconds. Ten times the digits take up to a
+hundred times as long, so limit the size of numbers that come from outside.
+
+## What's proved, and what's only tested
+It's proved, for numbers of any size, that no call panics or runs forever, and that calls are
+refused just as the table above says. Proportional numbers give equal values. Joins, maps and conics
+fit the points that made them, and a map keeps each point on its lines and conics. No crossing or
+tangent is missed or made up, and crossings come in the order of the walk. The next section has the
+exact terms.
+
+These are only tested:
+- Floats are the nearest ones, and values and refusals print as they should.
+- Five points or four pairs that are refused really have no unique answer.
+- The singular points are the ones that the table describes.
+- The proofs' definitions for roots agree with real numbers, worked out to 400 binary places.
+- A circle's crossings in order don't jump while b is dragged around an a that's inside it.
+- Crossings trade places in the ways listed above.
+- A walk along a parabola's axis goes in if it heads the way that the parabola opens, and the finite
+  crossing keeps its place when that line is turned slightly.
+- The calls with roots give the same figures as the ordinary ones, wherever those answer.
+- Root points and root lines follow composed and inverted maps.
+- A call with roots takes under two seconds on 1,000 digits, as native code.
+- Equal values are one key in a Set.
+
+## The proved rules in full
 These hold for numbers of any size. proved.stet has the laws that take several calls, and the rest
 are claims on the functions in geometry/. The proofs assume the claims of Stet's `big` and std.
 
@@ -163,9 +234,8 @@ are claims on the functions in geometry/. The proofs assume the claims of Stet's
 - `root_crossings_in_order(a, b)` returns those same points for the line through a and b.
   - If nothing is at infinity, the second lies from the first in the direction that b lies from a,
     however close they are. Swapping a and b then reverses them.
-  - On a parabola, with neither a nor b at infinity, the walk goes in at the first crossing and
-    comes out at the second, apart from one that's at infinity. Swapping a and b reverses them, even
-    if one is there.
+  - On a parabola, with a and b finite, the walk goes in at the first crossing and comes out at the
+    second, apart from one that's at infinity. Swapping a and b reverses them, even if one is there.
   - Otherwise, if just one crossing is at infinity, it comes last, unless it's a.
   - If a and b are the two crossings, they come in that order.
 
@@ -194,16 +264,3 @@ the left side of its equation there.
   two. That decides "on" and "proportional" for roots.
 - A number p + q√d *is positive* if one term is, and the other isn't negative or has a smaller
   square. That decides the order of crossings.
-
-## What's only tested
-- That five points or four pairs that are refused really have no unique answer.
-- That the singular points are the ones that the table describes.
-- That the definitions for roots agree with real numbers, worked out to 400 binary places.
-- That a circle's crossings in order don't jump while b is dragged around an a that's inside it.
-- That crossings trade places in the ways listed above.
-- That a walk along a parabola's axis goes in if it heads the way that the parabola opens, and that
-  the near crossing keeps its place when that line is turned slightly.
-- That the calls with roots give the same figures as the ordinary ones, wherever those answer.
-- That a call with roots takes under two seconds on 1,000 digits, as native code.
-- That equal values are one key in a Set.
-- Conversion to floats, and printing, which includes the words of a refusal.

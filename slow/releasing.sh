@@ -1,5 +1,5 @@
 #!/bin/sh
-# Releases a program that uses the package, on a machine that didn't add it, as a user's CI would.
+# Releases the README's examples on a machine that didn't add the package, as a user's CI would.
 # That has neither proofs/ nor what `stet add` found, so it has to find each proof for itself.
 # Run it from the project's top. It takes a few minutes.
 set -eu
@@ -13,7 +13,12 @@ export STET_CACHE="$scratch/first-cache"
 stet new program tool empty
 cd program
 stet add "$package" geometry/projective
-sed -n '/^```stet/,/^```$/p' "$package/README.md" | grep -v '^```' > src/main.stet
+awk '/^```$/ { file = "" } file { print > file } /^```stet/ { file = "../example-" ++n }' \
+  "$package/README.md"
 
 export STET_CACHE="$scratch/second-cache"
-stet release src/main.stet --no-tests -o ../released
+for example in ../example-*; do
+  cp "$example" src/main.stet
+  rm -rf "$STET_CACHE" proofs
+  stet release src/main.stet --no-tests -o ../released
+done

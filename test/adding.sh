@@ -17,8 +17,12 @@ if grep -E 'panic|unproved|may not terminate' ../told; then
   exit 1
 fi
 
-# The README's example has to print what its comments say.
-sed -n '/^```stet/,/^```$/p' "$package/README.md" | grep -v '^```' > src/main.stet
-sed -n 's|.*Console.print.*  // ||p' src/main.stet > ../expected
-stet run src/main.stet > ../printed
-diff ../expected ../printed
+# Each of the README's examples has to print what its comments say.
+awk '/^```$/ { file = "" } file { print > file } /^```stet/ { file = "../example-" ++n }' \
+  "$package/README.md"
+for example in ../example-*; do
+  cp "$example" src/main.stet
+  sed -n 's|.*Console.print.*  // ||p' src/main.stet > ../expected
+  stet run src/main.stet > ../printed
+  diff ../expected ../printed
+done
