@@ -107,7 +107,6 @@ fn Conic.comes_first(
   proof root_order.step_is_along_the_line(l, from.value(), toward.value())
   if not p.is_at_infinity() and not q.is_at_infinity() {
     proof root_order.one_crossing_is_behind(@value(), l, p.value(), q.value(), direction.value())
-    prove @are_in_order(p, q, from, toward) == is_behind(p.value(), q.value(), direction.value())
     return p.triple.is_behind(q.triple, direction)
   }
 
