@@ -55,6 +55,8 @@ fn main() {
   rim = [Point.at(5, 0), Point.at(3, 4), Point.at(0, 5), Point.at(-4, 3), Point.at(0, -5)]
   circle = Conic.through(rim)
   Console.print("{circle}")  // x^2 + y^2 - 25 = 0
+
+  // The line [a : b : c] is ax + by + c = 0.
   Console.print("{circle.tangent_at(rim[1])}")  // [-3 : -4 : 25]
 
   // A point of the circle is still exactly on it when both are mapped.
